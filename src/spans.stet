@@ -24,6 +24,12 @@ pub fn Span.inset(self, margin: Int) -> Span? {
   if @length() < 2 * margin { none } else { Span { start: @start + margin, end: @end - margin } }
 }
 
+// Lengthens a span about its middle, if it's shorter than `length`.
+pub fn Span.grown_to(self, length: Int) -> Span {
+  margin = max(length - @length(), 0).ceil_div(2)
+  Span { start: @start - margin, end: @end + margin }
+}
+
 // Accepts spans in any order.
 pub fn union(take spans: List<Span>) -> List<Span> {
   spans.sort_by(span => span.start)

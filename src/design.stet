@@ -1,0 +1,31 @@
+// What the caller asks for. All lengths are in micrometers.
+
+import ./machine { Point, StitchLength }
+
+pub type Spacing = Int where 100 <= it <= 20_000
+pub type Allowance = Int where 0 <= it <= 5_000
+
+// The pattern that the needle holes make from one row to the next.
+pub type Texture = twill | brick | chevron
+
+// An area to fill: all that its outline winds around, apart from what's in any of its holes.
+pub data Shape {
+  // The library only compares colors, so this can be a needle's number or an RGB value.
+  color: u32,
+  // The last point is joined to the first.
+  outline: List<Point>,
+  holes: List<List<Point>> = [],
+  // The direction of the rows, in degrees from the x axis toward the y axis.
+  angle: Int = 0,
+  // The distance from one row to the next. If it's more than the thread's width, the cloth shows
+  // between the rows, and nothing can be hidden under them.
+  spacing: Spacing = 400,
+  // The distance between needle holes along a row.
+  stitch_length: StitchLength = 3_500,
+  texture: Texture = :twill,
+}
+
+pub data Fabric {
+  // How far each end of a row goes past the outline, since the thread will pull it back in.
+  pull: Allowance,
+}

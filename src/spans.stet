@@ -19,6 +19,11 @@ pub fn Span.overlap(self, other: Span) -> Span? {
   if start <= end { Span { start, end } } else { none }
 }
 
+// Returns the shortest span that holds both.
+pub fn Span.joined(self, other: Span) -> Span {
+  Span { start: min(@start, other.start), end: max(@end, other.end) }
+}
+
 // Takes a margin off each end, or returns none if there isn't room for both.
 pub fn Span.inset(self, margin: Int) -> Span? {
   if @length() < 2 * margin { none } else { Span { start: @start + margin, end: @end - margin } }
@@ -36,7 +41,7 @@ pub fn union(take spans: List<Span>) -> List<Span> {
   var merged = List<Span>()
   for span in spans {
     if merged.last() is some(last) and span.start <= last.end {
-      merged[merged.size - 1] = between(last.start, max(last.end, span.end))
+      merged[merged.size - 1] = last.joined(span)
     } else {
       merged.push(span)
     }

@@ -1,1 +1,40 @@
-// Turns outlined shapes into a run of embroidery stitches.
+// Turns outlined shapes into a run of embroidery stitches. All lengths are in micrometers.
+
+import ./src/design { Fabric, Shape }
+import ./src/fill
+import ./src/machine { Command, Machine, is_in_hoop, is_safe }
+import ./src/needle { Needle }
+import ./src/patch { Patch }
+
+// Why a design was refused. Each case holds the index of the shape that's at fault.
+pub type Problem = outside_hoop(Size) | nothing_to_sew(Size)
+
+// Returns the commands that sew the shapes, starting from the middle of the hoop. Where shapes
+// overlap, the later one is on top.
+export fn plan(shapes: [Shape], fabric: Fabric, machine: Machine) -> List<Command> fails Problem {
+  claim if succeeds { is_safe(result, machine) }
+  claim if succeeds and result.last() is some(command) { command.action is not :stitch(_) }
+  claim (fails :outside_hoop(_)) == any shape in shapes {
+    any point in shape.outline { not is_in_hoop(point, machine) }
+  }
+
+  if shapes.find_where(shape => shape.outline.any(point => not machine.reaches(point)))
+      is some(index) {
+    fail :outside_hoop(index)
+  }
+
+  var patches = List<Patch>()
+  for index, shape in shapes {
+    pieces = patch.patches_of(shape, fabric, machine)
+    if pieces.is_empty() { fail :nothing_to_sew(index) }
+    patches.append(pieces)
+  }
+
+  var needle = Needle(machine)
+  for each_patch in patches {
+    needle.use_color(each_patch.color)
+    fill.sew(edit needle, each_patch)
+  }
+
+  needle.finish()
+}

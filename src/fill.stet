@@ -1,0 +1,86 @@
+// Sews the top stitching of a patch.
+
+import ./design { Texture }
+import ./machine { Purpose }
+import ./needle { Needle }
+import ./patch { Patch, Spot }
+import ./spans { Span }
+import ./strips
+
+pub fn sew(edit needle: Needle, patch: Patch) {
+  var at = Spot { row: 0, u: 0 }
+  for strip in strips.strips_of(patch, patch.rows.size - 1) {
+    at = Spot { row: strip.first_row, u: patch.rows[strip.first_row].sewn.start }
+    needle.jump_to(patch.point(at))
+    for link in strip.exits { at = sew_and_turn(edit needle, patch, at, link) }
+  }
+
+  sew_row(edit needle, patch, at, ends_from(patch.rows[at.row].sewn, at.u).1)
+}
+
+// Returns a row's nearer end, and then its farther one.
+fn ends_from(row: Span, u: Int) -> (Int, Int) {
+  if u <= row.middle() { (row.start, row.end) } else { (row.end, row.start) }
+}
+
+// Sews the row that the needle is on, and returns where it lands on the next.
+fn sew_and_turn(edit needle: Needle, patch: Patch, entry: Spot, exit: Size) -> Spot {
+  link = patch.links[exit]
+  (near, far) = ends_from(patch.rows[entry.row].sewn, entry.u)
+  turn = if near <= far { link.turn_at_end } else { link.turn_at_start }
+  (from, to) = if entry.row == link.lower {
+    (turn.on_lower, turn.on_upper)
+  } else {
+    (turn.on_upper, turn.on_lower)
+  }
+
+  sew_row(edit needle, patch, entry, from)
+  landing = Spot { row: link.other(entry.row), u: to }
+  needle.sew_to(patch.point(landing), :fill)
+  landing
+}
+
+// Sews a whole row, starting and ending anywhere on it. To get to either end, the needle travels
+// along a part of the row that it's about to cover.
+fn sew_row(edit needle: Needle, patch: Patch, entry: Spot, exit: Int) {
+  (near, far) = ends_from(patch.rows[entry.row].sewn, entry.u)
+  sew_along(edit needle, patch, entry.row, entry.u, near, :travel)
+  sew_along(edit needle, patch, entry.row, near, exit, :fill)
+  sew_along(edit needle, patch, entry.row, exit, far, :travel)
+  sew_along(edit needle, patch, entry.row, far, exit, :fill)
+}
+
+fn sew_along(edit needle: Needle, patch: Patch, row: Size, from: Int, to: Int, purpose: Purpose) {
+  offset = offset_of(patch.texture, patch.rows[row].v.floor_div(patch.spacing), patch.stitch_length)
+  for u in needle_holes(from, to, offset, patch.stitch_length) {
+    needle.sew_to(patch.point(Spot { row, u }), purpose)
+  }
+}
+
+// Holes are on a grid that's shared by the whole shape, so that no seam shows between strips. One
+// that would leave a very short stitch at either end is skipped.
+fn needle_holes(from: Int, to: Int, offset: Int, length: machine.StitchLength) -> List<Int> {
+  var holes = List<Int>()
+  if spans.between(from, to).inset(length / 5) is some(inner) {
+    var u = inner.start + (offset - inner.start).floor_mod(length)
+    while u <= inner.end {
+      holes.push(u)
+      u += length
+    }
+  }
+
+  if to < from { holes.reverse() }
+  holes.push(to)
+  holes
+}
+
+// Returns how far a line's needle holes are shifted.
+fn offset_of(texture: Texture, line: Int, length: Int) -> Int {
+  quarters = match texture {
+    :twill => line.floor_mod(4)
+    :brick => 2 * line.floor_mod(2)
+    :chevron => (line.floor_mod(12) - 6).abs()
+  }
+
+  quarters * length / 4
+}

@@ -1,6 +1,6 @@
 // Turns outlined shapes into a run of embroidery stitches. All lengths are in micrometers.
 
-import ./src/design { Fabric, Shape }
+import ./src/design { Cloth, Fabric, Shape }
 import ./src/fill
 import ./src/machine { Command, Machine, is_in_hoop, is_safe }
 import ./src/needle { Needle }
@@ -8,6 +8,16 @@ import ./src/patch { Patch }
 
 // Why a design was refused. Each case holds the index of the shape that's at fault.
 pub type Problem = outside_hoop(Size) | nothing_to_sew(Size)
+
+// Returns settings to start from. The more a cloth gives, the more allowance it needs.
+export fn fabric_for(cloth: Cloth) -> Fabric {
+  match cloth {
+    :canvas => Fabric { pull: 150 }
+    :felt => Fabric { pull: 200 }
+    :pique => Fabric { pull: 350 }
+    :fleece => Fabric { pull: 450 }
+  }
+}
 
 // Returns the commands that sew the shapes, starting from the middle of the hoop. Where shapes
 // overlap, the later one is on top.

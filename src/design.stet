@@ -29,3 +29,5 @@ pub data Fabric {
   // How far each end of a row goes past the outline, since the thread will pull it back in.
   pull: Allowance,
 }
+
+pub type Cloth = canvas | felt | pique | fleece

@@ -1,0 +1,68 @@
+// Sews a sample design on the simulated machine, and saves a picture of it.
+#include <stdio.h>
+#include <string.h>
+
+#include "samples.h"
+#include "simulator.h"
+
+static const char *const CLOTH_NAMES[] = {
+    [fillstitch_Cloth_canvas] = "canvas",
+    [fillstitch_Cloth_felt] = "felt",
+    [fillstitch_Cloth_pique] = "pique",
+    [fillstitch_Cloth_fleece] = "fleece",
+};
+
+static bool find_cloth(const char *name, fillstitch_Cloth *cloth) {
+  for (*cloth = 0; *cloth < sizeof CLOTH_NAMES / sizeof *CLOTH_NAMES; ++*cloth) {
+    if (strcmp(name, CLOTH_NAMES[*cloth]) == 0) return true;
+  }
+  return false;
+}
+
+static bool draw(fillstitch_CommandList commands, const char *path) {
+  Simulator simulator = simulator_new(SAMPLE_MACHINE);
+  const char *fault = simulator_run(&simulator, commands);
+  bool is_saved = !fault && simulator_save_png(&simulator, path);
+  if (fault) {
+    fprintf(stderr, "The machine stopped: %s\n", fault);
+  } else if (!is_saved) {
+    perror(path);
+  } else {
+    printf("%ld stitches, %ld jumps, %ld trims, %ld color changes\n", simulator.stitches, simulator.jumps,
+           simulator.trims, simulator.color_changes);
+  }
+  simulator_free(&simulator);
+  return is_saved;
+}
+
+static bool sew(Design design, fillstitch_Fabric fabric, const char *path) {
+  // The try form returns a status where the plain one would abort, as on a setting that's out of range.
+  fillstitch_Heap heap = {0};
+  fillstitch_ShapeSlice shapes = {design.shapes, design.count};
+  fillstitch_CommandListOrProblem plan;
+  bool is_sewn = false;
+  if (fillstitch_try_plan(&heap, shapes, &fabric, &SAMPLE_MACHINE, &plan) != fillstitch_RETURNED) {
+    fprintf(stderr, "The design can't be planned: %s\n", fillstitch_stopped());
+  } else if (plan.kind == fillstitch_CommandListOrProblem_ok) {
+    is_sewn = draw(plan.ok, path);
+  } else if (plan.failed.kind == fillstitch_Problem_outside_hoop) {
+    fprintf(stderr, "Shape %ld doesn't fit the hoop.\n", (long)plan.failed.outside_hoop + 1);
+  } else {
+    fprintf(stderr, "Shape %ld has nothing to sew.\n", (long)plan.failed.nothing_to_sew + 1);
+  }
+  fillstitch_free_heap(&heap);  // This frees the commands too.
+  return is_sewn;
+}
+
+int main(int argc, char **argv) {
+  fillstitch_Cloth cloth;
+  if (argc != 4 || (strcmp(argv[1], "badge") && strcmp(argv[1], "awkward")) || !find_cloth(argv[2], &cloth)) {
+    fputs("Usage: sew badge|awkward canvas|felt|pique|fleece PICTURE.png\n", stderr);
+    return 2;
+  }
+
+  Design design = strcmp(argv[1], "badge") == 0 ? sample_badge() : sample_awkward();
+  bool is_sewn = sew(design, fillstitch_fabric_for(cloth), argv[3]);
+  design_free(&design);
+  return is_sewn ? 0 : 1;
+}

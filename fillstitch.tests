@@ -1,3 +1,6 @@
+import ./src/design
+import ./src/machine { Point }
+import ./tests/cloth
 import ./src/drawing { box, ring, workshop }
 
 const firm = Fabric { pull: 200 }
@@ -34,4 +37,34 @@ test "a shape with no area is refused" {
     firm,
     workshop,
   ) fails :nothing_to_sew(1)
+}
+
+// A comb with teeth on both sides, and a hole in its back.
+fn comb(angle: Int, spacing: design.Spacing) -> Shape {
+  var holes: List<List<Point>> = [box(3_000, 5_000, 12_000, 7_000)]
+  for left in [2_000, 6_500, 11_000] {
+    holes.append([box(left, -1_000, left + 2_000, 3_500), box(left, 8_500, left + 2_000, 13_000)])
+  }
+
+  Shape { color: 1, outline: box(0, 0, 15_000, 12_000), holes, angle, spacing }
+}
+
+test "a branching shape is sewn with one thread, and its travel is hidden" {
+  run = plan([comb(each(0, 3, 45, 90, 160), 400)], firm, workshop)
+  expect cloth.count_trims(run) == 1 and run.any(command => command.action == :stitch(:travel))
+  expect cloth.find_showing(run, 400) is none
+}
+
+test "an open fill can't hide travel, so it's trimmed between strips" {
+  run = plan([comb(0, 1_000)], firm, workshop)
+  expect cloth.count_trims(run) == 8 and cloth.find_showing(run, 400) is none
+}
+
+test "the check for travel notices a thread that's on top, or that sticks out" {
+  run = plan([comb(0, 400)], firm, workshop)
+  expect cloth.find_showing(run, 390) is not none
+
+  last = run.find_last_where(command => command.action == :stitch(:fill)) else panic("it's filled")
+  on_top = Command { action: :stitch(:travel), at: Point { x: 14_000, y: 9_000 } }
+  expect cloth.find_showing(run[..=last] + [on_top], 400) is not none
 }

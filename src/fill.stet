@@ -6,16 +6,45 @@ import ./needle { Needle }
 import ./patch { Patch, Spot }
 import ./spans { Span }
 import ./strips
+import ./travel
 
 pub fn sew(edit needle: Needle, patch: Patch) {
-  var at = Spot { row: 0, u: 0 }
-  for strip in strips.strips_of(patch, patch.rows.size - 1) {
-    at = Spot { row: strip.first_row, u: patch.rows[strip.first_row].sewn.start }
-    needle.jump_to(patch.point(at))
-    for link in strip.exits { at = sew_and_turn(edit needle, patch, at, link) }
+  var is_sewn = List.filled(patch.rows.size, false), landing: Spot? = none
+  order = strips.strips_of(patch, patch.rows.size - 1)
+  for index, strip in order {
+    var at = go_to_row(edit needle, patch, is_sewn, landing, strip.first_row)
+
+    // If the last turn can't lead on to hidden travel, the strip ends without it.
+    is_final = index == order.size - 1
+    leads_on =
+      not is_final and strip.exits.last() is some(link) and patch.links[link].lane is not none
+    turns = if is_final or leads_on { strip.exits.size } else { strip.exits.size - 1 }
+    for link in strip.exits[..turns] {
+      is_sewn[at.row] = true
+      at = sew_and_turn(edit needle, patch, at, link)
+    }
+
+    landing = if leads_on { at } else { none }
+    if not leads_on {
+      is_sewn[at.row] = true
+      sew_row(edit needle, patch, at, ends_from(patch.rows[at.row].sewn, at.u).1)
+    }
+  }
+}
+
+// Takes the needle to an end of the row, by hidden travel if it can.
+fn go_to_row(edit needle: Needle, patch: Patch, is_sewn: [Bool], from: Spot?, row: Size) -> Spot {
+  sewn = patch.rows[row].sewn
+  if from is some(start)
+      and travel.find(patch, is_sewn, start, spot => {
+        if spot.row == row { ends_from(sewn, spot.u).0 } else { none }
+      }) is some(route) {
+    travel.follow(edit needle, patch, route, :travel)
+    return route.to
   }
 
-  sew_row(edit needle, patch, at, ends_from(patch.rows[at.row].sewn, at.u).1)
+  needle.jump_to(patch.point(Spot { row, u: sewn.start }))
+  Spot { row, u: sewn.start }
 }
 
 // Returns a row's nearer end, and then its farther one.

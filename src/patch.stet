@@ -5,8 +5,8 @@ import graph { UnionFind }
 import ./design { Fabric, Shape, Texture }
 import ./frame { Frame, Place }
 import ./lines { Line }
-import ./machine { Machine, Point, StitchLength }
-import ./spans { Span }
+import ./machine { Machine, Point, StitchLength, ThreadWidth }
+import ./spans { Side, Span }
 
 pub data Row {
   v: Int,
@@ -15,7 +15,7 @@ pub data Row {
   // The part that's sewn, which is longer by the allowance for pull.
   sewn: Span,
   links: List<Size> = [],
-}
+} where sewn.start <= drawn.start and drawn.end <= sewn.end
 
 // The two ends of the stitch that turns from one row to the next.
 pub data Turn { on_lower: Int, on_upper: Int }
@@ -25,6 +25,8 @@ pub data Link {
   upper: Size,
   // Where the shape runs from one row to the other.
   door: Span,
+  // Where a thread can cross and be covered by the two rows.
+  lane: Span?,
   turn_at_start: Turn,
   turn_at_end: Turn,
 }
@@ -105,30 +107,40 @@ fn widest_way(line: Line, window: Span) -> Span? {
 // Adds the allowance for pull. Narrow places get a thread's width too, since a shorter stitch would
 // fall into its own needle hole.
 fn widen(edit rows: [Row], gates: [Gate], fabric: Fabric, frame: Frame, machine: Machine) {
-  var wanted = rows.map(row => {
-    row.drawn.grown_to(max(row.drawn.length() + 2 * fabric.pull, machine.thread_width))
-  })
-
+  rooms = List.filled_by(rows.size, index => room_for(rows, index, frame, machine))
+  neck_width = machine.thread_width.round_up(2)
+  var wanted = rows.map(row => row.drawn.outset(fabric.pull).grown_to(neck_width))
   for gate in gates {
-    neck = gate.door.grown_to(machine.thread_width.round_up(2))
+    // The neck is moved along if there's only room for it on one side of the door.
+    middles = rooms[gate.lower].overlap(rooms[gate.upper])?.inset(neck_width / 2) else continue
+    middle = middles.nearest(gate.door.middle())
+    neck = spans.between(middle, middle).outset(neck_width / 2)
     for row in [gate.lower, gate.upper] { wanted[row] = wanted[row].joined(neck) }
   }
 
-  opening = lines.min_opening(machine)
   for i in 0..rows.size {
-    (v, drawn) = (rows[i].v, rows[i].drawn)
-    var start = wanted[i].start, end = wanted[i].end
-    if rows.get(i - 1) is some(left) and left.v == v {
-      start = max(start, drawn.start - share_of_gap(drawn.start - left.drawn.end, opening))
-    }
-
-    if rows.get(i + 1) is some(right) and right.v == v {
-      end = min(end, drawn.end + share_of_gap(right.drawn.start - drawn.end, opening))
-    }
-
-    reach = frame.reach(v, machine) else panic("rows are laid in the hoop")
-    rows[i].sewn = Span { start: max(start, reach.start), end: min(end, reach.end) }
+    rows[i].sewn = wanted[i].overlap(rooms[i]) else panic("both hold the drawn row")
   }
+}
+
+// Returns the most that a row can be widened to, given the hoop and the gaps beside it.
+fn room_for(rows: [Row], index: Size, frame: Frame, machine: Machine) -> Span {
+  drawn = rows[index].drawn
+  reach = frame.reach(rows[index].v, machine) else panic("rows are laid in the hoop")
+  opening = lines.min_opening(machine)
+  before = gap_beside(rows, index, :start, row => row.drawn)
+  after = gap_beside(rows, index, :end, row => row.drawn)
+  Span {
+    start: before.map(gap => drawn.start - share_of_gap(gap, opening)) else reach.start,
+    end: after.map(gap => drawn.end + share_of_gap(gap, opening)) else reach.end,
+  }
+}
+
+// Returns the distance to the next row on the same line, if there is one.
+fn gap_beside(rows: [Row], index: Size, side: Side, span_of: fn(Row) -> Span) -> Size? {
+  left = if side is :start { index - 1 } else { index }
+  (before, after) = (try rows.get(left), try rows.get(left + 1))
+  if before.v == after.v { span_of(after).start - span_of(before).end } else { none }
 }
 
 // Returns how far the row on each side of a gap may be widened into it.
@@ -143,39 +155,64 @@ fn share_of_gap(gap: Size, opening: Size) -> Size {
   min(gap / 4, max(gap - opening, 0) / 2)
 }
 
-fn link_through(gate: Gate, rows: [Row], thread_width: Int) -> Link {
-  (lower, upper) = (rows[gate.lower], rows[gate.upper])
+fn link_through(gate: Gate, rows: [Row], thread_width: ThreadWidth) -> Link {
   Link {
     lower: gate.lower,
     upper: gate.upper,
     door: gate.door,
-    turn_at_start: turn_at(span => span.start, gate, lower, upper, thread_width),
-    turn_at_end: turn_at(span => span.end, gate, lower, upper, thread_width),
+    lane: lane_between(rows[gate.lower], rows[gate.upper], thread_width),
+    turn_at_start: turn_at(:start, gate, rows, thread_width),
+    turn_at_end: turn_at(:end, gate, rows, thread_width),
   }
+}
+
+fn lane_between(lower: Row, upper: Row, thread_width: ThreadWidth) -> Span? {
+  // The two rows leave no cloth between them, and each reaches past the whole of a crossing thread.
+  claim if result is some(lane) {
+    upper.v - lower.v <= thread_width and every row in [lower, upper] {
+      2 * (lane.start - row.sewn.start) >= thread_width
+        and 2 * (row.sewn.end - lane.end) >= thread_width
+    }
+  }
+
+  if upper.v - lower.v > thread_width { return none }
+
+  // Pull takes the allowance back, so that's only relied on where the shape itself is too narrow.
+  radius = thread_width.ceil_div(2)
+  drawn = try lower.drawn.overlap(upper.drawn)
+  drawn.inset(radius) else (try lower.sewn.overlap(upper.sewn)).inset(radius)
+}
+
+// A turn joins the ends of the two rows if it can, and otherwise goes straight across.
+fn turn_at(side: Side, gate: Gate, rows: [Row], thread_width: Int) -> Turn {
+  (lower, upper) = (rows[gate.lower], rows[gate.upper])
+  drawn = lower.drawn.overlap(upper.drawn) else panic("linked rows overlap")
+  if (drawn.at(side) - gate.door.at(side)).abs() > thread_width {
+    // There's a hole between the rows, so the turn is made before it, and clear of it.
+    u = gate.door.core(thread_width).at(side)
+    return Turn { on_lower: u, on_upper: u }
+  }
+
+  if can_join_ends(side, gate, rows, thread_width) {
+    return Turn { on_lower: lower.sewn.at(side), on_upper: upper.sewn.at(side) }
+  }
+
+  sewn = lower.sewn.overlap(upper.sewn) else panic("linked rows overlap")
+  Turn { on_lower: sewn.at(side), on_upper: sewn.at(side) }
 }
 
 // A turn that's any shallower would look like a stray row.
 const max_turn_slope = 3
 
-// A turn joins the ends of the two rows if that follows the shape's edge. Otherwise it would cut a
-// corner, so it goes straight across at the side of the door.
-fn turn_at(side: fn(Span) -> Int, gate: Gate, lower: Row, upper: Row, thread_width: Int) -> Turn {
-  drawn = lower.drawn.overlap(upper.drawn) else panic("linked rows overlap")
-  if (side(drawn) - side(gate.door)).abs() > thread_width {
-    return Turn { on_lower: side(gate.door), on_upper: side(gate.door) }
-  }
-
-  chord = spans.between(side(lower.drawn), side(upper.drawn))
-  follows_edge = chord.length() <= max_turn_slope * (upper.v - lower.v)
-    and gate.seam.any(
-      span => (span.nearest(chord.middle()) - chord.middle()).abs() <= thread_width / 2
-    )
-  if follows_edge {
-    return Turn { on_lower: side(lower.sewn), on_upper: side(upper.sewn) }
-  }
-
-  sewn = lower.sewn.overlap(upper.sewn) else panic("linked rows overlap")
-  Turn { on_lower: side(sewn), on_upper: side(sewn) }
+// The stitch has to follow the shape's edge, without cutting a corner or closing a slanted slit.
+fn can_join_ends(side: Side, gate: Gate, rows: [Row], thread_width: Int) -> Bool {
+  chord = spans.between(rows[gate.lower].drawn.at(side), rows[gate.upper].drawn.at(side))
+  rise = rows[gate.upper].v - rows[gate.lower].v
+  steepness = F64(rise) / F64(rise).hypot(F64(chord.length()))
+  gaps = [gate.lower, gate.upper].filter_map(row => gap_beside(rows, row, side, each => each.sewn))
+  chord.length() <= max_turn_slope * rise
+    and gate.seam.any(span => span.distance_to(chord.middle()) <= thread_width / 2)
+    and gaps.all(gap => F64(gap) * steepness >= 1.5 * F64(thread_width))
 }
 
 // Deals rows and links out to copies of `empty`, one for each connected piece.

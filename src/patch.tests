@@ -49,5 +49,5 @@ test "rows that are far apart aren't linked through a hole between them" {
   holes = [box(1_000, 1_500, 9_500, 2_500)]
   shape = Shape { color: 0, outline: box(0, 0, 9_000, 4_000), holes, spacing: 2_000 }
   link = patches_of(shape, Fabric { pull: 0 }, workshop)[0].links[0]
-  expect link.turn_at_end == Turn { on_lower: 1_000, on_upper: 1_000 }
+  expect link.turn_at_end == Turn { on_lower: 600, on_upper: 600 }
 }

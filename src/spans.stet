@@ -2,15 +2,23 @@
 
 pub data Span { start: Int, end: Int } where start <= end
 
+pub type Side = start | end
+
 pub fn between(a: Int, b: Int) -> Span { Span { start: min(a, b), end: max(a, b) } }
 
 pub fn Span.length(self) -> Int { @end - @start }
 
 pub fn Span.middle(self) -> Int { @start + @length() / 2 }
 
+pub fn Span.at(self, side: Side) -> Int {
+  if side is :start { @start } else { @end }
+}
+
 pub fn Span.has(self, position: Int) -> Bool { @start <= position <= @end }
 
 pub fn Span.nearest(self, position: Int) -> Int { position.clamp(@start, @end) }
+
+pub fn Span.distance_to(self, position: Int) -> Int { (@nearest(position) - position).abs() }
 
 // Spans that only touch have an overlap of no length.
 pub fn Span.overlap(self, other: Span) -> Span? {
@@ -29,11 +37,15 @@ pub fn Span.inset(self, margin: Int) -> Span? {
   if @length() < 2 * margin { none } else { Span { start: @start + margin, end: @end - margin } }
 }
 
-// Lengthens a span about its middle, if it's shorter than `length`.
-pub fn Span.grown_to(self, length: Int) -> Span {
-  margin = max(length - @length(), 0).ceil_div(2)
+// Like `inset`, but leaves the middle if there isn't room.
+pub fn Span.core(self, margin: Int) -> Span { @inset(margin) else between(@middle(), @middle()) }
+
+pub fn Span.outset(self, margin: Size) -> Span {
   Span { start: @start - margin, end: @end + margin }
 }
+
+// Lengthens a span about its middle, if it's shorter than `length`.
+pub fn Span.grown_to(self, length: Int) -> Span { @outset(max(length - @length(), 0).ceil_div(2)) }
 
 // Accepts spans in any order.
 pub fn union(take spans: List<Span>) -> List<Span> {

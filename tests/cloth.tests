@@ -1,0 +1,99 @@
+// A plain model of the sewn cloth. It sees only the outlines and the commands, and uses none of the
+// planner's geometry.
+
+import /src/design { Shape }
+import /src/machine { Command, Point, Purpose }
+
+pub data Dot { x: F64, y: F64 }
+pub data Thread { from: Dot, to: Dot, purpose: Purpose }
+
+// Needle holes are rounded to whole micrometers, at both ends of both threads that are compared.
+pub const rounding = 3.0
+
+pub fn dot(point: Point) -> Dot { Dot { x: F64(point.x), y: F64(point.y) } }
+
+// Returns the thread that lies on the cloth, in the order that it was sewn.
+pub fn threads_of(run: [Command]) -> List<Thread> {
+  var threads = List<Thread>()
+  for i in 1..run.size {
+    if run[i].action is :stitch(purpose) and run[i - 1].action is :stitch(_) {
+      threads.push(Thread { from: dot(run[i - 1].at), to: dot(run[i].at), purpose })
+    }
+  }
+
+  threads
+}
+
+pub fn count_trims(run: [Command]) -> Int { run.count(command => command.action is :trim) }
+
+pub fn Thread.length(self) -> F64 { (@to.x - @from.x).hypot(@to.y - @from.y) }
+
+pub fn Thread.is_near(self, spot: Dot, distance: F64) -> Bool {
+  (dx, dy, px, py) = (@to.x - @from.x, @to.y - @from.y, spot.x - @from.x, spot.y - @from.y)
+  along = ((px * dx + py * dy) / max(dx * dx + dy * dy, 1.0)).clamp(0.0, 1.0)
+  (off_x, off_y) = (px - along * dx, py - along * dy)
+  off_x * off_x + off_y * off_y <= distance * distance
+}
+
+// Returns points along a line that's `offset` to one side of the thread's middle.
+pub fn Thread.dots(self, offset: F64 = 0.0) -> List<Dot> {
+  (dx, dy, length) = (@to.x - @from.x, @to.y - @from.y, max(@length(), 1.0))
+  steps = (length / 150.0).to_int_clamped() + 2
+  List.filled_by(steps + 1, step => Dot {
+    x: @from.x + dx * F64(step) / F64(steps) - dy * offset / length,
+    y: @from.y + dy * F64(step) / F64(steps) + dx * offset / length,
+  })
+}
+
+// Returns the threads that could be within `distance` of this one.
+pub fn Thread.neighbors(self, threads: [Thread], distance: F64) -> List<Thread> {
+  middle = Dot { x: (@from.x + @to.x) / 2.0, y: (@from.y + @to.y) / 2.0 }
+  reach = @length() / 2.0 + distance
+  threads.filter(other => other.is_near(middle, reach))
+}
+
+pub fn edges_of(ring: [Point]) -> List<Thread> {
+  List.filled_by(ring.size, i => {
+    Thread { from: dot(ring[i]), to: dot(ring[(i + 1) % ring.size]), purpose: :fill }
+  })
+}
+
+pub fn winds_around(ring: [Point], spot: Dot) -> Bool {
+  var turns = 0
+  for i in 0..ring.size {
+    (a, b) = (dot(ring[i]), dot(ring[(i + 1) % ring.size]))
+    side = (b.x - a.x) * (spot.y - a.y) - (b.y - a.y) * (spot.x - a.x)
+    if a.y <= spot.y < b.y and side > 0.0 { turns += 1 }
+    if b.y <= spot.y < a.y and side < 0.0 { turns -= 1 }
+  }
+
+  turns != 0
+}
+
+pub fn is_inside(shape: Shape, spot: Dot) -> Bool {
+  winds_around(shape.outline, spot) and not shape.holes.any(hole => winds_around(hole, spot))
+}
+
+// Returns points that are just inside the shape's edges, where a fill is likeliest to fall short.
+pub fn edge_dots(shape: Shape) -> List<Dot> {
+  edges = ([shape.outline] + shape.holes).flat_map(ring => edges_of(ring))
+  beside = edges.flat_map(edge => edge.dots(-0.37) + edge.dots(0.37))
+
+  // Right on another edge, it's a toss-up what's inside.
+  beside.filter(spot => is_inside(shape, spot) and not edges.any(edge => edge.is_near(spot, 0.01)))
+}
+
+// Returns a point where some of the width of a travel or underlay thread has no fill over it.
+pub fn find_showing(run: [Command], thread_width: Int) -> Dot? {
+  threads = threads_of(run)
+  radius = F64(thread_width) / 2.0
+  for i, thread in threads {
+    if thread.purpose is :fill | :lock { continue }
+    later = thread.neighbors(threads[i + 1..], 3.0 * radius).filter(other => other.purpose is :fill)
+    for spot in [-radius, 0.0, radius].flat_map(offset => thread.dots(offset)) {
+      if not later.any(other => other.is_near(spot, radius + rounding)) { return spot }
+    }
+  }
+
+  none
+}

@@ -1,0 +1,137 @@
+// Tries the rules in NOTES.md on random designs, whose outlines cross themselves and each other.
+
+import random { Rng }
+
+import ./cloth { Dot, rounding }
+import /fillstitch { plan }
+import /src/design { Fabric, Shape, Texture }
+import /src/drawing { box, ring, workshop }
+import /src/machine { Command, Machine, Point }
+
+type Job { shapes: List<Shape>, fabric: Fabric, machine: Machine }
+
+fn pick(edit rng: Rng, choices: [Int]) -> Int { choices[rng.below(choices.size)] }
+
+// A coarse grid makes corners and edges coincide, and puts them on the hoop's edge.
+fn random_ring(edit rng: Rng, size: Int) -> List<Point> {
+  grid = pick(edit rng, [1, 1, 200, size / 4])
+  (left, bottom) = (rng.below(12_001 - size) - 6_000, rng.below(12_001 - size) - 6_000)
+  var corners = List<Point>()
+  for _ in 0..3 + rng.below(7) {
+    (x, y) = (rng.below(size / grid + 1) * grid, rng.below(size / grid + 1) * grid)
+    corners.push(Point { x: left + x, y: bottom + y })
+  }
+
+  corners
+}
+
+fn random_shape(edit rng: Rng) -> Shape {
+  outline = random_ring(edit rng, pick(edit rng, [12_000, 12_000, 6_000, 1_000]))
+  var holes = List<List<Point>>()
+  for _ in 0..rng.below(4) {
+    holes.push(random_ring(edit rng, pick(edit rng, [8_000, 4_000, 600])))
+  }
+
+  Shape {
+    color: u32(pick(edit rng, [1, 1, 2])),
+    outline,
+    holes,
+    angle: if rng.below(3) == 0 { 45 * rng.below(8) } else { rng.below(720) - 360 },
+    spacing: pick(edit rng, [251, 400, 400, 401, 1_200]),
+    stitch_length: pick(edit rng, [1_000, 3_500, 20_000]),
+    texture: Texture.all[rng.below(Texture.all.size)],
+  }
+}
+
+// Each shape has something to sew.
+fn random_job(edit rng: Rng, shape_count: Int) -> Job {
+  fabric = Fabric { pull: pick(edit rng, [0, 150, 450]) }
+  machine = Machine {
+    hoop_width: 12_000,
+    hoop_height: pick(edit rng, [12_001, 30_000]),
+    max_stitch: pick(edit rng, [1_000, 4_000, 12_100]),
+    thread_width: pick(edit rng, [400, 400, 451]),
+  }
+
+  var shapes = List<Shape>()
+  while shapes.size < shape_count {
+    shape = random_shape(edit rng)
+    if cloth.edge_dots(shape).size > 20 { shapes.push(shape) }
+  }
+
+  Job { shapes, fabric, machine }
+}
+
+fn Job.run(self) -> List<Command> { plan(@shapes, @fabric, @machine) }
+
+test "travel and underlay never show" (seed: u32) {
+  var rng = random.new(seed)
+  job = random_job(edit rng, 1 + rng.below(3))
+  expect cloth.find_showing(job.run(), job.machine.thread_width) == none
+}
+
+test "every tip has a row within one spacing of it" (seed: u32) {
+  var rng = random.new(seed)
+  job = random_job(edit rng, 1)
+  shape = job.shapes[0]
+  fill = cloth.threads_of(job.run()).filter(thread => thread.purpose is :fill)
+
+  // A thin hole is enlarged, which can take one more row from beside it.
+  (spacing, width) = (F64(shape.spacing), F64(job.machine.thread_width))
+  thin_edges = shape.holes.map(hole => cloth.edges_of(hole)).filter(edges => {
+    double_area = edges.sum(edge => edge.from.x * edge.to.y - edge.from.y * edge.to.x).abs()
+    double_area < 1.5 * width * edges.sum(edge => edge.length())
+  })
+
+  for spot in cloth.edge_dots(shape) {
+    is_beside =
+      thin_edges.any(edges => { edges.any(edge => edge.is_near(spot, spacing + 1.5 * width)) })
+
+    limit = if is_beside { 2.0 * spacing + 1.5 * width } else { spacing }
+    expect fill.any(thread => thread.is_near(spot, limit + rounding))
+  }
+}
+
+test "no thread strays into a hole or off the shape, beyond its allowance" (seed: u32) {
+  var rng = random.new(seed)
+  job = random_job(edit rng, 1)
+  shape = job.shapes[0]
+  edges = ([shape.outline] + shape.holes).flat_map(each_ring => cloth.edges_of(each_ring))
+  for thread in cloth.threads_of(job.run()) {
+    for spot in thread.dots() {
+      // A tip goes to the nearer row, unless that's out of the needle's reach.
+      (along, spacing) = (F64(job.fabric.pull + job.machine.thread_width), F64(shape.spacing))
+      is_by_hoop = spot.x.abs() + along + spacing > F64(job.machine.hoop_width / 2)
+        or spot.y.abs() + along + spacing > F64(job.machine.hoop_height / 2)
+
+      allowance = along + rounding + if is_by_hoop { spacing } else { spacing / 2.0 }
+      expect cloth.is_inside(shape, spot) or edges.any(edge => edge.is_near(spot, allowance))
+    }
+  }
+}
+
+test "a pinhole or a slit leaves bare cloth, however it lies across the rows" {
+  set_time_limit(120s)
+  hole = each(box(-50, 80, 50, 180), box(-2_500, 80, 2_500, 180), box(-2_500, -250, 2_500, 500))
+  spacing = each(300, 400, 900)
+  for angle in 0..180 by 7 {
+    shape = Shape {
+      color: 1,
+      outline: box(-4_000, -3_000, 4_000, 3_000),
+      holes: [hole],
+      angle,
+      spacing,
+    }
+
+    threads = cloth.threads_of(plan([shape], Fabric { pull: 450 }, workshop))
+    middle = cloth.Thread {
+      from: Dot { x: F64(hole[0].x), y: 130.0 },
+      to: Dot { x: F64(hole[1].x), y: 130.0 },
+      purpose: :fill,
+    }
+
+    dots = [-45.0, 0.0, 45.0].flat_map(offset => middle.dots(offset))
+    bare = dots.count(spot => not threads.any(thread => thread.is_near(spot, 200.0)))
+    expect bare * 3 >= dots.size
+  }
+}

@@ -1,21 +1,22 @@
 // Turns outlined shapes into a run of embroidery stitches. All lengths are in micrometers.
 
-import ./src/design { Cloth, Fabric, Shape }
+import ./src/design { Cloth, Fabric, Shape, Underlay }
 import ./src/fill
 import ./src/machine { Command, Machine, is_in_hoop, is_safe }
 import ./src/needle { Needle }
-import ./src/patch { Patch }
+import ./src/patch { Patch, Spot }
+import ./src/underlay
 
 // Why a design was refused. Each case holds the index of the shape that's at fault.
 pub type Problem = outside_hoop(Size) | nothing_to_sew(Size)
 
-// Returns settings to start from. The more a cloth gives, the more allowance it needs.
+// Returns settings to start from. The more a cloth gives, the more allowance and underlay it needs.
 export fn fabric_for(cloth: Cloth) -> Fabric {
   match cloth {
-    :canvas => Fabric { pull: 150 }
-    :felt => Fabric { pull: 200 }
-    :pique => Fabric { pull: 350 }
-    :fleece => Fabric { pull: 450 }
+    :canvas => Fabric { pull: 150, underlay: Underlay { spacing: 3_000, inset: 400 } }
+    :felt => Fabric { pull: 200, underlay: Underlay { spacing: 2_500, inset: 400 } }
+    :pique => Fabric { pull: 350, underlay: Underlay { spacing: 2_000, inset: 500 } }
+    :fleece => Fabric { pull: 450, underlay: Underlay { spacing: 1_500, inset: 600 } }
   }
 }
 
@@ -43,7 +44,12 @@ export fn plan(shapes: [Shape], fabric: Fabric, machine: Machine) -> List<Comman
   var needle = Needle(machine)
   for each_patch in patches {
     needle.use_color(each_patch.color)
-    fill.sew(edit needle, each_patch)
+    var at: Spot? = none
+    if fabric.underlay is some(settings) {
+      at = underlay.sew(edit needle, each_patch, settings, at)
+    }
+
+    fill.sew(edit needle, each_patch, at)
   }
 
   needle.finish()

@@ -50,7 +50,7 @@ fn comb(angle: Int, spacing: design.Spacing) -> Shape {
 }
 
 test "a branching shape is sewn with one thread, and its travel is hidden" {
-  run = plan([comb(each(0, 3, 45, 90, 160), 400)], firm, workshop)
+  run = plan([comb(each(0, 3, 45, 90, 160), 400)], each(firm, fabric_for(:pique)), workshop)
   expect cloth.count_trims(run) == 1 and run.any(command => command.action == :stitch(:travel))
   expect cloth.find_showing(run, 400) is none
 }
@@ -67,4 +67,14 @@ test "the check for travel notices a thread that's on top, or that sticks out" {
   last = run.find_last_where(command => command.action == :stitch(:fill)) else panic("it's filled")
   on_top = Command { action: :stitch(:travel), at: Point { x: 14_000, y: 9_000 } }
   expect cloth.find_showing(run[..=last] + [on_top], 400) is not none
+}
+
+test "underlay is sewn before any of the fill, but not under an open one" {
+  fabric = fabric_for(each(Cloth.all))
+  run = plan([comb(30, 400)], fabric, workshop)
+  last_underlay = run.find_last_where(command => command.action == :stitch(:underlay))
+  expect last_underlay is some(last)
+    and run[..last].all(command => command.action != :stitch(:fill))
+  expect plan([comb(30, 500)], fabric, workshop)
+    .all(command => command.action != :stitch(:underlay))
 }

@@ -25,9 +25,18 @@ pub data Shape {
   texture: Texture = :twill,
 }
 
+// Sparse stitching that holds the cloth still beneath a fill.
+pub data Underlay {
+  // The distance between its lines, which run across the fill's rows.
+  spacing: Spacing,
+  // How far it stays from the shape's edges.
+  inset: Allowance,
+}
+
 pub data Fabric {
   // How far each end of a row goes past the outline, since the thread will pull it back in.
   pull: Allowance,
+  underlay: Underlay? = none,
 }
 
 pub type Cloth = canvas | felt | pique | fleece

@@ -8,8 +8,9 @@ import ./spans { Span }
 import ./strips
 import ./travel
 
-pub fn sew(edit needle: Needle, patch: Patch) {
-  var is_sewn = List.filled(patch.rows.size, false), landing: Spot? = none
+// `start` is where the needle is, if its thread is already on the patch.
+pub fn sew(edit needle: Needle, patch: Patch, start: Spot?) {
+  var is_sewn = List.filled(patch.rows.size, false), landing = start
   order = strips.strips_of(patch, patch.rows.size - 1)
   for index, strip in order {
     var at = go_to_row(edit needle, patch, is_sewn, landing, strip.first_row)

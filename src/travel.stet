@@ -13,6 +13,10 @@ pub data Crossing { link: Size, u: Int }
 
 pub data Route { from: Spot, crossings: List<Crossing>, to: Spot }
 
+pub fn Route.reversed(self) -> Route {
+  Route { from: @to, crossings: @crossings.reversed(), to: @from }
+}
+
 // Hidden stitches are short, so that they don't loop up between the rows.
 const max_length = 2_500
 

@@ -4,7 +4,7 @@ import random { Rng }
 
 import ./cloth { Dot, rounding }
 import /fillstitch { plan }
-import /src/design { Fabric, Shape, Texture }
+import /src/design { Fabric, Shape, Texture, Underlay }
 import /src/drawing { box, ring, workshop }
 import /src/machine { Command, Machine, Point }
 
@@ -45,7 +45,12 @@ fn random_shape(edit rng: Rng) -> Shape {
 
 // Each shape has something to sew.
 fn random_job(edit rng: Rng, shape_count: Int) -> Job {
-  fabric = Fabric { pull: pick(edit rng, [0, 150, 450]) }
+  underlay = Underlay { spacing: pick(edit rng, [700, 2_000]), inset: pick(edit rng, [0, 400]) }
+  fabric = Fabric {
+    pull: pick(edit rng, [0, 150, 450]),
+    underlay: if rng.below(4) > 0 { underlay } else { none },
+  }
+
   machine = Machine {
     hoop_width: 12_000,
     hoop_height: pick(edit rng, [12_001, 30_000]),

@@ -2,6 +2,7 @@
 
 import ./src/design { Cloth, Fabric, Shape, Underlay }
 import ./src/fill
+import ./src/layers
 import ./src/machine { Command, Machine, is_in_hoop, is_safe }
 import ./src/needle { Needle }
 import ./src/patch { Patch, Spot }
@@ -42,7 +43,10 @@ export fn plan(shapes: [Shape], fabric: Fabric, machine: Machine) -> List<Comman
   }
 
   var needle = Needle(machine)
-  for each_patch in patches {
+  for index in layers.sewing_order(
+    patches.map(each => layers.layer_of(each, machine.thread_width))
+  ) {
+    each_patch = patches[index]
     needle.use_color(each_patch.color)
     var at: Spot? = none
     if fabric.underlay is some(settings) {

@@ -78,3 +78,14 @@ test "underlay is sewn before any of the fill, but not under an open one" {
   expect plan([comb(30, 500)], fabric, workshop)
     .all(command => command.action != :stitch(:underlay))
 }
+
+fn colors_of(run: [Command]) -> List<u32> {
+  run.filter_map(command => if command.action is :change_color(color) { color } else { none })
+}
+
+test "shapes of one color are sewn together, unless another lies between them" {
+  expect colors_of(plan([square(1, 0), square(2, 6_000), square(1, 12_000)], firm, workshop))
+    == [1, 2]
+  expect colors_of(plan([square(1, 0), square(2, 6_000), square(1, 10_300)], firm, workshop))
+    == [1, 2, 1]
+}

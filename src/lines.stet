@@ -58,8 +58,7 @@ pub fn lay(shape: Shape, frame: Frame, machine: Machine) -> List<Line> {
 }
 
 fn extent_across(ring: [Point], frame: Frame) -> Span? {
-  levels = ring.map(point => rounded(frame.turn(point).1))
-  spans.between(try levels.min(), try levels.max())
+  spans.around(ring.map(point => rounded(frame.turn(point).1)))
 }
 
 // The lines are centered, so that both sides of a symmetrical shape come out alike. There's a spare

@@ -6,6 +6,9 @@ pub type Side = start | end
 
 pub fn between(a: Int, b: Int) -> Span { Span { start: min(a, b), end: max(a, b) } }
 
+// Returns the shortest span that holds all the positions.
+pub fn around(positions: [Int]) -> Span? { between(try positions.min(), try positions.max()) }
+
 pub fn Span.length(self) -> Int { @end - @start }
 
 pub fn Span.middle(self) -> Int { @start + @length() / 2 }

@@ -1,0 +1,105 @@
+// Orders patches to save color changes, without changing which one is on top anywhere.
+
+import ./machine { Point }
+import ./patch { Patch, Spot }
+import ./spans { Span }
+
+// An upright rectangle that holds all of a patch's thread.
+pub data Bounds { x: Span, y: Span }
+
+pub fn Bounds.meets(self, other: Bounds) -> Bool {
+  @x.start <= other.x.end
+    and other.x.start <= @x.end
+    and @y.start <= other.y.end
+    and other.y.start <= @y.end
+}
+
+pub data Layer { color: u32, bounds: Bounds }
+
+pub fn layer_of(patch: Patch, thread_width: Size) -> Layer {
+  var ends = List<Point>()
+  for index, row in patch.rows {
+    for u in [row.sewn.start, row.sewn.end] { ends.push(patch.point(Spot { row: index, u })) }
+  }
+
+  radius = thread_width.ceil_div(2)
+  (x, y) = (extent_of(ends.map(end => Int(end.x))), extent_of(ends.map(end => Int(end.y))))
+  Layer { color: patch.color, bounds: Bounds { x: x.outset(radius), y: y.outset(radius) } }
+}
+
+fn extent_of(values: [Int]) -> Span { spans.around(values) else panic("a patch has a row") }
+
+// Returns the layers' indexes. Each round takes the first layer that's left, and every later one of
+// its color that's clear of those it would overtake.
+pub fn sewing_order(layers: [Layer]) -> List<Size> {
+  // Every layer is sewn once.
+  claim result.size == layers.size
+  claim every index in 0..layers.size { result.has(index) }
+
+  // A layer only goes ahead of an earlier one if the two are apart.
+  claim is_in_order(layers, result)
+
+  var order = List<Size>(), left: List<Size> = List.filled_by(layers.size, index => index)
+  while left.first() is some(first) {
+    invariant order.size + left.size == layers.size
+    invariant every index in 0..layers.size { order.has(index) or left.has(index) }
+    invariant is_in_order(layers, order)
+      and all_precede(layers, order, left)
+      and is_rising(layers, left)
+
+    color = layers[first].color
+    var passed = List<Size>()
+    for at, index in left {
+      invariant order.size + passed.size + left.size - at == layers.size
+      invariant every each in 0..layers.size {
+        order.has(each) or passed.has(each) or left[at..].has(each)
+      }
+
+      invariant is_in_order(layers, order) and is_rising(layers, passed)
+      invariant all_precede(layers, order, passed) and all_precede(layers, order, left[at..])
+      invariant every other in passed {
+        every i in at..left.size { other < left[i] }
+      }
+
+      layer = layers[index]
+      if layer.color == color
+          and not passed.any(other => layers[other].bounds.meets(layer.bounds)) {
+        order.push(index)
+      } else {
+        passed.push(index)
+      }
+    }
+
+    left = passed
+  }
+
+  order
+}
+
+spec fn is_in_order(layers: [Layer], order: [Size]) -> Bool {
+  every later in 0..order.size {
+    every sooner in 0..later { may_precede(layers, order[sooner], order[later]) }
+  }
+}
+
+spec fn all_precede(layers: [Layer], sooner: [Size], later: [Size]) -> Bool {
+  every a in sooner {
+    every b in later { may_precede(layers, a, b) }
+  }
+}
+
+spec fn is_rising(layers: [Layer], indexes: [Size]) -> Bool {
+  every j in 0..indexes.size {
+    indexes[j] < layers.size and every i in 0..j { indexes[i] < indexes[j] }
+  }
+}
+
+spec fn may_precede(layers: [Layer], a: Int, b: Int) -> Bool {
+  0 <= a < layers.size
+    and 0 <= b < layers.size
+    and (a < b or are_apart(layers[a].bounds, layers[b].bounds))
+}
+
+spec fn are_apart(a: Bounds, b: Bounds) -> Bool {
+  a.x.end < b.x.start or b.x.end < a.x.start or a.y.end < b.y.start or b.y.end < a.y.start
+}

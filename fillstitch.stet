@@ -1,5 +1,6 @@
 // Turns outlined shapes into a run of embroidery stitches. All lengths are in micrometers.
 
+import ./src/bridge
 import ./src/design { Cloth, Fabric, Shape, Underlay }
 import ./src/fill
 import ./src/layers
@@ -43,18 +44,24 @@ export fn plan(shapes: [Shape], fabric: Fabric, machine: Machine) -> List<Comman
   }
 
   var needle = Needle(machine)
-  for index in layers.sewing_order(
-    patches.map(each => layers.layer_of(each, machine.thread_width))
-  ) {
-    each_patch = patches[index]
-    needle.use_color(each_patch.color)
-    var at: Spot? = none
-    if fabric.underlay is some(settings) {
-      at = underlay.sew(edit needle, each_patch, settings, at)
-    }
-
-    fill.sew(edit needle, each_patch, at)
-  }
-
+  sew_all(edit needle, patches, fabric)
   needle.finish()
+}
+
+fn sew_all(edit needle: Needle, given: [Patch], fabric: Fabric) {
+  thread_width = needle.machine.thread_width
+  stack = given.map(each => layers.layer_of(each, thread_width))
+  order = layers.sewing_order(stack)
+  (patches, bounds) = (order.map(index => given[index]), order.map(index => stack[index].bounds))
+
+  // This is where the needle is on the coming patch, if it got there without a trim.
+  var at: Spot? = none
+  for index, current in patches {
+    needle.use_color(current.color)
+    if fabric.underlay is some(settings) { at = underlay.sew(edit needle, current, settings, at) }
+    onward = bridge.find(patches[index..], bounds[index..], thread_width)
+    fill.sew(edit needle, current, at, onward?.exit)
+    if onward is some(way) { bridge.cross(edit needle, patches[index..], way) }
+    at = onward?.entry
+  }
 }

@@ -89,3 +89,27 @@ test "shapes of one color are sewn together, unless another lies between them" {
   expect colors_of(plan([square(1, 0), square(2, 6_000), square(1, 10_300)], firm, workshop))
     == [1, 2, 1]
 }
+
+// A bar that lies over the squares at 0 and 10,000.
+fn bar(angle: Int, spacing: design.Spacing = 400) -> Shape {
+  Shape { color: 2, outline: box(2_000, 1_000, 12_000, 3_000), angle, spacing }
+}
+
+test "the needle passes between two shapes beneath a later one" {
+  run = plan([square(1, 0), square(1, 10_000), bar(each(0, 50, 90))], fabric_for(:felt), workshop)
+  expect cloth.count_trims(run) == 2 and cloth.find_showing(run, 400) is none
+}
+
+test "overlapping shapes of one color are sewn with one thread" {
+  run = plan([square(1, 0), Shape { ..square(1, 3_000), angle: 70 }], fabric_for(:felt), workshop)
+  expect cloth.count_trims(run) == 1 and cloth.find_showing(run, 400) is none
+}
+
+test "it's trimmed if the cover is already sewn, is an open fill or has a gap" {
+  (left, right) = (square(1, 0), square(1, 10_000))
+  expect cloth.count_trims(plan([bar(0), left, right], firm, workshop)) == 3
+  expect cloth.count_trims(plan([left, right, bar(0, 500)], firm, workshop)) == 3
+
+  broken = Shape { ..bar(0), holes: [box(6_000, 0, 8_000, 4_000)] }
+  expect cloth.count_trims(plan([left, right, broken], firm, workshop)) == 4
+}

@@ -8,10 +8,11 @@ import ./spans { Span }
 import ./strips
 import ./travel
 
-// `start` is where the needle is, if its thread is already on the patch.
-pub fn sew(edit needle: Needle, patch: Patch, start: Spot?) {
+// `start` is where the needle is, if its thread is already on the patch. The fill finishes at
+// `end`, if there is one.
+pub fn sew(edit needle: Needle, patch: Patch, start: Spot?, end: Spot?) {
   var is_sewn = List.filled(patch.rows.size, false), landing = start
-  order = strips.strips_of(patch, patch.rows.size - 1)
+  order = strips.strips_of(patch, end?.row else (patch.rows.size - 1))
   for index, strip in order {
     var at = go_to_row(edit needle, patch, is_sewn, landing, strip.first_row)
 
@@ -28,7 +29,8 @@ pub fn sew(edit needle: Needle, patch: Patch, start: Spot?) {
     landing = if leads_on { at } else { none }
     if not leads_on {
       is_sewn[at.row] = true
-      sew_row(edit needle, patch, at, ends_from(patch.rows[at.row].sewn, at.u).1)
+      far = ends_from(patch.rows[at.row].sewn, at.u).1
+      sew_row(edit needle, patch, at, if is_final and end is some(spot) { spot.u } else { far })
     }
   }
 }

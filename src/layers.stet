@@ -14,6 +14,12 @@ pub fn Bounds.meets(self, other: Bounds) -> Bool {
     and other.y.start <= @y.end
 }
 
+pub fn Bounds.middle(self) -> Point { Point { x: @x.middle(), y: @y.middle() } }
+
+pub fn Bounds.corners(self) -> List<Point> {
+  [@x.start, @x.end].flat_map(x => [@y.start, @y.end].map(y => Point { x, y }))
+}
+
 pub data Layer { color: u32, bounds: Bounds }
 
 pub fn layer_of(patch: Patch, thread_width: Size) -> Layer {

@@ -21,7 +21,7 @@ pub fn Route.reversed(self) -> Route {
 const max_length = 2_500
 
 // Where there's room, travel stays this much farther from the edge than it has to.
-const comfort = 800
+pub const comfort = 800
 
 type Step { cost: Int, spot: Spot, by: Crossing?, is_goal: Bool = false }
 

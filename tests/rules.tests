@@ -71,7 +71,7 @@ fn Job.run(self) -> List<Command> { plan(@shapes, @fabric, @machine) }
 
 test "travel and underlay never show" (seed: u32) {
   var rng = random.new(seed)
-  job = random_job(edit rng, 1 + rng.below(3))
+  job = random_job(edit rng, 1 + rng.below(4))
   expect cloth.find_showing(job.run(), job.machine.thread_width) == none
 }
 

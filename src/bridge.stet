@@ -1,0 +1,103 @@
+// Gets from one patch to the next without a trim, beneath a patch that's still to be sewn. That
+// cover may be the next patch itself.
+
+import ./frame { rounded }
+import ./layers { Bounds }
+import ./machine { Point }
+import ./needle { Needle }
+import ./patch { Patch, Spot }
+import ./spans { Span }
+import ./travel { Route }
+
+pub data Bridge {
+  // Where the first patch has to end.
+  exit: Spot,
+  // The cover's index, and the way across it.
+  cover: Size,
+  route: Route,
+  // Where the next patch is entered.
+  entry: Spot,
+}
+
+// Looks for a way from the first of these patches to the second. They're in the order that they'll
+// be sewn, and `bounds` has an item for each.
+pub fn find(patches: [Patch], bounds: [Bounds], thread_width: Int) -> Bridge? {
+  (from, to) = (try patches.get(0), try patches.get(1))
+
+  // An open fill would have to be trimmed as soon as it was entered.
+  if from.color != to.color or to.spacing > thread_width { return none }
+  for index in 1..patches.size {
+    (cover, area) = (patches[index], bounds[index])
+    if not area.meets(bounds[0]) or not area.meets(bounds[1]) { continue }
+    exit = best_meeting(from, cover, area, bounds[1].middle(), thread_width) else continue
+    entry = if index == 1 {
+      Meeting { spot: exit.under, under: exit.under }
+    } else {
+      best_meeting(to, cover, area, from.point(exit.spot), thread_width) else continue
+    }
+
+    route = travel.find(cover, List.filled(cover.rows.size, false), exit.under, spot => {
+      if spot.row == entry.under.row { entry.under.u } else { none }
+    }) else continue
+
+    return Bridge { exit: exit.spot, cover: index, route, entry: entry.spot }
+  }
+
+  none
+}
+
+// The needle has to be at the bridge's exit. `patches` are those that were given to `find`.
+pub fn cross(edit needle: Needle, patches: [Patch], bridge: Bridge) {
+  cover = patches[bridge.cover]
+  needle.sew_to(cover.point(bridge.route.from), :travel)
+  travel.follow(edit needle, cover, bridge.route, :travel)
+  needle.sew_to(patches[1].point(bridge.entry), :travel)
+}
+
+// A spot that lies in one of a cover's lanes, and the spot beside it on the cover's nearer row.
+type Meeting { spot: Spot, under: Spot }
+
+// Tries points a thread's width apart, and prefers one that's well inside the cover and near `aim`.
+fn best_meeting(patch: Patch, cover: Patch, area: Bounds, aim: Point, step: Int) -> Meeting? {
+  (along, across) = extents_in(patch, area)
+  var best: Meeting? = none, best_score = (false, 0)
+  for index, row in patch.rows {
+    if not across.has(row.v) { continue }
+    stretch = row.sewn.overlap(along) else continue
+    var u = stretch.start
+    while u <= stretch.end {
+      spot = Spot { row: index, u }
+      u += step
+      (under, lane) = lane_at(cover, patch.point(spot)) else continue
+      score = (not lane.core(travel.comfort).has(under.u), patch.point(spot).squared_distance(aim))
+      if best is none or score < best_score {
+        (best, best_score) = (Meeting { spot, under }, score)
+      }
+    }
+  }
+
+  best
+}
+
+// Returns the values of u and of v that an area takes in a patch's frame.
+fn extents_in(patch: Patch, area: Bounds) -> (Span, Span) {
+  corners = area.corners().map(corner => patch.frame.turn(corner))
+  along = spans.around(corners.map(((u, _)) => rounded(u))) else panic("there are four corners")
+  across = spans.around(corners.map(((_, v)) => rounded(v))) else panic("there are four corners")
+  (along, across)
+}
+
+// Returns the lane that a point is in, and the nearest spot on one of its two rows.
+fn lane_at(patch: Patch, point: Point) -> (Spot, Span)? {
+  (exact_u, exact_v) = patch.frame.turn(point)
+  (u, v) = (rounded(exact_u), rounded(exact_v))
+  rise = (v - patch.rows[0].v).floor_mod(patch.spacing)
+  link = try patch.links.get(patch.links.partition_point(link => {
+    (lower, upper) = (patch.rows[link.lower], patch.rows[link.upper])
+    (lower.v, min(lower.sewn.end, upper.sewn.end)) < (v - rise, u)
+  }))
+
+  lane = try link.lane
+  if patch.rows[link.lower].v != v - rise or not lane.has(u) { return none }
+  (Spot { row: if 2 * rise <= patch.spacing { link.lower } else { link.upper }, u }, lane)
+}

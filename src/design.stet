@@ -3,6 +3,7 @@
 import ./machine { Point, StitchLength }
 
 pub type Spacing = Int where 100 <= it <= 20_000
+pub type UnderlaySpacing = Int where 500 <= it <= 20_000
 pub type Allowance = Int where 0 <= it <= 5_000
 
 // The pattern that the needle holes make from one row to the next.
@@ -28,7 +29,7 @@ pub data Shape {
 // Sparse stitching that holds the cloth still beneath a fill.
 pub data Underlay {
   // The distance between its lines, which run across the fill's rows.
-  spacing: Spacing,
+  spacing: UnderlaySpacing,
   // How far it stays from the shape's edges.
   inset: Allowance,
 }

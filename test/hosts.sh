@@ -9,6 +9,9 @@ compile() {
     dist/c/fillstitch_rt.c dist/c/fillstitch_try.c dist/c/libfillstitch.a -pthread -lm -o "dist/$1"
 }
 
+compile tests
+dist/tests
+
 compile sew
 for design in badge awkward; do
   dist/sew $design felt dist/$design.png

@@ -5,7 +5,7 @@ import /src/design { Shape }
 import /src/machine { Command, Point, Purpose }
 
 pub data Dot { x: F64, y: F64 }
-pub data Thread { from: Dot, to: Dot, purpose: Purpose }
+pub data Thread { from: Dot, to: Dot, purpose: Purpose = :fill, color: u32 = 0 }
 
 // Needle holes are rounded to whole micrometers, at both ends of both threads that are compared.
 pub const rounding = 3.0
@@ -14,10 +14,11 @@ pub fn dot(point: Point) -> Dot { Dot { x: F64(point.x), y: F64(point.y) } }
 
 // Returns the thread that lies on the cloth, in the order that it was sewn.
 pub fn threads_of(run: [Command]) -> List<Thread> {
-  var threads = List<Thread>()
-  for i in 1..run.size {
-    if run[i].action is :stitch(purpose) and run[i - 1].action is :stitch(_) {
-      threads.push(Thread { from: dot(run[i - 1].at), to: dot(run[i].at), purpose })
+  var threads = List<Thread>(), color: u32 = 0
+  for i in 0..run.size {
+    if run[i].action is :change_color(next) { color = next }
+    if i > 0 and run[i].action is :stitch(purpose) and run[i - 1].action is :stitch(_) {
+      threads.push(Thread { from: dot(run[i - 1].at), to: dot(run[i].at), purpose, color })
     }
   }
 
@@ -54,7 +55,7 @@ pub fn Thread.neighbors(self, threads: [Thread], distance: F64) -> List<Thread> 
 
 pub fn edges_of(ring: [Point]) -> List<Thread> {
   List.filled_by(ring.size, i => {
-    Thread { from: dot(ring[i]), to: dot(ring[(i + 1) % ring.size]), purpose: :fill }
+    Thread { from: dot(ring[i]), to: dot(ring[(i + 1) % ring.size]) }
   })
 }
 

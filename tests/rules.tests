@@ -75,6 +75,29 @@ test "travel and underlay never show" (seed: u32) {
   expect cloth.find_showing(job.run(), job.machine.thread_width) == none
 }
 
+test "a dense fill leaves no bare cloth, and the later shape is on top" (seed: u32) {
+  var rng = random.new(seed)
+  job = random_job(edit rng, 1 + rng.below(4))
+  threads = cloth.threads_of(job.run())
+  rings = job.shapes.flat_map(shape => [shape.outline] + shape.holes)
+  edges = rings.flat_map(each_ring => cloth.edges_of(each_ring))
+  width = F64(job.machine.thread_width)
+  for _ in 0..500 {
+    spot = Dot { x: 12_000.0 * (rng.float() - 0.5), y: 12_000.0 * (rng.float() - 0.5) }
+    shape = job.shapes.last_where(each => cloth.is_inside(each, spot)) else continue
+    if shape.spacing > job.machine.thread_width { continue }
+    if edges.any(edge => edge.is_near(spot, 2.0 * width)) { continue }
+
+    // Another shape's thread may have been taken past its edge.
+    others = job.shapes.filter(other => other != shape)
+    reach =
+      F64(job.fabric.pull + (others.map(other => Int(other.spacing)).max() else 0)) + 2.0 * width
+    top = threads.last_where(thread => thread.is_near(spot, width / 2.0 + rounding))
+    expect top is not none
+    if not edges.any(edge => edge.is_near(spot, reach)) { expect top?.color == shape.color }
+  }
+}
+
 test "every tip has a row within one spacing of it" (seed: u32) {
   var rng = random.new(seed)
   job = random_job(edit rng, 1)
@@ -132,7 +155,6 @@ test "a pinhole or a slit leaves bare cloth, however it lies across the rows" {
     middle = cloth.Thread {
       from: Dot { x: F64(hole[0].x), y: 130.0 },
       to: Dot { x: F64(hole[1].x), y: 130.0 },
-      purpose: :fill,
     }
 
     dots = [-45.0, 0.0, 45.0].flat_map(offset => middle.dots(offset))

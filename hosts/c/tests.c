@@ -1,0 +1,155 @@
+// Calls the library as a machine would, and checks what ends up on the simulated cloth.
+#include <math.h>
+#include <stdio.h>
+#include <stdlib.h>
+
+#include "samples.h"
+#include "simulator.h"
+
+#define EXPECT(condition) expect(condition, #condition, __LINE__)
+
+static void expect(bool is_true, const char *condition, int line) {
+  if (is_true) return;
+  fprintf(stderr, "tests.c:%d: failed: %s\n", line, condition);
+  exit(1);
+}
+
+static fillstitch_CommandListOrProblem plan(Design design, fillstitch_Cloth cloth, fillstitch_Machine machine) {
+  fillstitch_Fabric fabric = fillstitch_fabric_for(cloth);
+  return fillstitch_plan((fillstitch_ShapeSlice){design.shapes, design.count}, &fabric, &machine);
+}
+
+// Sews a design, and checks that the machine accepts it and that no pixel shows travel or underlay.
+static Simulator sew(Design design, fillstitch_Cloth cloth, fillstitch_Machine machine) {
+  fillstitch_CommandListOrProblem run = plan(design, cloth, machine);
+  EXPECT(run.kind == fillstitch_CommandListOrProblem_ok);
+  Simulator simulator = simulator_new(machine);
+  EXPECT(simulator_run(&simulator, run.ok) == NULL);
+  fillstitch_drop_CommandList(&run.ok);
+  for (size_t i = 0; i < (size_t)simulator.width * simulator.height; i++) {
+    fillstitch_Purpose top = simulator.pixels[i].purpose;
+    EXPECT(top != fillstitch_Purpose_travel && top != fillstitch_Purpose_underlay);
+  }
+  return simulator;
+}
+
+enum { BARE = -1 };
+
+static bool shows_near(const Simulator *simulator, fillstitch_Point point, int64_t color, int distance) {
+  for (int dy = -distance; dy <= distance; dy += 10) {
+    for (int dx = -distance; dx <= distance; dx += 10) {
+      const Pixel *pixel = simulator_pixel_at(simulator, (fillstitch_Point){point.x + dx, point.y + dy});
+      if (hypot(dx, dy) <= distance && color == (pixel->has_thread ? (int64_t)pixel->color : BARE)) return true;
+    }
+  }
+  return false;
+}
+
+static fillstitch_Point middle_of(fillstitch_PointList ring) {
+  fillstitch_Point low = ring.data[0], high = low;
+  for (size_t i = 0; i < ring.size; i++) {
+    low = (fillstitch_Point){fmin(low.x, ring.data[i].x), fmin(low.y, ring.data[i].y)};
+    high = (fillstitch_Point){fmax(high.x, ring.data[i].x), fmax(high.y, ring.data[i].y)};
+  }
+  return (fillstitch_Point){(low.x + high.x) / 2, (low.y + high.y) / 2};
+}
+
+static void test_badge(fillstitch_Cloth cloth) {
+  Design design = sample_badge();
+  Simulator simulator = sew(design, cloth, SAMPLE_MACHINE);
+  EXPECT(simulator.trims <= (long)design.count);
+  EXPECT(!simulator_pixel_at(&simulator, middle_of(design.shapes[0].holes.data[0]))->has_thread);
+  simulator_free(&simulator);
+  design_free(&design);
+}
+
+// Nothing overlaps in this design, so each corner has thread beside it, and each hole is bare
+// within a pixel of its middle.
+static void test_tips_and_holes(fillstitch_Cloth cloth, int turn) {
+  Design design = sample_awkward();
+  for (size_t i = 0; i < design.count; i++) design.shapes[i].angle += turn;
+  Simulator simulator = sew(design, cloth, SAMPLE_MACHINE);
+  for (size_t i = 0; i < design.count; i++) {
+    fillstitch_Shape shape = design.shapes[i];
+    for (size_t j = 0; j < shape.outline.size; j++) {
+      EXPECT(shows_near(&simulator, shape.outline.data[j], shape.color, (int)shape.spacing - 100));
+    }
+    for (size_t j = 0; j < shape.holes.size; j++) {
+      EXPECT(shows_near(&simulator, middle_of(shape.holes.data[j]), BARE, 70));
+    }
+  }
+  simulator_free(&simulator);
+  design_free(&design);
+}
+
+static void test_tight_machine(void) {
+  Design design = sample_badge();
+  fillstitch_Machine machine = {.hoop_width = 82000, .hoop_height = 82000, .max_stitch = 1000, .thread_width = 400};
+  Simulator simulator = sew(design, fillstitch_Cloth_fleece, machine);
+  simulator_free(&simulator);
+
+  machine.hoop_height--;
+  fillstitch_CommandListOrProblem run = plan(design, fillstitch_Cloth_fleece, machine);
+  EXPECT(run.kind == fillstitch_CommandListOrProblem_failed && run.failed.kind == fillstitch_Problem_outside_hoop);
+  EXPECT(run.failed.outside_hoop == (int64_t)design.count - 1);
+  design_free(&design);
+}
+
+static void test_bad_setting(void) {
+  Design design = sample_badge();
+  design.shapes[3].spacing = 0;
+  fillstitch_Heap heap = {0};
+  fillstitch_Fabric fabric = {0};
+  fillstitch_CommandListOrProblem run;
+  fillstitch_ShapeSlice shapes = {design.shapes, design.count};
+  EXPECT(fillstitch_try_plan(&heap, shapes, &fabric, &SAMPLE_MACHINE, &run) != fillstitch_RETURNED);
+  fillstitch_free_heap(&heap);
+  design_free(&design);
+}
+
+// A jacket back: a field with 2,500 holes, a ragged outline of 20,000 corners, and 2,500 small shapes.
+static void test_large_design(void) {
+  Design design = {.scale = 1}, *d = &design;
+  pen_begin_shape(d, 0x204080, 17);
+  for (int i = 0; i < 20000; i++) {
+    double angle = 2 * M_PI * i / 20000, radius = 195 + 4 * sin(300 * angle) + 0.05 * (i % 3);
+    pen_point(d, radius * cos(angle), radius * sin(angle));
+  }
+  for (int i = 0; i < 2500; i++) {
+    pen_begin_hole(d);
+    pen_oval(d, i % 50 * 5.2 - 128, i / 50 * 5.2 - 128, 1.5, 0.2 + i % 7 * 0.2);
+  }
+  for (int i = 0; i < 2500; i++) {
+    pen_begin_shape(d, i % 3 ? 0xFFFFFF : 0xC02030, 7 * i);
+    pen_oval(d, i % 50 * 5.2 - 125.4, i / 50 * 5.2 - 125.4, 1.6, 1.2);
+  }
+
+  fillstitch_Machine machine = {.hoop_width = 400000, .hoop_height = 400000, .max_stitch = 7000, .thread_width = 400};
+  Simulator simulator = sew(design, fillstitch_Cloth_pique, machine);
+  EXPECT(simulator.color_changes == 3);
+  simulator_free(&simulator);
+  design_free(&design);
+}
+
+static void test_largest_hoop(void) {
+  Design design = {.scale = 1};
+  pen_begin_shape(&design, 0, 45);
+  for (int i = 0; i < 4; i++) pen_point(&design, i % 3 ? 1000 : -1000, i / 2 ? 1000 : -1000);
+  fillstitch_Machine machine = {.hoop_width = 2000000, .hoop_height = 2000000, .max_stitch = 7000, .thread_width = 400};
+  fillstitch_CommandListOrProblem run = plan(design, fillstitch_Cloth_fleece, machine);
+  EXPECT(run.kind == fillstitch_CommandListOrProblem_ok && run.ok.size > 4000000);
+  fillstitch_drop_CommandList(&run.ok);
+  design_free(&design);
+}
+
+int main(void) {
+  for (fillstitch_Cloth cloth = fillstitch_Cloth_canvas; cloth <= fillstitch_Cloth_fleece; cloth++) {
+    test_badge(cloth);
+    for (int turn = 0; turn < 180; turn += 30) test_tips_and_holes(cloth, turn + cloth);
+  }
+  test_tight_machine();
+  test_bad_setting();
+  test_large_design();
+  test_largest_hoop();
+  puts("The C tests passed.");
+}

@@ -47,8 +47,6 @@ pub fn sewing_order(layers: [Layer]) -> List<Size> {
 
   var order = List<Size>(), left: List<Size> = List.filled_by(layers.size, index => index)
   while left.first() is some(first) {
-    invariant order.size + left.size == layers.size
-    invariant every index in 0..layers.size { order.has(index) or left.has(index) }
     invariant is_in_order(layers, order)
       and all_precede(layers, order, left)
       and is_rising(layers, left)

@@ -109,8 +109,6 @@ fn first_step(from: Point, to: Point, limit: machine.StitchLength) -> Point {
 
   var steps = max(from.squared_distance(to).isqrt().ceil_div(limit), 1)
   loop {
-    invariant steps >= 1
-
     end = Point { x: from.x + (to.x - from.x) / steps, y: from.y + (to.y - from.y) / steps }
     if from.squared_distance(end) <= limit * limit { return end }
     steps += 1

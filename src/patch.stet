@@ -23,8 +23,6 @@ pub data Turn { on_lower: Int, on_upper: Int }
 pub data Link {
   lower: Size,
   upper: Size,
-  // Where the shape runs from one row to the other.
-  door: Span,
   // Where a thread can cross and be covered by the two rows.
   lane: Span?,
   turn_at_start: Turn,
@@ -78,7 +76,8 @@ pub fn patches_of(shape: Shape, fabric: Fabric, machine: Machine) -> List<Patch>
   separate(empty, rows, gates.map(gate => link_through(gate, rows, machine.thread_width)))
 }
 
-// What's known of a link before its rows have been widened.
+// What's known of a link before its rows have been widened. The door is where the shape runs from
+// one row to the other.
 type Gate { lower: Size, upper: Size, door: Span, seam: List<Span> }
 
 // `first` is the number of the first row on the lower line.
@@ -159,7 +158,6 @@ fn link_through(gate: Gate, rows: [Row], thread_width: ThreadWidth) -> Link {
   Link {
     lower: gate.lower,
     upper: gate.upper,
-    door: gate.door,
     lane: lane_between(rows[gate.lower], rows[gate.upper], thread_width),
     turn_at_start: turn_at(:start, gate, rows, thread_width),
     turn_at_end: turn_at(:end, gate, rows, thread_width),

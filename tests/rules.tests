@@ -162,3 +162,22 @@ test "a pinhole or a slit leaves bare cloth, however it lies across the rows" {
     expect bare * 3 >= dots.size
   }
 }
+
+type Corner = (Near, Near)
+type Near = Int where -10_000 <= it <= 10_000
+
+// The rest of `like` is generated too, so this reaches the ends of every setting's range.
+test "any settings give a run with hidden travel, or a refusal" (
+  drawings: List<(List<Corner>, List<List<Corner>>, Shape)>,
+  fabric: Fabric,
+  machine: Machine,
+) {
+  shapes = drawings.first_items(2).map(((outline, holes, like)) => {
+    Shape { ..like, outline: to_ring(outline), holes: holes.map(hole => to_ring(hole)) }
+  })
+
+  run = plan(shapes, fabric, machine) catch _ { return }
+  expect cloth.find_showing(run, machine.thread_width) == none
+}
+
+fn to_ring(corners: [Corner]) -> List<Point> { corners.map(((x, y)) => Point { x, y }) }

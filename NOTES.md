@@ -4,6 +4,9 @@
 - **What shape is the hoop?** It's taken to be a rectangle. For a round hoop, give a rectangle that fits inside it.
 - **What if an outline doesn't fit the hoop?** The design is refused. Cropping or shrinking it would spoil the badge without warning.
 - **Does the length limit apply to jumps?** It's taken to, since that's the safer reading.
+- **What step do the motors have?** Positions are whole micrometers. A machine that rounds them more coarsely has to give a hoop and a length limit that leave room for that.
+- **Which wins when a hole and its wall are both finer than the thread?** The wall is sewn, so that a letter isn't broken, and the hole may close there.
+- **May travel lie under another color?** It may. Dark thread could show through a real pale fill, which the library doesn't model.
 
 ## Rules that must always hold
 1. The needle never leaves the hoop.
@@ -13,3 +16,17 @@
 5. Holes stay open.
 6. The whole shape is filled, out to its narrowest tips.
 7. Where shapes overlap, the one that was given later is on top.
+
+## Other rules that a user would notice
+- An outline may wind either way and cross itself. Holes may overlap each other and the outline's edge. A spike with no width isn't sewn.
+- A shape isn't cut out of those beneath it. To save thread there, give the lower shape a hole.
+- Shapes of one color are sewn together, unless that would pass an earlier shape whose bounding box meets theirs.
+- Every part of a shape has a row within one spacing of it, or about two beside a hole that was enlarged. A tip between two rows goes to the nearer one that's in the hoop.
+- A hole that's thinner on average than one and a half threads is enlarged, so that it can be seen. A crack in the outline, or a thin arm of a wide hole, isn't, and the thread's width may close it.
+- The allowance for pull stops at the hoop. It takes at most half of a gap between two rows, and never leaves less than two threads' width of one.
+- Where there's room, a row is at least one thread's width long, even if there's no pull.
+- A fill whose spacing is more than the thread's width is open. It gets no underlay, it's trimmed between strips, and nothing travels across it. Near its edges, part of a row may be doubled.
+- Underlay runs across the rows, or along the middle of a narrow stroke. A part that's too narrow for its inset gets none.
+- Between two shapes of one color, the needle travels if they overlap or if one later shape covers the whole way. A way under a chain of several shapes isn't looked for.
+- A stitch at the end of a row can be up to 1.4 times the shape's stitch length, to avoid a very short one. The machine's limit still holds.
+- Each thread begins and ends with a lock of up to 1 mm, out and back along its own line.

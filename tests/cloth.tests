@@ -12,6 +12,16 @@ pub const rounding = 3.0
 
 pub fn dot(point: Point) -> Dot { Dot { x: F64(point.x), y: F64(point.y) } }
 
+pub fn Dot.point(self) -> Point {
+  Point { x: @x.round().to_int_clamped(), y: @y.round().to_int_clamped() }
+}
+
+// Turns it about the origin, from the x axis toward the y axis.
+pub fn Dot.turned(self, degrees: Int) -> Dot {
+  (cos, sin) = (F64(degrees % 360).to_radians().cos(), F64(degrees % 360).to_radians().sin())
+  Dot { x: @x * cos - @y * sin, y: @x * sin + @y * cos }
+}
+
 // Returns the thread that lies on the cloth, in the order that it was sewn.
 pub fn threads_of(run: [Command]) -> List<Thread> {
   var threads = List<Thread>(), color: u32 = 0

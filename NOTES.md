@@ -23,7 +23,7 @@
 - Shapes of one color are sewn together, unless that would pass an earlier shape whose bounding box meets theirs.
 - Every part of a shape has a row within one spacing of it, or about two beside a hole that was enlarged. A tip between two rows goes to the nearer one that's in the hoop.
 - A hole that's thinner on average than one and a half threads is enlarged, so that it can be seen. A crack in the outline, or a thin arm of a wide hole, isn't, and the thread's width may close it.
-- The allowance for pull stops at the hoop. It takes at most half of a gap between two rows, and never leaves less than two threads' width of one.
+- The allowance for pull stops at the hoop. It takes at most half of a gap between two rows, and never leaves less than two threads' width of one. Where the spacing is half the thread's width or less, that goes too for the part of a gap that overlapping rows share.
 - Where there's room, a row is at least one thread's width long, even if there's no pull.
 - A fill whose spacing is more than the thread's width is open. It gets no underlay, it's trimmed between strips, and nothing travels across it. Near its edges, part of a row may be doubled.
 - Underlay runs across the rows, or along the middle of a narrow stroke. A part that's too narrow for its inset gets none.

@@ -2,7 +2,7 @@
 
 import graph { UnionFind }
 
-import ./design { Fabric, Shape, Texture }
+import ./design { Fabric, Shape, Spacing, Texture }
 import ./frame { Frame, Place }
 import ./lines { Line }
 import ./machine { Machine, Point, StitchLength, ThreadWidth }
@@ -64,7 +64,7 @@ pub fn patches_of(shape: Shape, fabric: Fabric, machine: Machine) -> List<Patch>
     for span in line.spans { rows.push(Row { v: line.v, drawn: span, sewn: span }) }
   }
 
-  widen(edit rows, gates, fabric, frame, machine)
+  widen(edit rows, rooms_for(laid, shape.spacing, frame, machine), gates, fabric, machine)
   empty = Patch {
     color: shape.color,
     frame,
@@ -105,8 +105,7 @@ fn widest_way(line: Line, window: Span) -> Span? {
 
 // Adds the allowance for pull. Narrow places get a thread's width too, since a shorter stitch would
 // fall into its own needle hole.
-fn widen(edit rows: [Row], gates: [Gate], fabric: Fabric, frame: Frame, machine: Machine) {
-  rooms = List.filled_by(rows.size, index => room_for(rows, index, frame, machine))
+fn widen(edit rows: [Row], rooms: [Span], gates: [Gate], fabric: Fabric, machine: Machine) {
   neck_width = machine.thread_width.round_up(2)
   var wanted = rows.map(row => row.drawn.outset(fabric.pull).grown_to(neck_width))
   for gate in gates {
@@ -122,24 +121,54 @@ fn widen(edit rows: [Row], gates: [Gate], fabric: Fabric, frame: Frame, machine:
   }
 }
 
-// Returns the most that a row can be widened to, given the hoop and the gaps beside it.
-fn room_for(rows: [Row], index: Size, frame: Frame, machine: Machine) -> Span {
-  drawn = rows[index].drawn
-  reach = frame.reach(rows[index].v, machine) else panic("rows are laid in the hoop")
+// Returns the most that each row can be widened to, given the hoop and the gaps beside it.
+fn rooms_for(laid: [Line], spacing: Spacing, frame: Frame, machine: Machine) -> List<Span> {
   opening = lines.min_opening(machine)
-  before = gap_beside(rows, index, :start, row => row.drawn)
-  after = gap_beside(rows, index, :end, row => row.drawn)
-  Span {
-    start: before.map(gap => drawn.start - share_of_gap(gap, opening)) else reach.start,
-    end: after.map(gap => drawn.end + share_of_gap(gap, opening)) else reach.end,
+
+  // Where this many lines lie over every point, cloth is bare only if they all have a gap. In a
+  // slanted slit, those gaps are staggered, so the part that they share needs room of its own.
+  depth = machine.thread_width / spacing
+  stacks = List.filled_by(if depth > 1 { laid.size } else { 0 }, first => {
+    spans.union(laid[first..].first_items(depth).flat_map(line => line.spans))
+  })
+
+  var rooms = List<Span>()
+  for i, line in laid {
+    if line.spans.is_empty() { continue }
+    reach = frame.reach(line.v, machine) else panic("rows are laid in the hoop")
+    for index, span in line.spans {
+      var room = room_among(line.spans, index, opening, reach)
+      for stack in stacks.first_items(i + 1).last_items(depth) {
+        room = room_among(stack, stack.partition_point(each => each.end < span.end), opening, room)
+      }
+
+      rooms.push(room)
+    }
   }
+
+  rooms
+}
+
+// Narrows `limit` to what one of the spans can take from the gaps on each side of it.
+fn room_among(all: [Span], index: Size, opening: Size, limit: Span) -> Span {
+  span = all[index]
+  var room = limit
+  if all.get(index - 1) is some(before) {
+    room.start = max(room.start, span.start - share_of_gap(span.start - before.end, opening))
+  }
+
+  if all.get(index + 1) is some(after) {
+    room.end = min(room.end, span.end + share_of_gap(after.start - span.end, opening))
+  }
+
+  room
 }
 
 // Returns the distance to the next row on the same line, if there is one.
-fn gap_beside(rows: [Row], index: Size, side: Side, span_of: fn(Row) -> Span) -> Size? {
+fn gap_beside(rows: [Row], index: Size, side: Side) -> Size? {
   left = if side is :start { index - 1 } else { index }
   (before, after) = (try rows.get(left), try rows.get(left + 1))
-  if before.v == after.v { span_of(after).start - span_of(before).end } else { none }
+  if before.v == after.v { after.sewn.start - before.sewn.end } else { none }
 }
 
 // Returns how far the row on each side of a gap may be widened into it.
@@ -207,7 +236,7 @@ fn can_join_ends(side: Side, gate: Gate, rows: [Row], thread_width: Int) -> Bool
   chord = spans.between(rows[gate.lower].drawn.at(side), rows[gate.upper].drawn.at(side))
   rise = rows[gate.upper].v - rows[gate.lower].v
   steepness = F64(rise) / F64(rise).hypot(F64(chord.length()))
-  gaps = [gate.lower, gate.upper].filter_map(row => gap_beside(rows, row, side, each => each.sewn))
+  gaps = [gate.lower, gate.upper].filter_map(row => gap_beside(rows, row, side))
   chord.length() <= max_turn_slope * rise
     and gate.seam.any(span => span.distance_to(chord.middle()) <= thread_width / 2)
     and gaps.all(gap => F64(gap) * steepness >= 1.5 * F64(thread_width))

@@ -39,6 +39,11 @@ pub fn count_trims(run: [Command]) -> Int { run.count(command => command.action 
 
 pub fn Thread.length(self) -> F64 { (@to.x - @from.x).hypot(@to.y - @from.y) }
 
+// Returns the point that's this far along, from 0 to 1.
+pub fn Thread.at(self, part: F64) -> Dot {
+  Dot { x: @from.x + (@to.x - @from.x) * part, y: @from.y + (@to.y - @from.y) * part }
+}
+
 pub fn Thread.is_near(self, spot: Dot, distance: F64) -> Bool {
   (dx, dy, px, py) = (@to.x - @from.x, @to.y - @from.y, spot.x - @from.x, spot.y - @from.y)
   along = ((px * dx + py * dy) / max(dx * dx + dy * dy, 1.0)).clamp(0.0, 1.0)

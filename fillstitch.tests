@@ -1,6 +1,7 @@
 import ./src/design
 import ./src/machine { Point }
 import ./tests/cloth
+import ./tests/finish
 import ./src/drawing { box, ring, workshop }
 
 const firm = Fabric { pull: 200 }
@@ -90,6 +91,16 @@ test "shapes of one color are sewn together, unless another lies between them" {
     == [1, 2, 1]
 }
 
+test "a shape doesn't overtake an earlier one if only the widths of their threads overlap" {
+  // Across x, the middle square's rows end at 10,200. Across y, its last row is at 3,800.
+  (first, between) = (square(1, 0), square(2, 6_000))
+  for (gap, colors) in [(399, "[1, 2, 1]"), (401, "[1, 2]")] {
+    beside = square(1, 10_400 + gap)
+    above = Shape { color: 1, outline: box(6_000, 3_600 + gap, 10_000, 7_600 + gap) }
+    expect "{colors_of(plan([first, between, each(beside, above)], firm, workshop))}" == colors
+  }
+}
+
 // A bar that lies over the squares at 0 and 10,000.
 fn bar(angle: Int, spacing: design.Spacing = 400) -> Shape {
   Shape { color: 2, outline: box(2_000, 1_000, 12_000, 3_000), angle, spacing }
@@ -98,6 +109,34 @@ fn bar(angle: Int, spacing: design.Spacing = 400) -> Shape {
 test "the needle passes between two shapes beneath a later one" {
   run = plan([square(1, 0), square(1, 10_000), bar(each(0, 50, 90))], fabric_for(:felt), workshop)
   expect cloth.count_trims(run) == 2 and cloth.find_showing(run, 400) is none
+}
+
+// Every stitch is called a fill, so that the labels tell the check nothing.
+fn shows_unlabeled(run: [Command], shapes: [Shape]) -> Bool {
+  unlabeled = run.map(command => {
+    if command.action is :stitch(_) {
+      Command { ..command, action: :stitch(:fill) }
+    } else {
+      command
+    }
+  })
+
+  finish.find_showing(unlabeled, shapes, firm, workshop) is not none
+}
+
+test "the check that ignores labels notices a thread across a shape, or between two" {
+  shapes = [square(1, 0), square(1, 10_000), bar(each(0, 50, 90))]
+  run = plan(shapes, firm, workshop)
+  expect not shows_unlabeled(run, shapes)
+
+  // Without the bar, the way between the squares is in the open.
+  change =
+    run.find_last_where(command => command.action is :change_color(_)) else panic("it has two")
+  expect shows_unlabeled(run[..change], shapes)
+
+  alone = plan(shapes[..1], firm, workshop)
+  across = Command { action: :stitch(:fill), at: Point { x: 2_000, y: 2_000 } }
+  expect shows_unlabeled(alone[..alone.size - 1] + [across], shapes)
 }
 
 test "overlapping shapes of one color are sewn with one thread" {

@@ -51,6 +51,19 @@ pub fn Thread.is_near(self, spot: Dot, distance: F64) -> Bool {
   off_x * off_x + off_y * off_y <= distance * distance
 }
 
+pub fn Thread.turned(self, degrees: Int) -> Thread {
+  Thread { ..self, from: @from.turned(degrees), to: @to.turned(degrees) }
+}
+
+// Says whether the thread's middle line has a point in an upright rectangle.
+pub fn Thread.meets_box(self, center: Dot, half_width: F64, half_height: F64) -> Bool {
+  (dx, dy) = (@to.x - @from.x, @to.y - @from.y)
+  off = Dot { x: @at(0.5).x - center.x, y: @at(0.5).y - center.y }
+  off.x.abs() <= half_width + dx.abs() / 2.0
+    and off.y.abs() <= half_height + dy.abs() / 2.0
+    and (off.x * dy - off.y * dx).abs() <= half_width * dy.abs() + half_height * dx.abs()
+}
+
 // Returns points along a line that's `offset` to one side of the thread's middle.
 pub fn Thread.dots(self, offset: F64 = 0.0) -> List<Dot> {
   (dx, dy, length) = (@to.x - @from.x, @to.y - @from.y, max(@length(), 1.0))
@@ -102,13 +115,23 @@ pub fn edge_dots(shape: Shape) -> List<Dot> {
 // Returns a point where some of the width of a travel or underlay thread has no fill over it.
 pub fn find_showing(run: [Command], thread_width: Int) -> Dot? {
   threads = threads_of(run)
-  radius = F64(thread_width) / 2.0
-  for i, thread in threads {
-    if thread.purpose is :fill | :lock { continue }
-    later = thread.neighbors(threads[i + 1..], 3.0 * radius).filter(other => other.purpose is :fill)
-    for spot in [-radius, 0.0, radius].flat_map(offset => thread.dots(offset)) {
-      if not later.any(other => other.is_near(spot, radius + rounding)) { return spot }
+  may_show = threads.map(thread => thread.purpose is :fill | :lock)
+  find_uncovered(threads, may_show, threads.map(thread => thread.purpose is :fill), thread_width)
+}
+
+// Returns a point where some of the width of a thread that mustn't show has no later one over it.
+pub fn find_uncovered(threads: [Thread], may_show: [Bool], can_cover: [Bool], width: Int) -> Dot? {
+  radius = F64(width) / 2.0
+  var covers = List<Thread>()
+  for i, thread in reverse threads {
+    if not may_show[i] {
+      later = thread.neighbors(covers, 3.0 * radius)
+      for spot in [-radius, 0.0, radius].flat_map(offset => thread.dots(offset)) {
+        if not later.any(other => other.is_near(spot, radius + rounding)) { return spot }
+      }
     }
+
+    if can_cover[i] { covers.push(thread) }
   }
 
   none

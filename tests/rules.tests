@@ -3,6 +3,7 @@
 import random { Rng }
 
 import ./cloth { Dot, rounding }
+import ./finish { Area }
 import /fillstitch { plan }
 import /src/design { Fabric, Shape, Texture, Underlay }
 import /src/drawing { box, ring, workshop }
@@ -75,6 +76,41 @@ test "travel and underlay never show" (seed: u32) {
   expect cloth.find_showing(job.run(), job.machine.thread_width) == none
 }
 
+test "only rows and turns show, whatever the planner calls its stitches" (seed: u32) {
+  var rng = random.new(seed)
+  job = random_job(edit rng, 1 + rng.below(4))
+  expect finish.find_showing(job.run(), job.shapes, job.fabric, job.machine) == none
+}
+
+// Travel along a row looks like the row, so this keeps it from being passed off as fill.
+test "no stretch of a row is filled twice" (seed: u32) {
+  var rng = random.new(seed)
+  job = random_job(edit rng, 1)
+  rows = cloth.threads_of(job.run())
+    .map(thread => thread.turned(-job.shapes[0].angle))
+    .filter(thread => thread.purpose is :fill and (thread.to.y - thread.from.y).abs() <= rounding)
+  for i, thread in rows {
+    // The middle of a tiny stitch can't be told from the end of the one before.
+    if thread.length() <= 3.0 * rounding { continue }
+    expect not rows[..i].any(earlier => earlier.is_near(thread.at(0.5), rounding))
+  }
+}
+
+test "each thread has a short lock at each end, along its own line, and no others" (seed: u32) {
+  var rng = random.new(seed)
+  run = random_job(edit rng, 1 + rng.below(4)).run()
+  for stitches in run.split_where(command => command.action is not :stitch(_)) {
+    if stitches.is_empty() { continue }
+    threads = cloth.threads_of(stitches)
+    expect threads[2..threads.size - 2].all(thread => thread.purpose is not :lock)
+    for ends in [threads.first_items(3).reversed(), copy threads.last_items(3)] {
+      [locked, one, other] = ends else panic("a thread has two locks and a stitch")
+      expect one.from == other.to and one.to == other.from and 0.0 < one.length() <= 1_000.0
+      expect locked.is_near(one.from, rounding) and locked.is_near(one.to, rounding)
+    }
+  }
+}
+
 test "a dense fill leaves no bare cloth, and the later shape is on top" (seed: u32) {
   var rng = random.new(seed)
   job = random_job(edit rng, 1 + rng.below(4))
@@ -120,20 +156,13 @@ test "every tip has a row within one spacing of it" (seed: u32) {
   }
 }
 
-test "no thread strays into a hole or off the shape, beyond its allowance" (seed: u32) {
+test "no thread strays into a hole or off the shapes, beyond its allowance" (seed: u32) {
   var rng = random.new(seed)
-  job = random_job(edit rng, 1)
-  shape = job.shapes[0]
-  edges = ([shape.outline] + shape.holes).flat_map(each_ring => cloth.edges_of(each_ring))
-  for thread in cloth.threads_of(job.run()) {
-    for spot in thread.dots() {
-      // A tip goes to the nearer row, unless that's out of the needle's reach.
-      (along, spacing) = (F64(job.fabric.pull + job.machine.thread_width), F64(shape.spacing))
-      is_by_hoop = spot.x.abs() + along + spacing > F64(job.machine.hoop_width / 2)
-        or spot.y.abs() + along + spacing > F64(job.machine.hoop_height / 2)
-
-      allowance = along + rounding + if is_by_hoop { spacing } else { spacing / 2.0 }
-      expect cloth.is_inside(shape, spot) or edges.any(edge => edge.is_near(spot, allowance))
+  for shape_count in [1, 2 + rng.below(3)] {
+    job = random_job(edit rng, shape_count)
+    areas = job.shapes.map(shape => Area(shape, job.fabric, job.machine))
+    for thread in cloth.threads_of(job.run()) {
+      for spot in thread.dots() { expect areas.any(area => area.allows(thread, spot)) }
     }
   }
 }
@@ -178,6 +207,7 @@ test "any settings give a run with hidden travel, or a refusal" (
 
   run = plan(shapes, fabric, machine) catch _ { return }
   expect cloth.find_showing(run, machine.thread_width) == none
+  expect finish.find_showing(run, shapes, fabric, machine) == none
 }
 
 fn to_ring(corners: [Corner]) -> List<Point> { corners.map(((x, y)) => Point { x, y }) }

@@ -6,6 +6,7 @@
 - **Does the length limit apply to jumps?** It's taken to, since that's the safer reading.
 - **What step do the motors have?** Positions are whole micrometers. A machine that rounds them more coarsely has to give a hoop and a length limit that leave room for that.
 - **Which wins when a hole and its wall are both finer than the thread?** The wall is sewn, so that a letter isn't broken, and the hole may close there.
+- **Which wins when no row can reach a part without leaving the hoop?** The hoop does. The part is left out, and a shape that has no other part is refused. That takes a hoop that's hardly wider than the spacing, or a sliver along the hoop's side: a few micrometers of it, at usual spacings.
 - **May travel lie under another color?** It may. Dark thread could show through a real pale fill, which the library doesn't model.
 
 ## Rules that must always hold
@@ -20,8 +21,9 @@
 ## Other rules that a user would notice
 - An outline may wind either way and cross itself. Holes may overlap each other and the outline's edge. A spike with no width isn't sewn.
 - A shape isn't cut out of those beneath it. To save thread there, give the lower shape a hole.
+- A refusal names the first shape that leaves the hoop, or else the first that has nothing to sew.
 - Shapes of one color are sewn together, unless that would pass an earlier shape whose bounding box meets theirs.
-- Every part of a shape has a row within one spacing of it, or about two beside a hole that was enlarged. A tip between two rows goes to the nearer one that's in the hoop.
+- Every part of a shape that a row can reach has one within one spacing of it, or about two beside a hole that was enlarged. A tip between two rows goes to the nearer one that's in the hoop.
 - A hole that's thinner on average than one and a half threads is enlarged, so that it can be seen. A crack in the outline, or a thin arm of a wide hole, isn't, and the thread's width may close it.
 - The allowance for pull stops at the hoop. It takes at most half of a gap between two rows, and never leaves less than two threads' width of one. Where the spacing is half the thread's width or less, that goes too for the part of a gap that overlapping rows share.
 - Where there's room, a row is at least one thread's width long, even if there's no pull.

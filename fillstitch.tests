@@ -40,6 +40,29 @@ test "a shape with no area is refused" {
   ) fails :nothing_to_sew(1)
 }
 
+test "a refusal names the first shape at fault, and the hoop comes first" {
+  (good, outside, flat) = (square(1, 0), square(1, 46_001), Shape { color: 1, outline: [] })
+  expect plan([good, good, outside, good, outside], firm, workshop) fails :outside_hoop(2)
+  expect plan([good, good, flat, good, flat], firm, workshop) fails :nothing_to_sew(2)
+  expect plan([flat, outside], firm, workshop) fails :outside_hoop(1)
+}
+
+test "a part that no row can reach inside the hoop is left out" {
+  // The rows are farther apart than the hoop is wide, and the only one passes through the hole.
+  slot = Machine { ..workshop, hoop_width: 1_000 }
+  outline = box(-500, -4_000, 500, 4_000)
+  shape = Shape {
+    color: 1,
+    outline,
+    holes: [box(-600, -2_000, 600, 2_000)],
+    angle: 45,
+    spacing: 20_000,
+  }
+
+  expect plan([shape], firm, slot) fails :nothing_to_sew(0)
+  expect plan([shape], firm, workshop) succeeds
+}
+
 // A comb with teeth on both sides, and a hole in its back.
 fn comb(angle: Int, spacing: design.Spacing) -> Shape {
   var holes: List<List<Point>> = [box(3_000, 5_000, 12_000, 7_000)]
@@ -137,6 +160,13 @@ test "the check that ignores labels notices a thread across a shape, or between 
   alone = plan(shapes[..1], firm, workshop)
   across = Command { action: :stitch(:fill), at: Point { x: 2_000, y: 2_000 } }
   expect shows_unlabeled(alone[..alone.size - 1] + [across], shapes)
+}
+
+test "a turn doesn't cut across an open fill, from one of two rows that share a line" {
+  outline = ring([(-3_329, 1_194), (2_922, 4_499), (4_404, -365)])
+  shape = Shape { color: 1, outline, angle: 16, spacing: 2_000, stitch_length: 7_000 }
+  (fabric, fine) = (Fabric { pull: 0 }, Machine { ..workshop, thread_width: 100 })
+  expect finish.find_showing(plan([shape], fabric, fine), [shape], fabric, fine) is none
 }
 
 test "overlapping shapes of one color are sewn with one thread" {

@@ -46,12 +46,13 @@ pub fn lay(shape: Shape, frame: Frame, machine: Machine) -> List<Line> {
     lines[i].seam = below[i + 1].base
   }
 
-  for hole in shape.holes {
-    if is_thin(hole, machine) { keep_open(edit lines, hole, frame, shape.spacing, machine) }
-  }
-
   for edit line in lines {
     line.spans = spans.intersection(line.spans, reach(line, frame, machine))
+  }
+
+  // This comes last, so that a cut never counts on a wall that the hoop then takes away.
+  for hole in shape.holes {
+    if is_thin(hole, machine) { keep_open(edit lines, hole, frame, shape.spacing, machine) }
   }
 
   lines

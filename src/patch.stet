@@ -220,7 +220,7 @@ fn turn_at(side: Side, gate: Gate, rows: [Row], thread_width: Int) -> Turn {
     return Turn { on_lower: u, on_upper: u }
   }
 
-  if can_join_ends(side, gate, rows, thread_width) {
+  if can_join_ends(side, gate, rows, thread_width) and not passes_a_row(side, gate, rows) {
     return Turn { on_lower: lower.sewn.at(side), on_upper: upper.sewn.at(side) }
   }
 
@@ -240,6 +240,17 @@ fn can_join_ends(side: Side, gate: Gate, rows: [Row], thread_width: Int) -> Bool
   chord.length() <= max_turn_slope * rise
     and gate.seam.any(span => span.distance_to(chord.middle()) <= thread_width / 2)
     and gaps.all(gap => F64(gap) * steepness >= 1.5 * F64(thread_width))
+}
+
+// Where a shape forks, a stitch from the end of one arm to the end of the row that they share would
+// cut across the other arm.
+fn passes_a_row(side: Side, gate: Gate, rows: [Row]) -> Bool {
+  chord = spans.between(rows[gate.lower].drawn.at(side), rows[gate.upper].drawn.at(side))
+  [gate.lower, gate.upper].any(row => {
+    rows.get(if side is :start { row - 1 } else { row + 1 }) is some(next)
+      and next.v == rows[row].v
+      and next.drawn.overlap(chord) is not none
+  })
 }
 
 // Deals rows and links out to copies of `empty`, one for each connected piece.

@@ -2,7 +2,7 @@
 // planner's geometry.
 
 import /src/design { Shape }
-import /src/machine { Command, Point, Purpose }
+import /src/machine { Command, Machine, Point, Purpose }
 
 pub data Dot { x: F64, y: F64 }
 pub data Thread { from: Dot, to: Dot, purpose: Purpose = :fill, color: u32 = 0 }
@@ -110,6 +110,34 @@ pub fn edge_dots(shape: Shape) -> List<Dot> {
 
   // Right on another edge, it's a toss-up what's inside.
   beside.filter(spot => is_inside(shape, spot) and not edges.any(edge => edge.is_near(spot, 0.01)))
+}
+
+// Returns how far a point of the shape may be from the nearest row.
+pub fn farthest_from_row(shape: Shape, spot: Dot, thread_width: Int) -> F64 {
+  // A thin hole is enlarged, which can take one more row from beside it.
+  (spacing, width) = (F64(shape.spacing), F64(thread_width))
+  is_beside_thin_hole = shape.holes.map(hole => edges_of(hole)).any(edges => {
+    double_area = edges.sum(edge => edge.from.x * edge.to.y - edge.from.y * edge.to.x).abs()
+    double_area < 1.5 * width * edges.sum(edge => edge.length())
+      and edges.any(edge => edge.is_near(spot, spacing + 1.5 * width))
+  })
+
+  rounding + if is_beside_thin_hole { 2.0 * spacing + 1.5 * width } else { spacing }
+}
+
+// Returns the edge dots that a row is sure to pass inside the hoop, wherever the rows fall.
+pub fn reachable_dots(shape: Shape, machine: Machine) -> List<Dot> {
+  step = Dot { x: 0.0, y: F64(shape.spacing) }.turned(shape.angle)
+  edge_dots(shape).filter(spot => {
+    is_in_hoop(spot, machine, rounding) and [-1.0, 1.0].any(way => {
+      is_in_hoop(Dot { x: spot.x + way * step.x, y: spot.y + way * step.y }, machine, rounding)
+    })
+  })
+}
+
+pub fn is_in_hoop(spot: Dot, machine: Machine, margin: F64 = 0.0) -> Bool {
+  2.0 * (spot.x.abs() + margin) <= F64(machine.hoop_width)
+    and 2.0 * (spot.y.abs() + margin) <= F64(machine.hoop_height)
 }
 
 // Returns a point where some of the width of a travel or underlay thread has no fill over it.

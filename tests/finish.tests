@@ -62,8 +62,10 @@ fn Area.top_stitching(self, threads: [Thread]) -> List<Bool> {
   (spacing, width) = (F64(@shape.spacing), F64(@machine.thread_width))
   var found = List<Bool>(), last_row: F64? = none
   for i, thread in threads {
-    if i > 0 and threads[i - 1].to != thread.from { last_row = none }
     (upright, is_row) = (thread.turned(@back), @is_along_rows(thread))
+
+    // A thread can begin with a turn, from a row that the hoop has cut down to a point.
+    if i == 0 or threads[i - 1].to != thread.from { last_row = upright.from.y }
     is_top = thread.color == @shape.color
       and (is_row or (last_row is some(y) and (upright.to.y - y).abs() <= spacing + rounding))
       and thread.dots().all(spot => {

@@ -139,20 +139,9 @@ test "every tip has a row within one spacing of it" (seed: u32) {
   job = random_job(edit rng, 1)
   shape = job.shapes[0]
   fill = cloth.threads_of(job.run()).filter(thread => thread.purpose is :fill)
-
-  // A thin hole is enlarged, which can take one more row from beside it.
-  (spacing, width) = (F64(shape.spacing), F64(job.machine.thread_width))
-  thin_edges = shape.holes.map(hole => cloth.edges_of(hole)).filter(edges => {
-    double_area = edges.sum(edge => edge.from.x * edge.to.y - edge.from.y * edge.to.x).abs()
-    double_area < 1.5 * width * edges.sum(edge => edge.length())
-  })
-
   for spot in cloth.edge_dots(shape) {
-    is_beside =
-      thin_edges.any(edges => { edges.any(edge => edge.is_near(spot, spacing + 1.5 * width)) })
-
-    limit = if is_beside { 2.0 * spacing + 1.5 * width } else { spacing }
-    expect fill.any(thread => thread.is_near(spot, limit + rounding))
+    limit = cloth.farthest_from_row(shape, spot, job.machine.thread_width)
+    expect fill.any(thread => thread.is_near(spot, limit))
   }
 }
 
@@ -196,7 +185,7 @@ type Corner = (Near, Near)
 type Near = Int where -10_000 <= it <= 10_000
 
 // The rest of `like` is generated too, so this reaches the ends of every setting's range.
-test "any settings give a run with hidden travel, or a refusal" (
+test "any settings give a run with hidden travel, or a refusal that's deserved" (
   drawings: List<(List<Corner>, List<List<Corner>>, Shape)>,
   fabric: Fabric,
   machine: Machine,
@@ -205,7 +194,22 @@ test "any settings give a run with hidden travel, or a refusal" (
     Shape { ..like, outline: to_ring(outline), holes: holes.map(hole => to_ring(hole)) }
   })
 
-  run = plan(shapes, fabric, machine) catch _ { return }
+  outside = shapes.find_where(shape => {
+    shape.outline.any(corner => not cloth.is_in_hoop(cloth.dot(corner), machine))
+  })
+
+  run = plan(shapes, fabric, machine) catch problem {
+    match problem {
+      :outside_hoop(index) => expect outside == index
+      :nothing_to_sew(index) => {
+        expect outside is none and cloth.reachable_dots(shapes[index], machine).is_empty()
+      }
+    }
+
+    return
+  }
+
+  expect outside is none
   expect cloth.find_showing(run, machine.thread_width) == none
   expect finish.find_showing(run, shapes, fabric, machine) == none
 }

@@ -52,9 +52,17 @@ pub fn Span.grown_to(self, length: Int) -> Span { @outset(max(length - @length()
 
 // Accepts spans in any order.
 pub fn union(take spans: List<Span>) -> List<Span> {
+  claim are_in_order(result)
+  claim every cell: Int { covers(result, cell) == covers(old spans, cell) }
+
   spans.sort_by(span => span.start)
   var merged = List<Span>()
-  for span in spans {
+  for at, span in spans {
+    invariant are_in_order(merged)
+    invariant merged.is_empty()
+      or every later in spans[at..] { merged[merged.size - 1].start <= later.start }
+    invariant every cell: Int { covers(merged, cell) == covers(spans[..at], cell) }
+
     if merged.last() is some(last) and span.start <= last.end {
       merged[merged.size - 1] = last.joined(span)
     } else {
@@ -67,6 +75,12 @@ pub fn union(take spans: List<Span>) -> List<Span> {
 
 // Returns the parts of `spans` that lie in `window`, including any that only touch it.
 pub fn within(spans: [Span], window: Span) -> List<Span> {
+  claim every part in result { window.holds(part) and is_part_of(part, spans) }
+  claim if are_in_order(spans) { are_in_order(result) }
+  claim if are_in_order(spans) {
+    every cell in window.start..window.end { covers(result, cell) == covers(spans, cell) }
+  }
+
   var parts = List<Span>()
   for span in spans[spans.partition_point(each => each.end < window.start)..] {
     parts.push(span.overlap(window) else break)
@@ -77,20 +91,101 @@ pub fn within(spans: [Span], window: Span) -> List<Span> {
 
 // Leaves out the places where the two only touch.
 pub fn intersection(a: [Span], b: [Span]) -> List<Span> {
-  a.flat_map(span => within(b, span)).filter(span => span.length() > 0)
+  claim every part in result {
+    part.start < part.end and is_part_of(part, a) and is_part_of(part, b)
+  }
+
+  claim if are_in_order(a) and are_in_order(b) { are_in_order(result) }
+  claim if are_in_order(b) {
+    every cell: Int {
+      covers(result, cell) == (covers(a, cell) and covers(b, cell))
+    }
+  }
+
+  var shared = List<Span>()
+  for at, span in a {
+    invariant every part in shared {
+      part.start < part.end and is_part_of(part, a[..at]) and is_part_of(part, b)
+    }
+
+    invariant if are_in_order(a) and are_in_order(b) { are_in_order(shared) }
+    invariant if are_in_order(b) {
+      every cell: Int {
+        covers(shared, cell) == (covers(a[..at], cell) and covers(b, cell))
+      }
+    }
+
+    shared.append(within(b, span).filter(part => part.length() > 0))
+  }
+
+  shared
 }
 
 pub fn difference(spans: [Span], removed: [Span]) -> List<Span> {
+  claim every part in result { part.start < part.end and is_part_of(part, spans) }
+  claim if are_in_order(spans) and are_in_order(removed) { are_in_order(result) }
+  claim if are_in_order(removed) {
+    every cell: Int {
+      covers(result, cell) == (covers(spans, cell) and not covers(removed, cell))
+    }
+  }
+
   var left = List<Span>()
-  for span in spans {
-    var start = span.start
-    for gap in within(removed, span) {
-      if start < gap.start { left.push(between(start, gap.start)) }
-      start = gap.end
+  for at, span in spans {
+    invariant every part in left { part.start < part.end and is_part_of(part, spans[..at]) }
+    invariant if are_in_order(spans) and are_in_order(removed) { are_in_order(left) }
+    invariant if are_in_order(removed) {
+      every cell: Int {
+        covers(left, cell) == (covers(spans[..at], cell) and not covers(removed, cell))
+      }
     }
 
-    if start < span.end { left.push(between(start, span.end)) }
+    left.append(span.without(within(removed, span)))
   }
 
   left
+}
+
+fn Span.without(self, gaps: [Span]) -> List<Span> {
+  proved require every gap in gaps { @holds(gap) }
+  claim every part in result { part.start < part.end and @holds(part) }
+  claim if are_in_order(gaps) { are_in_order(result) }
+  claim if are_in_order(gaps) {
+    every cell in @start..@end { covers(result, cell) != covers(gaps, cell) }
+  }
+
+  var left = List<Span>(), start = @start
+  for at, gap in gaps {
+    invariant start == if at == 0 { @start } else { gaps[at - 1].end }
+    invariant if are_in_order(gaps) {
+      are_in_order(left) and every part in left { part.end <= start }
+    }
+
+    invariant if are_in_order(gaps) {
+      every cell in @start..start { covers(left, cell) != covers(gaps, cell) }
+    }
+
+    if start < gap.start { left.push(between(start, gap.start)) }
+    start = gap.end
+  }
+
+  if start < @end { left.push(between(start, @end)) }
+  left
+}
+
+pub spec fn Span.holds(self, other: Span) -> Bool { @start <= other.start and other.end <= @end }
+
+pub spec fn is_part_of(part: Span, spans: [Span]) -> Bool {
+  any span in spans { span.holds(part) }
+}
+
+// The cell n is the micrometer from n to n + 1.
+pub spec fn covers(spans: [Span], cell: Int) -> Bool {
+  any span in spans { span.start <= cell < span.end }
+}
+
+pub spec fn are_in_order(spans: [Span]) -> Bool {
+  every j in 0..spans.size {
+    every i in 0..j { spans[i].end <= spans[j].start }
+  }
 }

@@ -1,11 +1,13 @@
 // Lays evenly spaced lines over a shape, and decides which parts of them get thread. Sampling the
 // shape along each line would lose any tip or hole that falls between two, so those are put back.
 
+part lemmas/lines
+
 import ./design { Shape }
 import ./frame { Frame, rounded }
 import ./machine { Machine, Point }
 import ./scan { Band, Scanner }
-import ./spans { Span }
+import ./spans { Span, are_in_order, covers }
 
 pub data Line {
   v: Int,
@@ -16,43 +18,101 @@ pub data Line {
   seam: List<Span>,
 }
 
-fn Line.add(edit self, more: [Span]) { @spans = spans.union(copy @spans + more) }
-
-fn Line.remove(edit self, cut: [Span]) { @spans = spans.difference(@spans, cut) }
+// What the scan finds in the half of a spacing on each side of a line, and the part of the line
+// that's in the hoop.
+data Level { v: Int, below: Band, above: Band, reach: List<Span> }
 
 // A hole has to be this wide to be seen between the threads on its edges.
 pub fn min_opening(machine: Machine) -> Int { 2 * machine.thread_width }
 
 pub fn lay(shape: Shape, frame: Frame, machine: Machine) -> List<Line> {
-  extent = extent_across(shape.outline, frame) else return []
-  levels = levels_over(extent, shape.spacing)
-  (rise, drop) = (shape.spacing / 2, shape.spacing.ceil_div(2))
-  var scanner = Scanner(frame, shape.outline, shape.holes)
-  var below = List<Band>(), above = List<Band>()
-  for v in levels {
-    below.push(scanner.band(v - drop, v))
-    above.push(scanner.band(v, v + rise))
+  claim every line in result { line.is_sound(frame, machine) }
+  claim every i in 1..result.size { result[i].v == result[i - 1].v + shape.spacing }
+
+  spec levels = scan_levels(shape, frame, machine)
+  claim result.size == levels.size
+
+  // Holes stay open: a line has thread only where some of the shape is within one spacing of it.
+  claim keeps_to_shape(result, levels)
+
+  // Tips are filled. `keep_open` says what a thin hole may then take away.
+  claim if not shape.holes.any(hole => is_thin(hole, machine)) {
+    fills_bands(result, levels, result.size - 1)
   }
 
-  var lines = List<Line>()
-  for i, v in levels {
-    lines.push(Line { v, spans: above[i].base, solid: [], seam: [] })
-  }
-
-  for i in 0..lines.size - 1 {
-    add_tips(edit lines, above[i].touched, above, i, i + 1, frame, machine)
-    add_tips(edit lines, below[i + 1].touched, above, i + 1, i, frame, machine)
-    lines[i].solid = spans.intersection(above[i].solid, below[i + 1].solid)
-    lines[i].seam = below[i + 1].base
-  }
-
-  for edit line in lines {
-    line.spans = spans.intersection(line.spans, reach(line, frame, machine))
-  }
+  var lines = lines_on(scan_levels(shape, frame, machine), frame, machine)
+  spec whole = lines
 
   // This comes last, so that a cut never counts on a wall that the hoop then takes away.
-  for hole in shape.holes {
+  for at, hole in shape.holes {
+    invariant are_rising(lines)
+    invariant has_no_more(lines, whole) and every line in lines { line.is_sound(frame, machine) }
+    invariant shape.holes[..at].any(each => is_thin(each, machine)) or lines == whole
+
     if is_thin(hole, machine) { keep_open(edit lines, hole, frame, shape.spacing, machine) }
+  }
+
+  lines
+}
+
+fn scan_levels(shape: Shape, frame: Frame, machine: Machine) -> List<Level> {
+  claim every level in result { level.is_sound(frame, machine) }
+  claim every j in 0..result.size {
+    every i in 0..j { result[i].v < result[j].v }
+  }
+
+  claim every i in 1..result.size { result[i].v == result[i - 1].v + shape.spacing }
+
+  extent = extent_across(shape.outline, frame) else return []
+  (rise, drop) = (shape.spacing / 2, shape.spacing.ceil_div(2))
+  var scanner = Scanner(frame, shape.outline, shape.holes), levels = List<Level>()
+  heights = levels_over(extent, shape.spacing)
+  for at, v in heights {
+    invariant levels.size == at
+      and every i, level in levels { level.v == heights[i] and level.is_sound(frame, machine) }
+
+    below = scanner.band(v - drop, v)
+    levels.push(Level {
+      v,
+      below,
+      above: scanner.band(v, v + rise),
+      reach: reach(v, frame, machine),
+    })
+  }
+
+  levels
+}
+
+fn lines_on(levels: [Level], frame: Frame, machine: Machine) -> List<Line> {
+  proved require every level in levels { level.is_sound(frame, machine) }
+  claim result.size == levels.size
+  claim every i, line in result { line.v == levels[i].v and line.is_sound(frame, machine) }
+  claim keeps_to_shape(result, levels)
+
+  claim fills_bands(result, levels, result.size - 1)
+
+  var lines = levels.map(level => Line { v: level.v, spans: level.above.base, solid: [], seam: [] })
+  for i in 0..lines.size - 1 {
+    invariant has_bases(lines, levels) and keeps_to_shape(lines, levels)
+    invariant fills_bands(lines, levels, i)
+
+    lines[i].solid = spans.intersection(levels[i].above.solid, levels[i + 1].below.solid)
+    lines[i].seam = levels[i + 1].below.base
+    add_tips(edit lines, levels, i, i + 1, machine.thread_width)
+    add_tips(edit lines, levels, i + 1, i, machine.thread_width)
+  }
+
+  spec unclipped = lines
+  for i in 0..lines.size {
+    invariant lines.size == levels.size and lines[i..] == unclipped[i..]
+    invariant every k in 0..i {
+      lines[k].v == levels[k].v and lines[k].is_sound(frame, machine) and every cell: Int {
+        covers(lines[k].spans, cell)
+          == (covers(unclipped[k].spans, cell) and covers(levels[k].reach, cell))
+      }
+    }
+
+    lines[i].spans = spans.intersection(lines[i].spans, levels[i].reach)
   }
 
   lines
@@ -65,39 +125,84 @@ fn extent_across(ring: [Point], frame: Frame) -> Span? {
 // The lines are centered, so that both sides of a symmetrical shape come out alike. There's a spare
 // one on each side, for a tip that the hoop keeps the outermost line from reaching.
 fn levels_over(extent: Span, spacing: design.Spacing) -> List<Int> {
+  claim every i in 1..result.size { result[i] == result[i - 1] + spacing }
+  claim every j in 0..result.size {
+    every i in 0..j { result[i] < result[j] }
+  }
+
   count = max(extent.length().ceil_div(spacing), 1)
   first = extent.start + (extent.length() - (count - 1) * spacing) / 2
   List.filled_by(count + 2, i => first + (i - 1) * spacing)
 }
 
-fn reach(line: Line, frame: Frame, machine: Machine) -> List<Span> {
-  if frame.reach(line.v, machine) is some(span) { [span] } else { [] }
+fn reach(v: Int, frame: Frame, machine: Machine) -> List<Span> {
+  claim result.size <= 1 and every span in result { frame.row_fits(v, span, machine) }
+
+  if frame.reach(v, machine) is some(span) { [span] } else { [] }
 }
 
-// What neither of two lines crosses is a tip. `half` is what's in the half of the band between them
+// What neither of two lines crosses is a tip. This adds those in the half of the band between them
 // that's beside the nearer line.
-fn add_tips(
-  edit lines: [Line],
-  half: [Span],
-  crossings: [Band],
-  nearer: Size,
-  farther: Size,
-  frame: Frame,
-  machine: Machine,
-) {
+fn add_tips(edit lines: [Line], levels: [Level], nearer: Size, farther: Size, thread_width: Int) {
+  proved require has_bases(lines, levels) and keeps_to_shape(lines, levels)
+  proved require nearer < lines.size and farther < lines.size and (nearer - farther).abs() == 1
+  proved require every level in levels { level.is_in_order() }
+  claim has_bases(lines, levels) and keeps_to_shape(lines, levels)
+  claim has_no_more(old lines, lines)
+  claim fills_half(lines, levels, nearer, farther)
+
+  (near, far) = (levels[nearer], levels[farther])
+  tips = spans.difference(near.half(nearer < farther), far.above.base)
+  (for_nearer, for_farther) = share_tips(tips, near, far, thread_width)
+  lines[nearer].add(for_nearer)
+  lines[farther].add(for_farther)
+}
+
+fn Level.half(self, is_upper: Bool) -> [Span] {
+  if is_upper { @above.touched } else { @below.touched }
+}
+
+// Returns the tips for the nearer line, and those for the farther one.
+fn share_tips(
+  tips: [Span],
+  near: Level,
+  far: Level,
+  thread_width: Int,
+) -> (List<Span>, List<Span>) {
+  proved require are_in_order(near.reach)
+  claim every cell: Int {
+    covers(tips, cell) == (covers(result.0, cell) or covers(result.1, cell))
+  }
+
+  claim every cell: Int {
+    if covers(result.0, cell) { covers(near.reach, cell) or covers(result.1, cell) }
+  }
+
   var for_nearer = List<Span>(), for_farther = List<Span>()
-  for tip in spans.difference(half, crossings[farther].base) {
+  for at, tip in tips {
+    invariant every cell: Int {
+      covers(tips[..at], cell) == (covers(for_nearer, cell) or covers(for_farther, cell))
+    }
+
     // A corner that only just sticks out past the farther line isn't worth a row of its own.
-    is_stub = tip.length() <= machine.thread_width / 2
-      and spans.within(crossings[nearer].base, tip).is_empty()
-      and not spans.within(crossings[farther].base, tip).is_empty()
+    is_stub = tip.length() <= thread_width / 2
+      and spans.within(near.above.base, tip).is_empty()
+      and not spans.within(far.above.base, tip).is_empty()
     if is_stub { for_farther.push(tip) } else { for_nearer.push(tip) }
   }
 
   // Beside the hoop's edge, the nearer line may be out of reach.
-  for_farther.append(spans.difference(for_nearer, reach(lines[nearer], frame, machine)))
-  lines[nearer].add(for_nearer)
-  lines[farther].add(for_farther)
+  for_farther.append(spans.difference(for_nearer, near.reach))
+  (for_nearer, for_farther)
+}
+
+fn Line.add(edit self, more: [Span]) {
+  claim @v == old @v and are_in_order(@spans)
+  claim every cell: Int {
+    covers(@spans, cell) == (covers(old @spans, cell) or covers(more, cell))
+  }
+
+  @spans = spans.union(copy @spans + more)
 }
 
 // Says whether the thread on a hole's edges would close it. Twice the area over the perimeter is
@@ -115,6 +220,25 @@ fn is_thin(hole: [Point], machine: Machine) -> Bool {
 
 // Cuts back each line whose thread would touch the hole, unless that would lose a wall or a tip.
 fn keep_open(edit lines: [Line], hole: [Point], frame: Frame, spacing: Int, machine: Machine) {
+  proved require are_rising(lines) and every line in lines { line.is_sound(frame, machine) }
+  claim every line in lines { line.is_sound(frame, machine) }
+  claim has_no_more(lines, old lines)
+
+  // Whatever is cut away is beside thread that stays.
+  claim every line in old lines {
+    every cell: Int {
+      if covers(line.spans, cell) {
+        has_thread_near(
+          lines,
+          line.v,
+          cell,
+          max(spacing, machine.thread_width),
+          machine.thread_width,
+        )
+      }
+    }
+  }
+
   width = machine.thread_width
   cuts = cuts_for(lines, hole, frame, machine)
 
@@ -122,20 +246,73 @@ fn keep_open(edit lines: [Line], hole: [Point], frame: Frame, spacing: Int, mach
   // something that stays.
   var anchored = List<(Int, List<Span>)>()
   for i, cut in cuts {
-    var anchors = List<Span>()
-    for j in lines_over(lines, spans.between(lines[i].v, lines[i].v).outset(max(spacing, width))) {
-      staying = spans.difference(lines[j].spans, cuts.get(j) else [])
-      anchors.append(staying.map(span => span.outset(width)))
+    invariant every each in anchored {
+      is_anchored(old lines, cuts, each.0, each.1, max(spacing, width), width)
     }
 
-    anchored.push((i, spans.intersection(cut, spans.union(anchors))))
+    anchors = anchors_near(lines, cuts, lines[i].v, max(spacing, width), width)
+    anchored.push((i, spans.intersection(cut, anchors)))
   }
 
-  for (i, cut) in anchored { lines[i].remove(cut) }
+  for (i, cut) in anchored {
+    invariant every line in lines { line.is_sound(frame, machine) }
+    invariant has_no_more(lines, old lines)
+    invariant every j, line in old lines {
+      every cell: Int {
+        if covers(line.spans, cell) and not covers(lines[j].spans, cell) {
+          is_cut(cuts, j, cell)
+            and stays_near(old lines, cuts, line.v, cell, max(spacing, width), width)
+        }
+      }
+    }
+
+    lines[i].spans = spans.difference(lines[i].spans, cut)
+  }
+}
+
+// Returns where a line at `v` has thread near it that none of the cuts would take.
+fn anchors_near(
+  lines: [Line],
+  cuts: Map<Int, List<Span>>,
+  v: Int,
+  across: Size,
+  along: Size,
+) -> List<Span> {
+  proved require are_rising(lines) and every _, cut in cuts { are_in_order(cut) }
+  claim are_in_order(result)
+  claim every cell: Int {
+    if covers(result, cell) { stays_near(lines, cuts, v, cell, across, along) }
+  }
+
+  var anchors = List<Span>()
+  for j in lines_over(lines, spans.between(v, v).outset(across)) {
+    invariant every cell: Int {
+      if covers(anchors, cell) { stays_near(lines, cuts, v, cell, across, along) }
+    }
+
+    for span in spans.difference(lines[j].spans, cuts.get(j) else []) {
+      invariant every cell: Int {
+        if covers(anchors, cell) { stays_near(lines, cuts, v, cell, across, along) }
+      }
+
+      prove every cell in span.start - along..span.end + along {
+        stays_near(lines, cuts, v, cell, across, along)
+      } by {
+        spec nearest = cell.clamp(span.start, span.end - 1)
+        prove covers(lines[j].spans, nearest) and not is_cut(cuts, j, nearest)
+      }
+
+      anchors.push(span.outset(along))
+    }
+  }
+
+  spans.union(anchors)
 }
 
 // Returns what to clear from each line, by the line's index. It always leaves a wall.
 fn cuts_for(lines: [Line], hole: [Point], frame: Frame, machine: Machine) -> Map<Int, List<Span>> {
+  claim every _, cut in result { are_in_order(cut) }
+
   radius = machine.thread_width / 2
   extent = extent_across(hole, frame) else return Map()
   var shadows = Map<Int, List<Span>>()
@@ -147,6 +324,8 @@ fn cuts_for(lines: [Line], hole: [Point], frame: Frame, machine: Machine) -> Map
 
   var cuts = Map<Int, List<Span>>()
   for i, shadow in shadows {
+    invariant every _, cut in cuts { are_in_order(cut) }
+
     inner = refilled(lines, shadows, i).filter_map(span => span.inset(radius))
     flanked = spans.intersection(refilled(lines, shadows, i - 1), refilled(lines, shadows, i + 1))
     wanted = shadow.map(span => span.outset(radius).grown_to(min_opening(machine)))
@@ -162,6 +341,15 @@ fn refilled(lines: [Line], shadows: Map<Int, List<Span>>, index: Int) -> List<Sp
 }
 
 fn lines_over(lines: [Line], extent: Span) -> List<Int> {
+  claim if are_rising(lines) {
+    every i in result { 0 <= i < lines.size and extent.has(lines[i].v) }
+  }
+
   first = lines.partition_point(line => line.v < extent.start)
   List.filled_by(lines[first..].partition_point(line => line.v <= extent.end), i => first + i)
+}
+
+pub spec fn Line.is_sound(self, frame: Frame, machine: Machine) -> Bool {
+  are_in_order(@spans)
+    and every span in @spans { span.start < span.end and frame.row_fits(@v, span, machine) }
 }

@@ -3,7 +3,7 @@
 
 import ./frame { Frame, rounded }
 import ./machine { Point }
-import ./spans { Span }
+import ./spans { Span, are_in_order }
 
 // What a shape has between two values of v.
 pub data Band {
@@ -55,10 +55,13 @@ fn edges_of(frame: Frame, points: [Point], ring: Size) -> List<Edge> {
 // Each band has to be above the one before.
 pub fn Scanner.band(edit self, low: Int, high: Int) -> Band {
   require low < high
+  claim are_in_order(result.base) and are_in_order(result.touched)
 
   var bottom = F64(low) + noise
   var band = @slab(edit bottom, F64(high))
   while bottom < F64(high) {
+    invariant are_in_order(band.base) and are_in_order(band.touched)
+
     slab = @slab(edit bottom, F64(high))
     band.touched = spans.union(band.touched + slab.touched)
     band.solid = spans.intersection(band.solid, slab.solid)
@@ -70,6 +73,8 @@ pub fn Scanner.band(edit self, low: Int, high: Int) -> Band {
 // Scans up to the next corner or crossing, and moves `bottom` past it. In between, the shape is a
 // row of trapezoids.
 fn Scanner.slab(edit self, edit bottom: F64, limit: F64) -> Band {
+  claim are_in_order(result.base) and are_in_order(result.touched)
+
   @advance_to(bottom)
   top = @next_change(bottom, limit)
   var base = List<Span>(), touched = List<Span>(), solid = List<Span>()

@@ -1,12 +1,13 @@
 // A patch is one connected piece of a shape, as rows of thread and the links between them.
 
-import graph { UnionFind }
+part lemmas/patch
 
 import ./design { Fabric, Shape, Spacing, Texture }
 import ./frame { Frame, Place }
 import ./lines { Line }
-import ./machine { Machine, Point, StitchLength, ThreadWidth }
-import ./spans { Side, Span }
+import ./machine { Machine, Point, StitchLength, ThreadWidth, is_in_hoop }
+import ./pieces { is_connected, lists_links }
+import ./spans { Side, Span, are_in_order }
 
 pub data Row {
   v: Int,
@@ -34,54 +35,180 @@ pub fn Link.other(self, row: Size) -> Size {
 }
 
 // The rows are in order of v and then u, and the links are in order of their lower rows.
-pub data Patch {
-  color: u32,
-  frame: Frame,
-  spacing: Int,
-  stitch_length: StitchLength,
-  texture: Texture,
-  rows: List<Row> = [],
-  links: List<Link> = [],
+pub type Patch {
+  pub readonly machine: Machine,
+  pub readonly color: u32,
+  pub readonly frame: Frame,
+  pub readonly spacing: Spacing,
+  pub readonly stitch_length: StitchLength,
+  pub readonly texture: Texture,
+  pub readonly rows: List<Row>,
+  pub readonly links: List<Link>,
 }
+  claim every row in @rows { @frame.row_fits(row.v, row.sewn, @machine) }
+  claim every link in @links { link.is_sound(@rows, @spacing, @machine.thread_width) }
+  claim lists_links(@rows, @links) and is_connected(@rows.size, @links)
 
 // A position on one of a patch's rows.
 pub data Spot { row: Size, u: Int }
 
 pub fn Patch.place(self, spot: Spot) -> Place { Place { u: spot.u, v: @rows[spot.row].v } }
 
-pub fn Patch.point(self, spot: Spot) -> Point { @frame.point(@place(spot)) }
+pub fn Patch.point(self, spot: Spot) -> Point {
+  claim if @has(spot) { is_in_hoop(result, @machine) }
+
+  @frame.point(@place(spot))
+}
 
 pub fn patches_of(shape: Shape, fabric: Fabric, machine: Machine) -> List<Patch> {
+  spec laid = lines.lay(shape, Frame(shape.angle), machine)
+  claim every patch in result {
+    patch.machine == machine
+      and patch.color == shape.color
+      and identical(patch.frame, Frame(shape.angle))
+      and patch.spacing == shape.spacing
+      and patch.texture == shape.texture
+      and patch.stitch_length == min(shape.stitch_length, machine.max_stitch)
+  }
+
+  // Each span of each line becomes a row. There are no other rows, and pull closes no gap.
+  claim every line in laid {
+    every span in line.spans {
+      any patch in result {
+        any row in patch.rows { row.v == line.v and row.drawn == span }
+      }
+    }
+  }
+
+  claim every patch in result {
+    every row in patch.rows { is_laid(row.v, row.drawn, row.sewn, laid, machine) }
+  }
+
   frame = Frame(shape.angle)
-  laid = lines.lay(shape, frame, machine)
-  is_dense = shape.spacing <= machine.thread_width
-  var rows = List<Row>(), gates = List<Gate>()
-  for i, line in laid {
-    if laid.get(i + 1) is some(next) {
-      gates.append(gates_between(line, next, rows.size, is_dense))
+  (slots, gates) = lay_out(lines.lay(shape, frame, machine), shape.spacing, frame, machine)
+  rows = widen(slots, gates, fabric, machine)
+  links = gates.map(gate => link_through(gate, rows, machine.thread_width))
+  prove every link in links { link.is_sound(rows, shape.spacing, machine.thread_width) }
+  prove every row in rows {
+    frame.row_fits(row.v, row.sewn, machine) and is_laid(row.v, row.drawn, row.sewn, laid, machine)
+  }
+
+  found = pieces.separate(rows, links)
+  spec given = found
+  var patches = List<Patch>()
+  for at, piece in take found {
+    invariant patches.size == at and every i, patch in patches {
+      patch.machine == machine
+        and patch.color == shape.color
+        and identical(patch.frame, frame)
+        and patch.spacing == shape.spacing
+        and patch.texture == shape.texture
+        and patch.stitch_length == min(shape.stitch_length, machine.max_stitch)
+        and patch.rows == given[i].rows
     }
 
-    for span in line.spans { rows.push(Row { v: line.v, drawn: span, sewn: span }) }
+    patches.push(Patch {
+      machine,
+      color: shape.color,
+      frame,
+      spacing: shape.spacing,
+      stitch_length: min(shape.stitch_length, machine.max_stitch),
+      texture: shape.texture,
+      rows: take piece.rows,
+      links: take piece.links,
+    })
   }
 
-  widen(edit rows, rooms_for(laid, shape.spacing, frame, machine), gates, fabric, machine)
-  empty = Patch {
-    color: shape.color,
-    frame,
-    spacing: shape.spacing,
-    stitch_length: min(shape.stitch_length, machine.max_stitch),
-    texture: shape.texture,
-  }
-
-  separate(empty, rows, gates.map(gate => link_through(gate, rows, machine.thread_width)))
+  patches
 }
+
+// What's known of a row before it's been widened. The room is the most that it can be widened to.
+type Slot { v: Int, drawn: Span, room: Span }
 
 // What's known of a link before its rows have been widened. The door is where the shape runs from
 // one row to the other.
 type Gate { lower: Size, upper: Size, door: Span, seam: List<Span> }
 
+fn lay_out(
+  laid: [Line],
+  spacing: Spacing,
+  frame: Frame,
+  machine: Machine,
+) -> (List<Slot>, List<Gate>) {
+  proved require every line in laid { line.is_sound(frame, machine) }
+  proved require every i in 1..laid.size { laid[i].v == laid[i - 1].v + spacing }
+  claim has_slots(laid, result.0) and are_sound(result.0, laid, frame, machine)
+  claim every gate in result.1 { gate.is_sound(result.0, spacing) }
+
+  // Where this many lines lie over every point, cloth is bare only if they all have a gap. In a
+  // slanted slit, those gaps are staggered, so the part that they share needs room of its own.
+  depth = machine.thread_width / spacing
+  stacks = List.filled_by(if depth > 1 { laid.size } else { 0 }, first => {
+    spans.union(laid[first..].first_items(depth).flat_map(line => line.spans))
+  })
+
+  var slots = List<Slot>(), gates = List<Gate>()
+  for i, line in laid {
+    invariant has_slots(laid[..i], slots) and are_sound(slots, laid, frame, machine)
+    invariant every gate in gates { gate.is_sound(slots, spacing) }
+    invariant i == 0 or are_on(slots, slots.size - laid[i - 1].spans.size, laid[i - 1])
+
+    first = slots.size
+    slots.append(slots_on(line, stacks.first_items(i + 1).last_items(depth), frame, machine))
+    prove are_on(slots, first, line)
+    if laid.get(i - 1) is some(lower) {
+      prove are_on(slots, first - lower.spans.size, lower)
+      gates.append(gates_between(lower, line, first - lower.spans.size, depth > 0))
+    }
+  }
+
+  (slots, gates)
+}
+
+// `stacks` has the spans of each run of overlapping lines that this one is in.
+fn slots_on(line: Line, stacks: [List<Span>], frame: Frame, machine: Machine) -> List<Slot> {
+  proved require line.is_sound(frame, machine)
+  claim result.size == line.spans.size and are_on(result, 0, line)
+  claim every slot in result {
+    frame.row_fits(slot.v, slot.room, machine)
+      and leaves_gaps(slot.drawn, slot.room, line.spans, machine)
+  }
+
+  if line.spans.is_empty() { return [] }
+  opening = lines.min_opening(machine)
+  reach = frame.reach(line.v, machine) else panic("rows are laid in the hoop")
+  var slots = List<Slot>()
+  for index, drawn in line.spans {
+    invariant slots.size == index
+      and every i, slot in slots { slot.v == line.v and slot.drawn == line.spans[i] }
+    invariant every slot in slots {
+      reach.holds(slot.room) and leaves_gaps(slot.drawn, slot.room, line.spans, machine)
+    }
+
+    var room = room_among(line.spans, index, opening, reach)
+    spec widest = room
+    for stack in stacks {
+      invariant widest.holds(room)
+
+      room = room_among(stack, stack.partition_point(each => each.end < drawn.end), opening, room)
+    }
+
+    slots.push(Slot { v: line.v, drawn, room })
+  }
+
+  slots
+}
+
 // `first` is the number of the first row on the lower line.
 fn gates_between(lower: Line, upper: Line, first: Size, is_dense: Bool) -> List<Gate> {
+  claim every gate in result {
+    (i, j) = (gate.lower - first, gate.upper - first - lower.spans.size)
+    0 <= i < lower.spans.size
+      and lower.spans[i].holds(gate.door)
+      and 0 <= j < upper.spans.size
+      and upper.spans[j].holds(gate.door)
+  }
+
   var gates = List<Gate>()
   for i, span in lower.spans {
     for j in upper.spans.partition_point(each => each.end < span.start)..upper.spans.size {
@@ -99,58 +226,56 @@ fn gates_between(lower: Line, upper: Line, first: Size, is_dense: Bool) -> List<
 
 // A thin, slanted stroke has no solid way from one line to the next, so it's crossed at its seam.
 fn widest_way(line: Line, window: Span) -> Span? {
+  claim if result is some(way) { window.holds(way) }
+
   spans.within(line.solid, window).max_by(span => span.length())
     else spans.within(line.seam, window).max_by(span => span.length())
 }
 
 // Adds the allowance for pull. Narrow places get a thread's width too, since a shorter stitch would
 // fall into its own needle hole.
-fn widen(edit rows: [Row], rooms: [Span], gates: [Gate], fabric: Fabric, machine: Machine) {
+fn widen(slots: [Slot], gates: [Gate], fabric: Fabric, machine: Machine) -> List<Row> {
+  claim result.size == slots.size
+  claim every i, row in result {
+    slot = slots[i]
+    row.v == slot.v
+      and row.drawn == slot.drawn
+      and row.links.is_empty()
+      and slot.room.holds(row.sewn)
+      and row.sewn.start <= max(slot.drawn.start - fabric.pull, slot.room.start)
+      and row.sewn.end >= min(slot.drawn.end + fabric.pull, slot.room.end)
+  }
+
   neck_width = machine.thread_width.round_up(2)
-  var wanted = rows.map(row => row.drawn.outset(fabric.pull).grown_to(neck_width))
+  var wanted = slots.map(slot => slot.drawn.outset(fabric.pull).grown_to(neck_width))
   for gate in gates {
+    invariant wanted.size == slots.size and every i, slot in slots {
+      wanted[i].start <= slot.drawn.start - fabric.pull
+        and wanted[i].end >= slot.drawn.end + fabric.pull
+    }
+
     // The neck is moved along if there's only room for it on one side of the door.
-    middles = rooms[gate.lower].overlap(rooms[gate.upper])?.inset(neck_width / 2) else continue
+    middles =
+      slots[gate.lower].room.overlap(slots[gate.upper].room)?.inset(neck_width / 2) else continue
     middle = middles.nearest(gate.door.middle())
     neck = spans.between(middle, middle).outset(neck_width / 2)
-    for row in [gate.lower, gate.upper] { wanted[row] = wanted[row].joined(neck) }
+    wanted[gate.lower] = wanted[gate.lower].joined(neck)
+    wanted[gate.upper] = wanted[gate.upper].joined(neck)
   }
 
-  for i in 0..rows.size {
-    rows[i].sewn = wanted[i].overlap(rooms[i]) else panic("both hold the drawn row")
-  }
-}
-
-// Returns the most that each row can be widened to, given the hoop and the gaps beside it.
-fn rooms_for(laid: [Line], spacing: Spacing, frame: Frame, machine: Machine) -> List<Span> {
-  opening = lines.min_opening(machine)
-
-  // Where this many lines lie over every point, cloth is bare only if they all have a gap. In a
-  // slanted slit, those gaps are staggered, so the part that they share needs room of its own.
-  depth = machine.thread_width / spacing
-  stacks = List.filled_by(if depth > 1 { laid.size } else { 0 }, first => {
-    spans.union(laid[first..].first_items(depth).flat_map(line => line.spans))
+  List.filled_by(slots.size, i => {
+    sewn = wanted[i].overlap(slots[i].room) else panic("both hold the drawn row")
+    Row { v: slots[i].v, drawn: slots[i].drawn, sewn }
   })
-
-  var rooms = List<Span>()
-  for i, line in laid {
-    if line.spans.is_empty() { continue }
-    reach = frame.reach(line.v, machine) else panic("rows are laid in the hoop")
-    for index, span in line.spans {
-      var room = room_among(line.spans, index, opening, reach)
-      for stack in stacks.first_items(i + 1).last_items(depth) {
-        room = room_among(stack, stack.partition_point(each => each.end < span.end), opening, room)
-      }
-
-      rooms.push(room)
-    }
-  }
-
-  rooms
 }
 
 // Narrows `limit` to what one of the spans can take from the gaps on each side of it.
 fn room_among(all: [Span], index: Size, opening: Size, limit: Span) -> Span {
+  claim limit.holds(result)
+  claim if are_in_order(all) and every each in all { each.start < each.end } {
+    every other in all { leaves_gap(all[index], result, other, opening) }
+  }
+
   span = all[index]
   var room = limit
   if all.get(index - 1) is some(before) {
@@ -184,6 +309,11 @@ fn share_of_gap(gap: Size, opening: Size) -> Size {
 }
 
 fn link_through(gate: Gate, rows: [Row], thread_width: ThreadWidth) -> Link {
+  claim result.lower == gate.lower and result.upper == gate.upper
+  claim if rows[gate.lower].drawn.holds(gate.door) and rows[gate.upper].drawn.holds(gate.door) {
+    result.is_sound(rows, rows[gate.upper].v - rows[gate.lower].v, thread_width)
+  }
+
   Link {
     lower: gate.lower,
     upper: gate.upper,
@@ -194,13 +324,7 @@ fn link_through(gate: Gate, rows: [Row], thread_width: ThreadWidth) -> Link {
 }
 
 fn lane_between(lower: Row, upper: Row, thread_width: ThreadWidth) -> Span? {
-  // The two rows leave no cloth between them, and each reaches past the whole of a crossing thread.
-  claim if result is some(lane) {
-    upper.v - lower.v <= thread_width and every row in [lower, upper] {
-      2 * (lane.start - row.sewn.start) >= thread_width
-        and 2 * (row.sewn.end - lane.end) >= thread_width
-    }
-  }
+  claim if result is some(lane) { is_covered(lane, lower, upper, thread_width) }
 
   if upper.v - lower.v > thread_width { return none }
 
@@ -211,7 +335,11 @@ fn lane_between(lower: Row, upper: Row, thread_width: ThreadWidth) -> Span? {
 }
 
 // A turn joins the ends of the two rows if it can, and otherwise goes straight across.
-fn turn_at(side: Side, gate: Gate, rows: [Row], thread_width: Int) -> Turn {
+fn turn_at(side: Side, gate: Gate, rows: [Row], thread_width: ThreadWidth) -> Turn {
+  claim if rows[gate.lower].drawn.holds(gate.door) and rows[gate.upper].drawn.holds(gate.door) {
+    result.is_on(rows[gate.lower], rows[gate.upper])
+  }
+
   (lower, upper) = (rows[gate.lower], rows[gate.upper])
   drawn = lower.drawn.overlap(upper.drawn) else panic("linked rows overlap")
   if (drawn.at(side) - gate.door.at(side)).abs() > thread_width {
@@ -253,24 +381,49 @@ fn passes_a_row(side: Side, gate: Gate, rows: [Row]) -> Bool {
   })
 }
 
-// Deals rows and links out to copies of `empty`, one for each connected piece.
-fn separate(empty: Patch, rows: [Row], links: [Link]) -> List<Patch> {
-  var pieces = UnionFind()
-  for link in links { _ = pieces.union(link.lower, link.upper) }
+pub spec fn Patch.has(self, spot: Spot) -> Bool {
+  spot.row < @rows.size and @rows[spot.row].sewn.has(spot.u)
+}
 
-  var patches = Map<Size, Patch>(), renumbered = List<Size>()
-  for i, row in rows {
-    edit patch = patches.get_or_insert(pieces.find(i), empty)
-    renumbered.push(patch.rows.size)
-    patch.rows.push(row)
+pub spec fn Link.is_sound(self, rows: [Row], spacing: Int, thread_width: Int) -> Bool {
+  if @lower >= rows.size or @upper >= rows.size { return false }
+  (lower, upper) = (rows[@lower], rows[@upper])
+  upper.v == lower.v + spacing
+    and @turn_at_start.is_on(lower, upper)
+    and @turn_at_end.is_on(lower, upper)
+    and if @lane is some(lane) { is_covered(lane, lower, upper, thread_width) } else { true }
+}
+
+pub spec fn Turn.is_on(self, lower: Row, upper: Row) -> Bool {
+  lower.sewn.has(@on_lower) and upper.sewn.has(@on_upper)
+}
+
+// The two rows leave no cloth between them, and each reaches past the whole of a crossing thread.
+pub spec fn is_covered(lane: Span, lower: Row, upper: Row, thread_width: Int) -> Bool {
+  upper.v - lower.v <= thread_width
+    and 2 * (lane.start - max(lower.sewn.start, upper.sewn.start)) >= thread_width
+    and 2 * (min(lower.sewn.end, upper.sewn.end) - lane.end) >= thread_width
+}
+
+// Says that a row is a span of one of the lines, and that widening it leaves that line's gaps open.
+pub spec fn is_laid(v: Int, drawn: Span, widened: Span, laid: [Line], machine: Machine) -> Bool {
+  any line in laid {
+    line.v == v and line.spans.has(drawn) and leaves_gaps(drawn, widened, line.spans, machine)
+  }
+}
+
+pub spec fn leaves_gaps(drawn: Span, widened: Span, others: [Span], machine: Machine) -> Bool {
+  every other in others { leaves_gap(drawn, widened, other, 2 * machine.thread_width) }
+}
+
+// If the other span took as much, the gap would keep half of its width, and enough to be seen.
+pub spec fn leaves_gap(drawn: Span, widened: Span, other: Span, opening: Int) -> Bool {
+  if other == drawn { return true }
+  (gap, taken) = if drawn.end <= other.start {
+    (other.start - drawn.end, widened.end - drawn.end)
+  } else {
+    (drawn.start - other.end, drawn.start - widened.start)
   }
 
-  for link in links {
-    edit patch = patches.get(pieces.find(link.lower)) else panic("every row is in a patch")
-    (lower, upper) = (renumbered[link.lower], renumbered[link.upper])
-    for row in [lower, upper] { patch.rows[row].links.push(patch.links.size) }
-    patch.links.push(Link { ..link, lower, upper })
-  }
-
-  patches.values()
+  gap >= 0 and 2 * (gap - 2 * taken) >= gap and gap - 2 * taken >= min(gap, opening)
 }

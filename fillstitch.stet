@@ -38,6 +38,8 @@ export fn plan(shapes: [Shape], fabric: Fabric, machine: Machine) -> List<Comman
 
   var patches = List<Patch>()
   for index, shape in shapes {
+    invariant every each in patches { each.machine == machine }
+
     pieces = patch.patches_of(shape, fabric, machine)
     if pieces.is_empty() { fail :nothing_to_sew(index) }
     patches.append(pieces)
@@ -49,6 +51,9 @@ export fn plan(shapes: [Shape], fabric: Fabric, machine: Machine) -> List<Comman
 }
 
 fn sew_all(edit needle: Needle, given: [Patch], fabric: Fabric) {
+  proved require every each in given { each.machine == needle.machine }
+  claim needle.machine == old needle.machine
+
   thread_width = needle.machine.thread_width
   stack = given.map(each => layers.layer_of(each, thread_width))
   order = layers.sewing_order(stack)
@@ -57,6 +62,9 @@ fn sew_all(edit needle: Needle, given: [Patch], fabric: Fabric) {
   // This is where the needle is on the coming patch, if it got there without a trim.
   var at: Spot? = none
   for index, current in patches {
+    invariant needle.machine == old needle.machine
+    invariant index == patches.size or patches[index].may_have_needle(needle, at)
+
     needle.use_color(current.color)
     if fabric.underlay is some(settings) { at = underlay.sew(edit needle, current, settings, at) }
     onward = bridge.find(patches[index..], bounds[index..], thread_width)

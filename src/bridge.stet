@@ -3,7 +3,7 @@
 
 import ./frame { rounded }
 import ./layers { Bounds }
-import ./machine { Point }
+import ./machine { Point, ThreadWidth }
 import ./needle { Needle }
 import ./patch { Patch, Spot }
 import ./spans { Span }
@@ -21,7 +21,9 @@ pub data Bridge {
 
 // Looks for a way from the first of these patches to the second. They're in the order that they'll
 // be sewn, and `bounds` has an item for each.
-pub fn find(patches: [Patch], bounds: [Bounds], thread_width: Int) -> Bridge? {
+pub fn find(patches: [Patch], bounds: [Bounds], thread_width: ThreadWidth) -> Bridge? {
+  claim if result is some(bridge) { bridge.is_on(patches) }
+
   (from, to) = (try patches.get(0), try patches.get(1))
 
   // An open fill would have to be trimmed as soon as it was entered.
@@ -46,8 +48,11 @@ pub fn find(patches: [Patch], bounds: [Bounds], thread_width: Int) -> Bridge? {
   none
 }
 
-// The needle has to be at the bridge's exit. `patches` are those that were given to `find`.
 pub fn cross(edit needle: Needle, patches: [Patch], bridge: Bridge) {
+  proved require bridge.is_on(patches) and patches[0].has_needle(needle, bridge.exit)
+  proved require every each in patches { each.machine == needle.machine }
+  claim patches[1].has_needle(needle, bridge.entry)
+
   cover = patches[bridge.cover]
   needle.sew_to(cover.point(bridge.route.from), :travel)
   travel.follow(edit needle, cover, bridge.route, :travel)
@@ -58,14 +63,27 @@ pub fn cross(edit needle: Needle, patches: [Patch], bridge: Bridge) {
 type Meeting { spot: Spot, under: Spot }
 
 // Tries points a thread's width apart, and prefers one that's well inside the cover and near `aim`.
-fn best_meeting(patch: Patch, cover: Patch, area: Bounds, aim: Point, step: Int) -> Meeting? {
+fn best_meeting(
+  patch: Patch,
+  cover: Patch,
+  area: Bounds,
+  aim: Point,
+  step: ThreadWidth,
+) -> Meeting? {
+  claim if result is some(meeting) { patch.has(meeting.spot) and cover.has(meeting.under) }
+
   (along, across) = extents_in(patch, area)
   var best: Meeting? = none, best_score = (false, 0)
   for index, row in patch.rows {
+    invariant if best is some(meeting) { patch.has(meeting.spot) and cover.has(meeting.under) }
+
     if not across.has(row.v) { continue }
     stretch = row.sewn.overlap(along) else continue
     var u = stretch.start
     while u <= stretch.end {
+      invariant u >= stretch.start
+      invariant if best is some(meeting) { patch.has(meeting.spot) and cover.has(meeting.under) }
+
       spot = Spot { row: index, u }
       u += step
       (under, lane) = lane_at(cover, patch.point(spot)) else continue
@@ -89,6 +107,8 @@ fn extents_in(patch: Patch, area: Bounds) -> (Span, Span) {
 
 // Returns the lane that a point is in, and the nearest spot on one of its two rows.
 fn lane_at(patch: Patch, point: Point) -> (Spot, Span)? {
+  claim if result is some((spot, _)) { patch.has(spot) }
+
   (exact_u, exact_v) = patch.frame.turn(point)
   (u, v) = (rounded(exact_u), rounded(exact_v))
   rise = (v - patch.rows[0].v).floor_mod(patch.spacing)
@@ -100,4 +120,13 @@ fn lane_at(patch: Patch, point: Point) -> (Spot, Span)? {
   lane = try link.lane
   if patch.rows[link.lower].v != v - rise or not lane.has(u) { return none }
   (Spot { row: if 2 * rise <= patch.spacing { link.lower } else { link.upper }, u }, lane)
+}
+
+// Says that it leads from the first patch to the second, by the lanes of one that comes later.
+pub spec fn Bridge.is_on(self, patches: [Patch]) -> Bool {
+  1 <= @cover < patches.size
+    and patches[0].has(@exit)
+    and @route.is_on(patches[@cover])
+    and patches[1].has(@entry)
+    and patches[0].color == patches[1].color
 }

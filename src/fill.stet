@@ -11,17 +11,27 @@ import ./travel
 // `start` is where the needle is, if its thread is already on the patch. The fill finishes at
 // `end`, if there is one.
 pub fn sew(edit needle: Needle, patch: Patch, start: Spot?, end: Spot?) {
+  proved require patch.may_have_needle(needle, start)
+  proved require if end is some(spot) { patch.has(spot) }
+  claim patch.may_have_needle(needle, end)
+
   var is_sewn = List.filled(patch.rows.size, false), landing = start
   order = strips.strips_of(patch, end?.row else (patch.rows.size - 1))
   for index, strip in order {
-    var at = go_to_row(edit needle, patch, is_sewn, landing, strip.first_row)
+    invariant patch.may_have_needle(needle, landing) and is_sewn.size == patch.rows.size
+    invariant index < order.size or patch.may_have_needle(needle, end)
+
+    var at = go_to_row(edit needle, patch, is_sewn, landing, strip.rows[0])
 
     // If the last turn can't lead on to hidden travel, the strip ends without it.
     is_final = index == order.size - 1
     leads_on =
       not is_final and strip.exits.last() is some(link) and patch.links[link].lane is not none
     turns = if is_final or leads_on { strip.exits.size } else { strip.exits.size - 1 }
-    for link in strip.exits[..turns] {
+    for i, link in strip.exits[..turns] {
+      invariant patch.has_needle(needle, at) and is_sewn.size == patch.rows.size
+      invariant i == strip.rows.size or at.row == strip.rows[i]
+
       is_sewn[at.row] = true
       at = sew_and_turn(edit needle, patch, at, link)
     }
@@ -37,6 +47,10 @@ pub fn sew(edit needle: Needle, patch: Patch, start: Spot?, end: Spot?) {
 
 // Takes the needle to an end of the row, by hidden travel if it can.
 fn go_to_row(edit needle: Needle, patch: Patch, is_sewn: [Bool], from: Spot?, row: Size) -> Spot {
+  proved require patch.may_have_needle(needle, from)
+  claim result.row == row and patch.has_needle(needle, result)
+  claim before travel.follow(_, _, route, _) { route.avoids(is_sewn) }
+
   sewn = patch.rows[row].sewn
   if from is some(start)
       and travel.find(patch, is_sewn, start, spot => {
@@ -57,6 +71,9 @@ fn ends_from(row: Span, u: Int) -> (Int, Int) {
 
 // Sews the row that the needle is on, and returns where it lands on the next.
 fn sew_and_turn(edit needle: Needle, patch: Patch, entry: Spot, exit: Size) -> Spot {
+  proved require patch.has_needle(needle, entry) and patch.touches(exit, entry.row)
+  claim result.row == patch.links[exit].other(entry.row) and patch.has_needle(needle, result)
+
   link = patch.links[exit]
   (near, far) = ends_from(patch.rows[entry.row].sewn, entry.u)
   turn = if near <= far { link.turn_at_end } else { link.turn_at_start }
@@ -75,6 +92,9 @@ fn sew_and_turn(edit needle: Needle, patch: Patch, entry: Spot, exit: Size) -> S
 // Sews a whole row, starting and ending anywhere on it. To get to either end, the needle travels
 // along a part of the row that it's about to cover.
 fn sew_row(edit needle: Needle, patch: Patch, entry: Spot, exit: Int) {
+  proved require patch.has_needle(needle, entry) and patch.has(Spot { ..entry, u: exit })
+  claim patch.has_needle(needle, Spot { ..entry, u: exit })
+
   (near, far) = ends_from(patch.rows[entry.row].sewn, entry.u)
   sew_along(edit needle, patch, entry.row, entry.u, near, :travel)
   sew_along(edit needle, patch, entry.row, near, exit, :fill)
@@ -83,8 +103,14 @@ fn sew_row(edit needle: Needle, patch: Patch, entry: Spot, exit: Int) {
 }
 
 fn sew_along(edit needle: Needle, patch: Patch, row: Size, from: Int, to: Int, purpose: Purpose) {
+  proved require patch.has_needle(needle, Spot { row, u: from }) and patch.has(Spot { row, u: to })
+  claim patch.has_needle(needle, Spot { row, u: to })
+
   offset = offset_of(patch.texture, patch.rows[row].v.floor_div(patch.spacing), patch.stitch_length)
-  for u in needle_holes(from, to, offset, patch.stitch_length) {
+  holes = needle_holes(from, to, offset, patch.stitch_length)
+  for i, u in holes {
+    invariant patch.has_needle(needle, Spot { row, u: if i == 0 { from } else { holes[i - 1] } })
+
     needle.sew_to(patch.point(Spot { row, u }), purpose)
   }
 }
@@ -92,10 +118,14 @@ fn sew_along(edit needle: Needle, patch: Patch, row: Size, from: Int, to: Int, p
 // Holes are on a grid that's shared by the whole shape, so that no seam shows between strips. One
 // that would leave a very short stitch at either end is skipped.
 fn needle_holes(from: Int, to: Int, offset: Int, length: machine.StitchLength) -> List<Int> {
+  claim result.last() == to and every u in result { min(from, to) <= u <= max(from, to) }
+
   var holes = List<Int>()
   if spans.between(from, to).inset(length / 5) is some(inner) {
     var u = inner.start + (offset - inner.start).floor_mod(length)
     while u <= inner.end {
+      invariant u >= inner.start and every hole in holes { inner.has(hole) }
+
       holes.push(u)
       u += length
     }

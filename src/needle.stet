@@ -20,6 +20,7 @@ pub fn Needle.position(self) -> Point { @last().at }
 // Sews a straight line, in as many stitches as the machine needs.
 pub fn Needle.sew_to(edit self, target: Point, purpose: Purpose) {
   require @machine.reaches(target)
+  proved require @machine.reaches(target)
   claim @position() == target
 
   if target == @position() { return }
@@ -34,6 +35,7 @@ pub fn Needle.sew_to(edit self, target: Point, purpose: Purpose) {
 // Moves without leaving any thread on the way.
 pub fn Needle.jump_to(edit self, target: Point) {
   require @machine.reaches(target)
+  proved require @machine.reaches(target)
   claim @position() == target
 
   if target == @position() { return }
@@ -42,6 +44,8 @@ pub fn Needle.jump_to(edit self, target: Point) {
 }
 
 pub fn Needle.use_color(edit self, color: u32) {
+  claim @position() == (old self).position()
+
   if @color == color { return }
   @trim()
   @add(Command { action: :change_color(color), at: @position() })

@@ -6,6 +6,7 @@ import ./design { Fabric, Shape, Spacing, Texture }
 import ./frame { Frame, Place }
 import ./lines { Line }
 import ./machine { Machine, Point, StitchLength, ThreadWidth, is_in_hoop }
+import ./needle { Needle }
 import ./pieces { is_connected, lists_links }
 import ./spans { Side, Span, are_in_order }
 
@@ -383,6 +384,19 @@ fn passes_a_row(side: Side, gate: Gate, rows: [Row]) -> Bool {
 
 pub spec fn Patch.has(self, spot: Spot) -> Bool {
   spot.row < @rows.size and @rows[spot.row].sewn.has(spot.u)
+}
+
+pub spec fn Patch.touches(self, link: Int, row: Int) -> Bool {
+  0 <= link < @links.size and (@links[link].lower == row or @links[link].upper == row)
+}
+
+// The needle may also be nowhere on the patch, with no spot to say where.
+pub spec fn Patch.may_have_needle(self, needle: Needle, spot: Spot?) -> Bool {
+  needle.machine == @machine and if spot is some(known) { @has_needle(needle, known) } else { true }
+}
+
+pub spec fn Patch.has_needle(self, needle: Needle, spot: Spot) -> Bool {
+  needle.machine == @machine and @has(spot) and needle.position() == @point(spot)
 }
 
 pub spec fn Link.is_sound(self, rows: [Row], spacing: Int, thread_width: Int) -> Bool {

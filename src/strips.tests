@@ -6,7 +6,7 @@ import ./machine { Point }
 fn split(holes: List<List<Point>>, last_row: Size) -> List<(Int, Int)> {
   shape = Shape { color: 0, outline: box(0, 0, 9_000, 4_000), holes }
   strips = strips_of(patch.patches_of(shape, Fabric { pull: 0 }, workshop)[0], last_row)
-  strips.map(strip => (Int(strip.first_row), Int(strip.exits.size)))
+  strips.map(strip => (Int(strip.rows[0]), Int(strip.exits.size)))
 }
 
 test "a plain shape is one strip, or two if it has to end in the middle" {

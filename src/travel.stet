@@ -9,12 +9,18 @@ import ./needle { Needle }
 import ./patch { Patch, Spot }
 
 // Where a route goes from one row to the next.
-pub data Crossing { link: Size, u: Int }
+pub data Crossing { link: Size, from: Size, to: Size, u: Int }
 
 pub data Route { from: Spot, crossings: List<Crossing>, to: Spot }
 
 pub fn Route.reversed(self) -> Route {
-  Route { from: @to, crossings: @crossings.reversed(), to: @from }
+  claim result.from == @to and result.to == @from
+  claim every patch: Patch {
+    if @is_on(patch) { result.is_on(patch) }
+  }
+
+  crossings = @crossings.reversed().map(each => Crossing { ..each, from: each.to, to: each.from })
+  Route { from: @to, crossings, to: @from }
 }
 
 // Hidden stitches are short, so that they don't loop up between the rows.
@@ -30,12 +36,32 @@ fn is_cheaper(a: Step, b: Step) -> Bool { a.cost < b.cost }
 // Finds a short covered route to the nearest goal. Given a spot, `goal_near` returns the nearest
 // goal on the same row.
 pub fn find(patch: Patch, is_sewn: [Bool], from: Spot, goal_near: fn(Spot) -> Int?) -> Route? {
+  claim if result is some(route) {
+    route.from == from
+      and route.is_unbroken(patch)
+      and route.avoids(is_sewn)
+      and any near: Spot { near.row == route.to.row and goal_near(near) == route.to.u }
+  }
+
   var reached = Map<Size, Crossing?>(), steps = Heap<Step>()
   steps.push(Step { cost: 0, spot: from, by: none }, is_cheaper)
   while steps.pop(is_cheaper) is some(step) {
+    invariant every row, by in reached {
+      row < is_sewn.size and not is_sewn[row] and leads_to(row, by, patch, from, reached)
+    }
+
+    invariant every each in steps.items() {
+      if each.is_goal {
+        reached.has(each.spot.row)
+          and any near: Spot { near.row == each.spot.row and goal_near(near) == each.spot.u }
+      } else {
+        leads_to(each.spot.row, each.by, patch, from, reached)
+      }
+    }
+
     (row, u) = (step.spot.row, step.spot.u)
     if step.is_goal {
-      return Route { from, crossings: way_to(patch, reached, row), to: step.spot }
+      return way_to(step.spot, from, reached, proof_only(patch), proof_only(is_sewn))
     }
 
     if is_sewn[row] or reached.has(row) { continue }
@@ -47,76 +73,140 @@ pub fn find(patch: Patch, is_sewn: [Bool], from: Spot, goal_near: fn(Spot) -> In
     }
 
     for link in patch.rows[row].links {
+      invariant every each in steps.items() {
+        if each.is_goal {
+          reached.has(each.spot.row)
+            and any near: Spot { near.row == each.spot.row and goal_near(near) == each.spot.u }
+        } else {
+          leads_to(each.spot.row, each.by, patch, from, reached)
+        }
+      }
+
       lane = patch.links[link].lane else continue
       next = Spot { row: patch.links[link].other(row), u: lane.core(comfort).nearest(u) }
       if reached.has(next.row) { continue }
       cost = step.cost + (next.u - u).abs() + patch.spacing
-      steps.push(Step { cost, spot: next, by: Crossing { link, u: next.u } }, is_cheaper)
+      by = Crossing { link, from: row, to: next.row, u: next.u }
+      steps.push(Step { cost, spot: next, by }, is_cheaper)
     }
   }
 
   none
 }
 
-fn way_to(patch: Patch, reached: Map<Size, Crossing?>, goal: Size) -> List<Crossing> {
-  var crossings = List<Crossing>(), row = goal
-  while (reached.get(row) else panic("the search came this way")) is some(crossing) {
-    crossings.push(crossing)
-    row = patch.links[crossing.link].other(row)
+fn way_to(
+  goal: Spot,
+  start: Spot,
+  reached: Map<Size, Crossing?>,
+  patch: ProofOnly<Patch>,
+  is_sewn: ProofOnly<[Bool]>,
+) -> Route {
+  proved require every row, by in reached {
+    row < is_sewn.size and not is_sewn[row] and leads_to(row, by, patch, start, reached)
   }
 
-  crossings.reversed()
+  claim result.from == start
+    and result.to == goal
+    and result.is_unbroken(patch)
+    and result.avoids(is_sewn)
+
+  var crossings = List<Crossing>(), row = goal.row
+  while (reached.get(row) else panic("the search came this way")) is some(crossing) {
+    invariant row == if crossings.last() is some(last) { last.from } else { goal.row }
+    invariant every i, each in crossings {
+      each.is_in_lane(patch)
+        and reached.has(each.to)
+        and each.to == if i == 0 { goal.row } else { crossings[i - 1].from }
+    }
+
+    crossings.push(crossing)
+    row = crossing.from
+  }
+
+  Route { from: start, crossings: crossings.reversed(), to: goal }
 }
 
-// The needle has to be at the route's start. Corners are cut wherever the lanes allow it.
+// Corners are cut wherever the lanes allow it.
 pub fn follow(edit needle: Needle, patch: Patch, route: Route, purpose: Purpose) {
+  proved require route.is_on(patch) and patch.has_needle(needle, route.from)
+  claim patch.has_needle(needle, route.to)
+
   length = min(max_length, patch.stitch_length)
-  corners = corners_of(patch, route)
+  corners = corners_of(route)
   var at = 0
   while at + 1 < corners.size {
+    invariant 0 <= at < corners.size and patch.has_needle(needle, corners[at])
+
     next = farthest_in_one_stitch(patch, route, corners, at, length)
     (from, to) = (corners[at], corners[next])
 
     // Only a stretch along a row can need more than one stitch.
     count = max((to.u - from.u).abs().ceil_div(length), 1)
-    for i in 1..=count {
-      needle.sew_to(
-        patch.frame.point(Place { u: from.u + (to.u - from.u) * i / count, v: to.v }),
-        purpose,
-      )
+    prove count == 1 or from.row == to.row
+    for i in 1..count {
+      needle.sew_to(patch.point(Spot { row: to.row, u: part_way(from.u, to.u, i, count) }), purpose)
     }
 
+    needle.sew_to(patch.point(to), purpose)
     at = next
   }
 }
 
+fn part_way(from: Int, to: Int, done: Int, count: Int) -> Int {
+  claim if 0 <= done <= count { min(from, to) <= result <= max(from, to) }
+
+  from + (to - from) * done / count
+}
+
 // Crossing n goes from corner 2n + 1 to corner 2n + 2. The other stretches are along rows.
-fn corners_of(patch: Patch, route: Route) -> List<Place> {
-  var corners: List<Place> = [patch.place(route.from)], row = route.from.row
-  for crossing in route.crossings {
-    corners.push(patch.place(Spot { row, u: crossing.u }))
-    row = patch.links[crossing.link].other(row)
-    corners.push(patch.place(Spot { row, u: crossing.u }))
+fn corners_of(route: Route) -> List<Spot> {
+  claim result.size == 2 * route.crossings.size + 2
+    and result[0] == route.from
+    and result[result.size - 1] == route.to
+  claim every i in 1..result.size - 1 {
+    crossing = route.crossings[(i - 1) / 2]
+    result[i] == Spot { row: if i % 2 == 1 { crossing.from } else { crossing.to }, u: crossing.u }
   }
 
-  corners.push(patch.place(route.to))
+  var corners: List<Spot> = [route.from]
+  for at, crossing in route.crossings {
+    invariant corners.size == 2 * at + 1 and corners[0] == route.from
+    invariant every i in 1..corners.size {
+      each = route.crossings[(i - 1) / 2]
+      corners[i] == Spot { row: if i % 2 == 1 { each.from } else { each.to }, u: each.u }
+    }
+
+    corners.push(Spot { row: crossing.from, u: crossing.u })
+    corners.push(Spot { row: crossing.to, u: crossing.u })
+  }
+
+  corners.push(route.to)
   corners
 }
 
 fn farthest_in_one_stitch(
   patch: Patch,
   route: Route,
-  corners: [Place],
+  corners: [Spot],
   start: Size,
   length: Int,
 ) -> Size {
+  proved require length > 0
+  claim result == start + 1
+    or (start < result < corners.size and (corners[result].u - corners[start].u).abs() <= length)
+
   var farthest = start + 1
   for end in start + 2..corners.size {
+    invariant farthest == start + 1
+      or (start < farthest < corners.size
+        and (corners[farthest].u - corners[start].u).abs() <= length)
+
     crossings = route.crossings[start / 2..end / 2]
-    (across, along) = (corners[end].v - corners[start].v, corners[end].u - corners[start].u)
+    (from, to) = (patch.place(corners[start]), patch.place(corners[end]))
+    (across, along) = (to.v - from.v, to.u - from.u)
     has_turned_back = across.abs() != crossings.size * patch.spacing
     if has_turned_back or across * across + along * along > length * length { break }
-    if keeps_to_lanes(patch, crossings, corners[start], corners[end]) { farthest = end }
+    if keeps_to_lanes(patch, crossings, from, to) { farthest = end }
   }
 
   farthest
@@ -131,4 +221,45 @@ fn keeps_to_lanes(patch: Patch, crossings: [Crossing], from: Place, to: Place) -
   }
 
   true
+}
+
+// The rest of this file says what a covered route is.
+
+pub spec fn Crossing.is_in_lane(self, patch: Patch) -> Bool {
+  patch.links.get(@link) is some(link)
+    and link.lane is some(lane)
+    and lane.has(@u)
+    and ((@from == link.lower and @to == link.upper) or (@from == link.upper and @to == link.lower))
+}
+
+// Says that the route only leaves a row by a lane, and carries on from the row that it comes to.
+pub spec fn Route.is_unbroken(self, patch: Patch) -> Bool {
+  @to.row == (if @crossings.last() is some(last) { last.to } else { @from.row })
+    and every i, crossing in @crossings {
+      crossing.is_in_lane(patch)
+        and crossing.from == if i == 0 { @from.row } else { @crossings[i - 1].to }
+    }
+}
+
+pub spec fn Route.is_on(self, patch: Patch) -> Bool {
+  patch.has(@from) and patch.has(@to) and @is_unbroken(patch)
+}
+
+pub spec fn Route.avoids(self, is_sewn: [Bool]) -> Bool {
+  is_sewn.get(@from.row) == false
+    and every crossing in @crossings { is_sewn.get(crossing.to) == false }
+}
+
+spec fn leads_to(
+  row: Int,
+  by: Crossing?,
+  patch: Patch,
+  start: Spot,
+  reached: Map<Size, Crossing?>,
+) -> Bool {
+  if by is some(crossing) {
+    crossing.is_in_lane(patch) and crossing.to == row and reached.has(crossing.from)
+  } else {
+    row == start.row
+  }
 }

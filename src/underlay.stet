@@ -9,25 +9,36 @@ import ./travel { Crossing, Route }
 
 // Returns where the needle ends, or none if its thread isn't on the patch.
 pub fn sew(edit needle: Needle, patch: Patch, underlay: Underlay, start: Spot?) -> Spot? {
+  proved require patch.may_have_needle(needle, start)
+  claim patch.may_have_needle(needle, result)
+
   runs = runs_of(patch, underlay)
   is_sewn = List.filled(patch.rows.size, false)
 
   // The runs that are left, by each row that one of them ends on.
   var waiting = Map<Size, List<End>>()
   for index, run in runs {
+    invariant are_ends(waiting, runs)
+
     for end in [run.from, run.to] {
+      invariant are_ends(waiting, runs)
+
       waiting.get_or_insert(end.row, []).push(End { run: index, u: end.u })
     }
   }
 
   var at = start
   for _ in runs {
+    invariant are_ends(waiting, runs) and patch.may_have_needle(needle, at)
+
     spot = go_to_nearest(edit needle, patch, is_sewn, at, waiting)
     index = (nearest_end(waiting, spot) else panic("the needle is at a run's end")).run
     run = if spot == runs[index].from { runs[index] } else { runs[index].reversed() }
     travel.follow(edit needle, patch, run, :underlay)
     at = run.to
     for end in [run.from, run.to] {
+      invariant are_ends(waiting, runs)
+
       edit ends = waiting.get(end.row) else panic("the run was waiting")
       ends.retain(each => each.run != index)
       if ends.is_empty() { _ = waiting.swap_remove(end.row) }
@@ -40,6 +51,9 @@ pub fn sew(edit needle: Needle, patch: Patch, underlay: Underlay, start: Spot?) 
 type End { run: Size, u: Int }
 
 fn nearest_end(waiting: Map<Size, List<End>>, spot: Spot) -> End? {
+  claim if result is some(end) { waiting.get(spot.row) is some(ends) and ends.has(end) }
+  claim if is_waiting(waiting, spot) { result?.u == spot.u }
+
   (try waiting.get(spot.row)).min_by(end => (end.u - spot.u).abs())
 }
 
@@ -50,6 +64,13 @@ fn go_to_nearest(
   at: Spot?,
   waiting: Map<Size, List<End>>,
 ) -> Spot {
+  proved require patch.may_have_needle(needle, at)
+  proved require every row, ends in waiting {
+    every end in ends { patch.has(Spot { row, u: end.u }) }
+  }
+
+  claim patch.has_needle(needle, result) and is_waiting(waiting, result)
+
   if at is some(from)
       and travel.find(patch, is_sewn, from, spot => nearest_end(waiting, spot)?.u) is some(route) {
     travel.follow(edit needle, patch, route, :travel)
@@ -67,15 +88,23 @@ fn go_to_nearest(
 type Track = column(Int) | middle
 
 fn runs_of(patch: Patch, underlay: Underlay) -> List<Route> {
+  claim every run in result { run.is_on(patch) }
+
   // Each chain is a list of crossings going up, and `open` finds one by the row that it's reached.
   var chains = List<List<Crossing>>(), open = Map<(Size, Track), Size>()
   for index, link in patch.links {
+    invariant are_chains(chains, open, patch)
+
     lane = link.lane?.inset(underlay.inset) else continue
     for track in tracks_in(lane, underlay.spacing) {
+      invariant are_chains(chains, open, patch)
+
       chain = open.swap_remove((link.lower, track)) else chains.size
       if chain == chains.size { chains.push([]) }
       chains[chain].push(Crossing {
         link: index,
+        from: link.lower,
+        to: link.upper,
         u: if track is :column(u) { u } else { lane.middle() },
       })
 
@@ -89,17 +118,49 @@ fn runs_of(patch: Patch, underlay: Underlay) -> List<Route> {
     crossings = chain[margin..chain.size - margin]
     (first, last) = (crossings[0], crossings[crossings.size - 1])
     Route {
-      from: Spot { row: patch.links[first.link].lower, u: first.u },
+      from: Spot { row: first.from, u: first.u },
       crossings,
-      to: Spot { row: patch.links[last.link].upper, u: last.u },
+      to: Spot { row: last.to, u: last.u },
     }
   })
 }
 
 const min_run = 800
 
-fn tracks_in(lane: Span, spacing: Int) -> List<Track> {
+fn tracks_in(lane: Span, spacing: design.UnderlaySpacing) -> List<Track> {
+  claim every track in result {
+    if track is :column(u) { lane.has(u) }
+  }
+
   if lane.length() < spacing { return [:middle] }
   first = lane.start + (-lane.start).floor_mod(spacing)
   List.filled_by((lane.end - first) / spacing + 1, i => Track.column(first + i * spacing))
+}
+
+spec fn is_waiting(waiting: Map<Size, List<End>>, spot: Spot) -> Bool {
+  waiting.get(spot.row) is some(ends) and any end in ends { end.u == spot.u }
+}
+
+spec fn are_ends(waiting: Map<Size, List<End>>, runs: [Route]) -> Bool {
+  every row, ends in waiting {
+    every end in ends {
+      spot = Spot { row, u: end.u }
+      end.run < runs.size and (runs[end.run].from == spot or runs[end.run].to == spot)
+    }
+  }
+}
+
+// Says that each chain is unbroken, and that `open` has the row that it's reached.
+spec fn are_chains(chains: [List<Crossing>], open: Map<(Size, Track), Size>, patch: Patch) -> Bool {
+  (every chain in chains { is_chain(chain, patch) })
+    and (every key, chain in open { chain < chains.size and chains[chain].last()?.to == key.0 })
+    and every key, chain in open {
+      every other_key, other in open { key == other_key or chain != other }
+    }
+}
+
+spec fn is_chain(chain: [Crossing], patch: Patch) -> Bool {
+  every i, crossing in chain {
+    crossing.is_in_lane(patch) and (i == 0 or crossing.from == chain[i - 1].to)
+  }
 }

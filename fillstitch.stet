@@ -27,8 +27,28 @@ export fn fabric_for(cloth: Cloth) -> Fabric {
 export fn plan(shapes: [Shape], fabric: Fabric, machine: Machine) -> List<Command> fails Problem {
   claim if succeeds { is_safe(result, machine) }
   claim if succeeds and result.last() is some(command) { command.action is not :stitch(_) }
-  claim (fails :outside_hoop(_)) == any shape in shapes {
-    any point in shape.outline { not is_in_hoop(point, machine) }
+
+  // Every row of every shape is sewn, in that shape's color.
+  claim if succeeds {
+    every shape in shapes {
+      every piece in patch.patches_of(shape, fabric, machine) { piece.is_sewn_in(result) }
+    }
+  }
+
+  // A refusal names the first shape that leaves the hoop, or else the first that has no rows.
+  claim (fails :outside_hoop(_)) == any shape in shapes { leaves_hoop(shape, machine) }
+  claim if fails :outside_hoop(index) {
+    index < shapes.size and every i in 0..=index { leaves_hoop(shapes[i], machine) == (i == index) }
+  }
+
+  claim if fails :nothing_to_sew(index) {
+    index < shapes.size and every i in 0..=index {
+      patch.patches_of(shapes[i], fabric, machine).is_empty() == (i == index)
+    }
+  }
+
+  claim if succeeds {
+    every shape in shapes { not patch.patches_of(shape, fabric, machine).is_empty() }
   }
 
   if shapes.find_where(shape => shape.outline.any(point => not machine.reaches(point)))
@@ -39,6 +59,12 @@ export fn plan(shapes: [Shape], fabric: Fabric, machine: Machine) -> List<Comman
   var patches = List<Patch>()
   for index, shape in shapes {
     invariant every each in patches { each.machine == machine }
+    invariant every earlier in shapes[..index] {
+      its = patch.patches_of(earlier, fabric, machine)
+      not its.is_empty() and every piece in its {
+        any each in patches { identical(each, piece) }
+      }
+    }
 
     pieces = patch.patches_of(shape, fabric, machine)
     if pieces.is_empty() { fail :nothing_to_sew(index) }
@@ -53,6 +79,7 @@ export fn plan(shapes: [Shape], fabric: Fabric, machine: Machine) -> List<Comman
 fn sew_all(edit needle: Needle, given: [Patch], fabric: Fabric) {
   proved require every each in given { each.machine == needle.machine }
   claim needle.machine == old needle.machine
+  claim every each in given { each.is_sewn_in(needle.commands) }
 
   thread_width = needle.machine.thread_width
   stack = given.map(each => layers.layer_of(each, thread_width))
@@ -64,6 +91,7 @@ fn sew_all(edit needle: Needle, given: [Patch], fabric: Fabric) {
   for index, current in patches {
     invariant needle.machine == old needle.machine
     invariant index == patches.size or patches[index].may_have_needle(needle, at)
+    invariant every each in patches[..index] { each.is_sewn_in(needle.commands) }
 
     needle.use_color(current.color)
     if fabric.underlay is some(settings) { at = underlay.sew(edit needle, current, settings, at) }
@@ -72,4 +100,8 @@ fn sew_all(edit needle: Needle, given: [Patch], fabric: Fabric) {
     if onward is some(way) { bridge.cross(edit needle, patches[index..], way) }
     at = onward?.entry
   }
+}
+
+spec fn leaves_hoop(shape: Shape, machine: Machine) -> Bool {
+  any point in shape.outline { not is_in_hoop(point, machine) }
 }

@@ -51,7 +51,7 @@ pub fn find(patches: [Patch], bounds: [Bounds], thread_width: ThreadWidth) -> Br
 pub fn cross(edit needle: Needle, patches: [Patch], bridge: Bridge) {
   proved require bridge.is_on(patches) and patches[0].has_needle(needle, bridge.exit)
   proved require every each in patches { each.machine == needle.machine }
-  claim patches[1].has_needle(needle, bridge.entry)
+  claim patches[1].has_needle(needle, bridge.entry) and needle.continues(old needle)
 
   cover = patches[bridge.cover]
   needle.sew_to(cover.point(bridge.route.from), :travel)

@@ -1,7 +1,7 @@
 // Sews the top stitching of a patch.
 
 import ./design { Texture }
-import ./machine { Purpose }
+import ./machine { Purpose, has_ends }
 import ./needle { Needle }
 import ./patch { Patch, Spot }
 import ./spans { Span }
@@ -13,13 +13,22 @@ import ./travel
 pub fn sew(edit needle: Needle, patch: Patch, start: Spot?, end: Spot?) {
   proved require patch.may_have_needle(needle, start)
   proved require if end is some(spot) { patch.has(spot) }
-  claim patch.may_have_needle(needle, end)
+  proved require needle.color == patch.color
+  claim patch.may_have_needle(needle, end) and needle.continues(old needle)
+  claim patch.is_sewn_in(needle.commands)
 
   var is_sewn = List.filled(patch.rows.size, false), landing = start
   order = strips.strips_of(patch, end?.row else (patch.rows.size - 1))
   for index, strip in order {
     invariant patch.may_have_needle(needle, landing) and is_sewn.size == patch.rows.size
     invariant index < order.size or patch.may_have_needle(needle, end)
+    invariant needle.continues(old needle)
+    invariant every row, is_done in is_sewn {
+      if is_done { patch.has_row_in(needle.commands, row) }
+    }
+
+    // So any row that the needle may travel beneath is in a strip that's still to come.
+    invariant every row, is_done in is_sewn { is_done == strips.is_in_any(row, order[..index]) }
 
     var at = go_to_row(edit needle, patch, is_sewn, landing, strip.rows[0])
 
@@ -31,6 +40,14 @@ pub fn sew(edit needle: Needle, patch: Patch, start: Spot?, end: Spot?) {
     for i, link in strip.exits[..turns] {
       invariant patch.has_needle(needle, at) and is_sewn.size == patch.rows.size
       invariant i == strip.rows.size or at.row == strip.rows[i]
+      invariant needle.continues(old needle)
+      invariant every row, is_done in is_sewn {
+        if is_done { patch.has_row_in(needle.commands, row) }
+      }
+
+      invariant every row, is_done in is_sewn {
+        is_done == (strips.is_in_any(row, order[..index]) or strip.rows[..i].has(row))
+      }
 
       is_sewn[at.row] = true
       at = sew_and_turn(edit needle, patch, at, link)
@@ -49,6 +66,7 @@ pub fn sew(edit needle: Needle, patch: Patch, start: Spot?, end: Spot?) {
 fn go_to_row(edit needle: Needle, patch: Patch, is_sewn: [Bool], from: Spot?, row: Size) -> Spot {
   proved require patch.may_have_needle(needle, from)
   claim result.row == row and patch.has_needle(needle, result)
+  claim needle.continues(old needle)
   claim before travel.follow(_, _, route, _) { route.avoids(is_sewn) }
 
   sewn = patch.rows[row].sewn
@@ -72,7 +90,9 @@ fn ends_from(row: Span, u: Int) -> (Int, Int) {
 // Sews the row that the needle is on, and returns where it lands on the next.
 fn sew_and_turn(edit needle: Needle, patch: Patch, entry: Spot, exit: Size) -> Spot {
   proved require patch.has_needle(needle, entry) and patch.touches(exit, entry.row)
+  proved require needle.color == patch.color
   claim result.row == patch.links[exit].other(entry.row) and patch.has_needle(needle, result)
+  claim needle.continues(old needle) and patch.has_row_in(needle.commands, entry.row)
 
   link = patch.links[exit]
   (near, far) = ends_from(patch.rows[entry.row].sewn, entry.u)
@@ -93,7 +113,9 @@ fn sew_and_turn(edit needle: Needle, patch: Patch, entry: Spot, exit: Size) -> S
 // along a part of the row that it's about to cover.
 fn sew_row(edit needle: Needle, patch: Patch, entry: Spot, exit: Int) {
   proved require patch.has_needle(needle, entry) and patch.has(Spot { ..entry, u: exit })
+  proved require needle.color == patch.color
   claim patch.has_needle(needle, Spot { ..entry, u: exit })
+  claim needle.continues(old needle) and patch.has_row_in(needle.commands, entry.row)
 
   (near, far) = ends_from(patch.rows[entry.row].sewn, entry.u)
   sew_along(edit needle, patch, entry.row, entry.u, near, :travel)
@@ -104,12 +126,15 @@ fn sew_row(edit needle: Needle, patch: Patch, entry: Spot, exit: Int) {
 
 fn sew_along(edit needle: Needle, patch: Patch, row: Size, from: Int, to: Int, purpose: Purpose) {
   proved require patch.has_needle(needle, Spot { row, u: from }) and patch.has(Spot { row, u: to })
-  claim patch.has_needle(needle, Spot { row, u: to })
+  claim patch.has_needle(needle, Spot { row, u: to }) and needle.continues(old needle)
+  claim has_ends(needle.commands, needle.color, (old needle).position(), needle.position())
 
   offset = offset_of(patch.texture, patch.rows[row].v.floor_div(patch.spacing), patch.stitch_length)
   holes = needle_holes(from, to, offset, patch.stitch_length)
   for i, u in holes {
     invariant patch.has_needle(needle, Spot { row, u: if i == 0 { from } else { holes[i - 1] } })
+    invariant needle.continues(old needle)
+    invariant has_ends(needle.commands, needle.color, (old needle).position(), needle.position())
 
     needle.sew_to(patch.point(Spot { row, u }), purpose)
   }

@@ -27,6 +27,7 @@ pub fn Frame.turn(self, point: Point) -> (F64, F64) {
 }
 
 pub fn Frame.point(self, place: Place) -> Point {
+  claim result == @point_at(place)
   claim every machine: Machine {
     if @fits(place, machine) { is_in_hoop(result, machine) }
   } by {
@@ -81,6 +82,16 @@ const far = 10_000_000
 pub fn rounded(length: F64) -> Int { whole(length.round()) }
 
 fn whole(length: F64) -> Int { length.to_int() else panic("lengths are finite") }
+
+// This is `point` for claims to use, since it can't panic.
+pub spec fn Frame.point_at(self, place: Place) -> Point {
+  opaque
+  (u, v) = (F64(place.u), F64(place.v))
+  Point {
+    x: (u * @cos - v * @sin).round().to_int(-far, far) else 0,
+    y: (u * @sin + v * @cos).round().to_int(-far, far) else 0,
+  }
+}
 
 // Says whether a place is in the hoop, or so near that it's rounded into it.
 pub spec fn Frame.fits(self, place: Place, machine: Machine) -> Bool {

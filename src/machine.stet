@@ -66,3 +66,30 @@ pub spec fn is_safe(run: [Command], machine: Machine) -> Bool {
     can_follow(if i == 0 { at_rest } else { run[i - 1] }, run[i], machine)
   }
 }
+
+// Returns the color of the thread that's in the needle after these commands.
+pub spec fn color_after(run: [Command]) -> u32? {
+  last = try run.last()
+  if last.action is :change_color(color) { color } else { color_after(run[..run.size - 1]) }
+}
+
+// Says whether the needle goes through the cloth at this point, with thread of this color.
+pub spec fn has_stitch(run: [Command], color: u32?, point: Point) -> Bool {
+  last = run.last() else return false
+  before = run[..run.size - 1]
+  has_stitch(before, color, point)
+    or (last.action is :stitch(_) and last.at == point and color_after(before) == color)
+}
+
+pub spec fn keeps_stitches(run: [Command], earlier: [Command]) -> Bool {
+  every color: u32? {
+    every point: Point {
+      if has_stitch(earlier, color, point) { has_stitch(run, color, point) }
+    }
+  }
+}
+
+// Says that the run has a stitch at both points, unless they're so close as to be the same.
+pub spec fn has_ends(run: [Command], color: u32?, a: Point, b: Point) -> Bool {
+  a == b or (has_stitch(run, color, a) and has_stitch(run, color, b))
+}

@@ -5,7 +5,7 @@ part lemmas/patch
 import ./design { Fabric, Shape, Spacing, Texture }
 import ./frame { Frame, Place }
 import ./lines { Line }
-import ./machine { Machine, Point, StitchLength, ThreadWidth, is_in_hoop }
+import ./machine { Command, Machine, Point, StitchLength, ThreadWidth, has_ends, is_in_hoop }
 import ./needle { Needle }
 import ./pieces { is_connected, lists_links }
 import ./spans { Side, Span, are_in_order }
@@ -56,6 +56,7 @@ pub data Spot { row: Size, u: Int }
 pub fn Patch.place(self, spot: Spot) -> Place { Place { u: spot.u, v: @rows[spot.row].v } }
 
 pub fn Patch.point(self, spot: Spot) -> Point {
+  claim result == @point_at(spot)
   claim if @has(spot) { is_in_hoop(result, @machine) }
 
   @frame.point(@place(spot))
@@ -382,8 +383,27 @@ fn passes_a_row(side: Side, gate: Gate, rows: [Row]) -> Bool {
   })
 }
 
+pub spec fn Patch.point_at(self, spot: Spot) -> Point {
+  @frame.point_at(Place { u: spot.u, v: @rows.get(spot.row)?.v else 0 })
+}
+
 pub spec fn Patch.has(self, spot: Spot) -> Bool {
   spot.row < @rows.size and @rows[spot.row].sewn.has(spot.u)
+}
+
+// Says that the run has a stitch of the patch's color at each end of the row.
+pub spec fn Patch.has_row_in(self, run: [Command], row: Size) -> Bool {
+  row < @rows.size
+    and has_ends(
+      run,
+      @color,
+      @point_at(Spot { row, u: @rows[row].sewn.start }),
+      @point_at(Spot { row, u: @rows[row].sewn.end }),
+    )
+}
+
+pub spec fn Patch.is_sewn_in(self, run: [Command]) -> Bool {
+  every row in 0..@rows.size { @has_row_in(run, row) }
 }
 
 pub spec fn Patch.touches(self, link: Int, row: Int) -> Bool {
@@ -396,7 +416,7 @@ pub spec fn Patch.may_have_needle(self, needle: Needle, spot: Spot?) -> Bool {
 }
 
 pub spec fn Patch.has_needle(self, needle: Needle, spot: Spot) -> Bool {
-  needle.machine == @machine and @has(spot) and needle.position() == @point(spot)
+  needle.machine == @machine and @has(spot) and needle.position() == @point_at(spot)
 }
 
 pub spec fn Link.is_sound(self, rows: [Row], spacing: Int, thread_width: Int) -> Bool {

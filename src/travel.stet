@@ -129,13 +129,14 @@ fn way_to(
 // Corners are cut wherever the lanes allow it.
 pub fn follow(edit needle: Needle, patch: Patch, route: Route, purpose: Purpose) {
   proved require route.is_on(patch) and patch.has_needle(needle, route.from)
-  claim patch.has_needle(needle, route.to)
+  claim patch.has_needle(needle, route.to) and needle.continues(old needle)
 
   length = min(max_length, patch.stitch_length)
   corners = corners_of(route)
   var at = 0
   while at + 1 < corners.size {
     invariant 0 <= at < corners.size and patch.has_needle(needle, corners[at])
+    invariant needle.continues(old needle)
 
     next = farthest_in_one_stitch(patch, route, corners, at, length)
     (from, to) = (corners[at], corners[next])
@@ -144,6 +145,8 @@ pub fn follow(edit needle: Needle, patch: Patch, route: Route, purpose: Purpose)
     count = max((to.u - from.u).abs().ceil_div(length), 1)
     prove count == 1 or from.row == to.row
     for i in 1..count {
+      invariant needle.continues(old needle)
+
       needle.sew_to(patch.point(Spot { row: to.row, u: part_way(from.u, to.u, i, count) }), purpose)
     }
 

@@ -10,7 +10,7 @@ import ./travel { Crossing, Route }
 // Returns where the needle ends, or none if its thread isn't on the patch.
 pub fn sew(edit needle: Needle, patch: Patch, underlay: Underlay, start: Spot?) -> Spot? {
   proved require patch.may_have_needle(needle, start)
-  claim patch.may_have_needle(needle, result)
+  claim patch.may_have_needle(needle, result) and needle.continues(old needle)
 
   runs = runs_of(patch, underlay)
   is_sewn = List.filled(patch.rows.size, false)
@@ -30,6 +30,7 @@ pub fn sew(edit needle: Needle, patch: Patch, underlay: Underlay, start: Spot?) 
   var at = start
   for _ in runs {
     invariant are_ends(waiting, runs) and patch.may_have_needle(needle, at)
+    invariant needle.continues(old needle)
 
     spot = go_to_nearest(edit needle, patch, is_sewn, at, waiting)
     index = (nearest_end(waiting, spot) else panic("the needle is at a run's end")).run
@@ -70,6 +71,7 @@ fn go_to_nearest(
   }
 
   claim patch.has_needle(needle, result) and is_waiting(waiting, result)
+  claim needle.continues(old needle)
 
   if at is some(from)
       and travel.find(patch, is_sewn, from, spot => nearest_end(waiting, spot)?.u) is some(route) {

@@ -81,6 +81,11 @@ fn sew_all(edit needle: Needle, given: [Patch], fabric: Fabric) {
   claim needle.machine == old needle.machine
   claim every each in given { each.is_sewn_in(needle.commands) }
 
+  // Each patch gets its underlay before its fill.
+  claim before fill.sew(_, filled, _, _) {
+    fabric.underlay is none or underlay.sew(patch: filled) called
+  }
+
   thread_width = needle.machine.thread_width
   stack = given.map(each => layers.layer_of(each, thread_width))
   order = layers.sewing_order(stack)

@@ -109,19 +109,59 @@ fn sew_and_turn(edit needle: Needle, patch: Patch, entry: Spot, exit: Size) -> S
   landing
 }
 
-// Sews a whole row, starting and ending anywhere on it. To get to either end, the needle travels
-// along a part of the row that it's about to cover.
+// Sews a whole row, starting and ending anywhere on it.
 fn sew_row(edit needle: Needle, patch: Patch, entry: Spot, exit: Int) {
   proved require patch.has_needle(needle, entry) and patch.has(Spot { ..entry, u: exit })
   proved require needle.color == patch.color
   claim patch.has_needle(needle, Spot { ..entry, u: exit })
   claim needle.continues(old needle) and patch.has_row_in(needle.commands, entry.row)
 
-  (near, far) = ends_from(patch.rows[entry.row].sewn, entry.u)
-  sew_along(edit needle, patch, entry.row, entry.u, near, :travel)
-  sew_along(edit needle, patch, entry.row, near, exit, :fill)
-  sew_along(edit needle, patch, entry.row, exit, far, :travel)
-  sew_along(edit needle, patch, entry.row, far, exit, :fill)
+  passes = passes_over(patch.rows[entry.row].sewn, entry.u, exit)
+  for i, pass in passes {
+    invariant patch.has_needle(needle, Spot {
+      ..entry,
+      u: if i == 0 { entry.u } else { passes[i - 1].to },
+    })
+
+    invariant needle.continues(old needle)
+    invariant every done in passes[..i] {
+      has_ends(
+        needle.commands,
+        patch.color,
+        patch.point_at(entry),
+        patch.point_at(Spot { ..entry, u: done.to }),
+      )
+    }
+
+    sew_along(edit needle, patch, entry.row, pass.from, pass.to, pass.purpose)
+  }
+}
+
+data Pass { from: Int, to: Int, purpose: Purpose }
+
+// To get to either end, the needle travels along a part of the row that it's about to cover.
+fn passes_over(row: Span, entry: Int, exit: Int) -> [Pass; 4] {
+  proved require row.has(entry) and row.has(exit)
+  claim result[0].from == entry and result[3].to == exit
+  claim every i, pass in result {
+    row.has(pass.to) and (i == 0 or pass.from == result[i - 1].to)
+  }
+
+  claim (any pass in result { pass.to == row.start }) and any pass in result { pass.to == row.end }
+
+  // The last thread over every part of the row is fill.
+  claim every cell in row.start..row.end {
+    result.last_where(pass => min(pass.from, pass.to) <= cell < max(pass.from, pass.to))?.purpose
+      == :fill
+  }
+
+  (near, far) = ends_from(row, entry)
+  [
+    Pass { from: entry, to: near, purpose: :travel },
+    Pass { from: near, to: exit, purpose: :fill },
+    Pass { from: exit, to: far, purpose: :travel },
+    Pass { from: far, to: exit, purpose: :fill },
+  ]
 }
 
 fn sew_along(edit needle: Needle, patch: Patch, row: Size, from: Int, to: Int, purpose: Purpose) {

@@ -23,9 +23,27 @@ pub fn Bounds.corners(self) -> List<Point> {
 pub data Layer { color: u32, bounds: Bounds }
 
 pub fn layer_of(patch: Patch, thread_width: Size) -> Layer {
+  claim result.color == patch.color
+  claim every index, row in patch.rows {
+    result.bounds.has_thread_at(
+      patch.point_at(Spot { row: index, u: row.sewn.start }),
+      thread_width,
+    )
+      and result.bounds.has_thread_at(
+        patch.point_at(Spot { row: index, u: row.sewn.end }),
+        thread_width,
+      )
+  }
+
   var ends = List<Point>()
   for index, row in patch.rows {
-    for u in [row.sewn.start, row.sewn.end] { ends.push(patch.point(Spot { row: index, u })) }
+    invariant every i in 0..index {
+      ends.has(patch.point_at(Spot { row: i, u: patch.rows[i].sewn.start }))
+        and ends.has(patch.point_at(Spot { row: i, u: patch.rows[i].sewn.end }))
+    }
+
+    ends.push(patch.point(Spot { row: index, u: row.sewn.start }))
+    ends.push(patch.point(Spot { row: index, u: row.sewn.end }))
   }
 
   radius = thread_width.ceil_div(2)
@@ -78,6 +96,12 @@ pub fn sewing_order(layers: [Layer]) -> List<Size> {
   }
 
   order
+}
+
+// Says whether the bounds hold the whole width of a thread at this point.
+pub spec fn Bounds.has_thread_at(self, point: Point, thread_width: Int) -> Bool {
+  2 * min(point.x - @x.start, @x.end - point.x) >= thread_width
+    and 2 * min(point.y - @y.start, @y.end - point.y) >= thread_width
 }
 
 spec fn is_in_order(layers: [Layer], order: [Size]) -> Bool {

@@ -3,6 +3,8 @@
 // Travel is hidden in two ways. Along a row, it lies under that row's thread. Between two rows, it
 // keeps to their link's lane, where the two of them cover it.
 
+part lemmas/travel
+
 import ./frame { Place }
 import ./machine { Purpose }
 import ./needle { Needle }
@@ -157,19 +159,14 @@ pub fn follow(edit needle: Needle, patch: Patch, route: Route, purpose: Purpose)
 
 fn part_way(from: Int, to: Int, done: Int, count: Int) -> Int {
   claim if 0 <= done <= count { min(from, to) <= result <= max(from, to) }
+  claim ((result - from) * count - (to - from) * done).abs() < count.abs()
 
   from + (to - from) * done / count
 }
 
 // Crossing n goes from corner 2n + 1 to corner 2n + 2. The other stretches are along rows.
 fn corners_of(route: Route) -> List<Spot> {
-  claim result.size == 2 * route.crossings.size + 2
-    and result[0] == route.from
-    and result[result.size - 1] == route.to
-  claim every i in 1..result.size - 1 {
-    crossing = route.crossings[(i - 1) / 2]
-    result[i] == Spot { row: if i % 2 == 1 { crossing.from } else { crossing.to }, u: crossing.u }
-  }
+  claim are_corners(result, route)
 
   var corners: List<Spot> = [route.from]
   for at, crossing in route.crossings {
@@ -194,21 +191,19 @@ fn farthest_in_one_stitch(
   start: Size,
   length: Int,
 ) -> Size {
-  proved require length > 0
-  claim result == start + 1
-    or (start < result < corners.size and (corners[result].u - corners[start].u).abs() <= length)
+  proved require length > 0 and route.is_unbroken(patch) and are_corners(corners, route)
+  claim result == start + 1 or is_shortcut(patch, route, corners, start, result, length)
 
   var farthest = start + 1
   for end in start + 2..corners.size {
-    invariant farthest == start + 1
-      or (start < farthest < corners.size
-        and (corners[farthest].u - corners[start].u).abs() <= length)
+    invariant farthest == start + 1 or is_shortcut(patch, route, corners, start, farthest, length)
 
     crossings = route.crossings[start / 2..end / 2]
     (from, to) = (patch.place(corners[start]), patch.place(corners[end]))
     (across, along) = (to.v - from.v, to.u - from.u)
     has_turned_back = across.abs() != crossings.size * patch.spacing
     if has_turned_back or across * across + along * along > length * length { break }
+    proof goes_one_way(patch, crossings, corners[start].row, corners[end].row)
     if keeps_to_lanes(patch, crossings, from, to) { farthest = end }
   }
 
@@ -216,9 +211,15 @@ fn farthest_in_one_stitch(
 }
 
 fn keeps_to_lanes(patch: Patch, crossings: [Crossing], from: Place, to: Place) -> Bool {
+  claim if result {
+    every i in 0..crossings.size { is_line_in_lane(patch, crossings, i, from.u, to.u) }
+  }
+
   for i, crossing in crossings {
+    invariant every k in 0..i { is_line_in_lane(patch, crossings, k, from.u, to.u) }
+
     lane = patch.links[crossing.link].lane else panic("routes only cross by lanes")
-    if [i, i + 1].any(row => not lane.has(from.u + (to.u - from.u) * row / crossings.size)) {
+    if [i, i + 1].any(row => not lane.has(part_way(from.u, to.u, row, crossings.size))) {
       return false
     }
   }
@@ -251,18 +252,4 @@ pub spec fn Route.is_on(self, patch: Patch) -> Bool {
 pub spec fn Route.avoids(self, is_sewn: [Bool]) -> Bool {
   is_sewn.get(@from.row) == false
     and every crossing in @crossings { is_sewn.get(crossing.to) == false }
-}
-
-spec fn leads_to(
-  row: Int,
-  by: Crossing?,
-  patch: Patch,
-  start: Spot,
-  reached: Map<Size, Crossing?>,
-) -> Bool {
-  if by is some(crossing) {
-    crossing.is_in_lane(patch) and crossing.to == row and reached.has(crossing.from)
-  } else {
-    row == start.row
-  }
 }

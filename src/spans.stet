@@ -115,7 +115,9 @@ pub fn intersection(a: [Span], b: [Span]) -> List<Span> {
       }
     }
 
-    shared.append(within(b, span).filter(part => part.length() > 0))
+    var parts = within(b, span)
+    parts.retain(part => part.length() > 0)
+    if shared.is_empty() { shared = parts } else { shared.append(parts) }
   }
 
   shared
@@ -140,7 +142,12 @@ pub fn difference(spans: [Span], removed: [Span]) -> List<Span> {
       }
     }
 
-    left.append(span.without(within(removed, span)))
+    gaps = within(removed, span)
+    if gaps.is_empty() and span.length() > 0 {
+      left.push(span)
+    } else {
+      left.append(span.without(gaps))
+    }
   }
 
   left

@@ -10,8 +10,9 @@ import ./machine { Purpose }
 import ./needle { Needle }
 import ./patch { Patch, Spot }
 
-// Where a route goes from one row to the next.
-pub data Crossing { link: Size, from: Size, to: Size, u: Int }
+// Where a route goes from one row to the next. Its fields are narrow, since a large patch's
+// underlay has millions of these.
+pub data Crossing { link: u32, from: u32, to: u32, u: i32 }
 
 pub data Route { from: Spot, crossings: List<Crossing>, to: Spot }
 
@@ -21,7 +22,11 @@ pub fn Route.reversed(self) -> Route {
     if @is_on(patch) { result.is_on(patch) }
   }
 
-  crossings = @crossings.reversed().map(each => Crossing { ..each, from: each.to, to: each.from })
+  crossings = List.filled_by(@crossings.size, i => {
+    each = @crossings[@crossings.size - 1 - i]
+    Crossing { ..each, from: each.to, to: each.from }
+  })
+
   Route { from: @to, crossings, to: @from }
 }
 
@@ -88,7 +93,7 @@ pub fn find(patch: Patch, is_sewn: [Bool], from: Spot, goal_near: fn(Spot) -> In
       next = Spot { row: patch.links[link].other(row), u: lane.core(comfort).nearest(u) }
       if reached.has(next.row) { continue }
       cost = step.cost + (next.u - u).abs() + patch.spacing
-      by = Crossing { link, from: row, to: next.row, u: next.u }
+      by = Crossing { link: u32(link), from: u32(row), to: u32(next.row), u: i32(next.u) }
       steps.push(Step { cost, spot: next, by }, is_cheaper)
     }
   }

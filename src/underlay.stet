@@ -104,10 +104,10 @@ fn runs_of(patch: Patch, underlay: Underlay) -> List<Route> {
       chain = open.swap_remove((link.lower, track)) else chains.size
       if chain == chains.size { chains.push([]) }
       chains[chain].push(Crossing {
-        link: index,
-        from: link.lower,
-        to: link.upper,
-        u: if track is :column(u) { u } else { lane.middle() },
+        link: u32(index),
+        from: u32(link.lower),
+        to: u32(link.upper),
+        u: i32(if track is :column(u) { u } else { lane.middle() }),
       })
 
       open[(link.upper, track)] = chain
@@ -116,7 +116,8 @@ fn runs_of(patch: Patch, underlay: Underlay) -> List<Route> {
 
   // The inset applies across the rows too. What's left of a chain has to be worth a stitch.
   margin = underlay.inset.ceil_div(patch.spacing)
-  chains.filter(chain => (chain.size - 2 * margin) * patch.spacing >= min_run).map(chain => {
+  chains.retain(chain => (chain.size - 2 * margin) * patch.spacing >= min_run)
+  chains.map(chain => {
     crossings = chain[margin..chain.size - margin]
     (first, last) = (crossings[0], crossings[crossings.size - 1])
     Route {

@@ -58,7 +58,6 @@ export fn plan(shapes: [Shape], fabric: Fabric, machine: Machine) -> List<Comman
 
   var patches = List<Patch>()
   for index, shape in shapes {
-    invariant every each in patches { each.machine == machine }
     invariant every earlier in shapes[..index] {
       its = patch.patches_of(earlier, fabric, machine)
       not its.is_empty() and every piece in its {
@@ -94,7 +93,6 @@ fn sew_all(edit needle: Needle, given: [Patch], fabric: Fabric) {
   // This is where the needle is on the coming patch, if it got there without a trim.
   var at: Spot? = none
   for index, current in patches {
-    invariant needle.machine == old needle.machine
     invariant index == patches.size or patches[index].may_have_needle(needle, at)
     invariant every each in patches[..index] { each.is_sewn_in(needle.commands) }
 

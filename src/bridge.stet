@@ -75,13 +75,10 @@ fn best_meeting(
   (along, across) = extents_in(patch, area)
   var best: Meeting? = none, best_score = (false, 0)
   for index, row in patch.rows {
-    invariant if best is some(meeting) { patch.has(meeting.spot) and cover.has(meeting.under) }
-
     if not across.has(row.v) { continue }
     stretch = row.sewn.overlap(along) else continue
     var u = stretch.start
     while u <= stretch.end {
-      invariant u >= stretch.start
       invariant if best is some(meeting) { patch.has(meeting.spot) and cover.has(meeting.under) }
 
       spot = Spot { row: index, u }

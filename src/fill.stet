@@ -20,7 +20,6 @@ pub fn sew(edit needle: Needle, patch: Patch, start: Spot?, end: Spot?) {
   var is_sewn = List.filled(patch.rows.size, false), landing = start
   order = strips.strips_of(patch, end?.row else (patch.rows.size - 1))
   for index, strip in order {
-    invariant patch.may_have_needle(needle, landing) and is_sewn.size == patch.rows.size
     invariant index < order.size or patch.may_have_needle(needle, end)
     invariant needle.continues(old needle)
     invariant every row, is_done in is_sewn {
@@ -40,10 +39,6 @@ pub fn sew(edit needle: Needle, patch: Patch, start: Spot?, end: Spot?) {
     for i, link in strip.exits[..turns] {
       invariant patch.has_needle(needle, at) and is_sewn.size == patch.rows.size
       invariant i == strip.rows.size or at.row == strip.rows[i]
-      invariant needle.continues(old needle)
-      invariant every row, is_done in is_sewn {
-        if is_done { patch.has_row_in(needle.commands, row) }
-      }
 
       invariant every row, is_done in is_sewn {
         is_done == (strips.is_in_any(row, order[..index]) or strip.rows[..i].has(row))
@@ -171,13 +166,7 @@ fn sew_along(edit needle: Needle, patch: Patch, row: Size, from: Int, to: Int, p
 
   offset = offset_of(patch.texture, patch.rows[row].v.floor_div(patch.spacing), patch.stitch_length)
   holes = needle_holes(from, to, offset, patch.stitch_length)
-  for i, u in holes {
-    invariant patch.has_needle(needle, Spot { row, u: if i == 0 { from } else { holes[i - 1] } })
-    invariant needle.continues(old needle)
-    invariant has_ends(needle.commands, needle.color, (old needle).position(), needle.position())
-
-    needle.sew_to(patch.point(Spot { row, u }), purpose)
-  }
+  for u in holes { needle.sew_to(patch.point(Spot { row, u }), purpose) }
 }
 
 // Holes are on a grid that's shared by the whole shape, so that no seam shows between strips. One
@@ -189,8 +178,6 @@ fn needle_holes(from: Int, to: Int, offset: Int, length: machine.StitchLength) -
   if spans.between(from, to).inset(length / 5) is some(inner) {
     var u = inner.start + (offset - inner.start).floor_mod(length)
     while u <= inner.end {
-      invariant u >= inner.start and every hole in holes { inner.has(hole) }
-
       holes.push(u)
       u += length
     }

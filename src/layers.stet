@@ -77,7 +77,6 @@ pub fn sewing_order(layers: [Layer]) -> List<Size> {
         order.has(each) or passed.has(each) or left[at..].has(each)
       }
 
-      invariant is_in_order(layers, order) and is_rising(layers, passed)
       invariant all_precede(layers, order, passed) and all_precede(layers, order, left[at..])
       invariant every other in passed {
         every i in at..left.size { other < left[i] }

@@ -41,14 +41,9 @@ pub fn lay(shape: Shape, frame: Frame, machine: Machine) -> List<Line> {
   }
 
   var lines = lines_on(scan_levels(shape, frame, machine), frame, machine)
-  spec whole = lines
 
   // This comes last, so that a cut never counts on a wall that the hoop then takes away.
-  for at, hole in shape.holes {
-    invariant are_rising(lines)
-    invariant has_no_more(lines, whole) and every line in lines { line.is_sound(frame, machine) }
-    invariant shape.holes[..at].any(each => is_thin(each, machine)) or lines == whole
-
+  for hole in shape.holes {
     if is_thin(hole, machine) { keep_open(edit lines, hole, frame, shape.spacing, machine) }
   }
 
@@ -102,16 +97,7 @@ fn lines_on(levels: [Level], frame: Frame, machine: Machine) -> List<Line> {
     add_tips(edit lines, levels, i + 1, i, machine.thread_width)
   }
 
-  spec unclipped = lines
   for i in 0..lines.size {
-    invariant lines.size == levels.size and lines[i..] == unclipped[i..]
-    invariant every k in 0..i {
-      lines[k].v == levels[k].v and lines[k].is_sound(frame, machine) and every cell: Int {
-        covers(lines[k].spans, cell)
-          == (covers(unclipped[k].spans, cell) and covers(levels[k].reach, cell))
-      }
-    }
-
     lines[i].spans = spans.intersection(lines[i].spans, levels[i].reach)
   }
 
@@ -179,11 +165,7 @@ fn share_tips(
   }
 
   var for_nearer = List<Span>(), for_farther = List<Span>()
-  for at, tip in tips {
-    invariant every cell: Int {
-      covers(tips[..at], cell) == (covers(for_nearer, cell) or covers(for_farther, cell))
-    }
-
+  for tip in tips {
     // A corner that only just sticks out past the farther line isn't worth a row of its own.
     is_stub = tip.length() <= thread_width / 2
       and spans.within(near.above.base, tip).is_empty()
@@ -255,8 +237,6 @@ fn keep_open(edit lines: [Line], hole: [Point], frame: Frame, spacing: Int, mach
   }
 
   for (i, cut) in anchored {
-    invariant every line in lines { line.is_sound(frame, machine) }
-    invariant has_no_more(lines, old lines)
     invariant every j, line in old lines {
       every cell: Int {
         if covers(line.spans, cell) and not covers(lines[j].spans, cell) {
@@ -286,15 +266,7 @@ fn anchors_near(
 
   var anchors = List<Span>()
   for j in lines_over(lines, spans.between(v, v).outset(across)) {
-    invariant every cell: Int {
-      if covers(anchors, cell) { stays_near(lines, cuts, v, cell, across, along) }
-    }
-
     for span in spans.difference(lines[j].spans, cuts.get(j) else []) {
-      invariant every cell: Int {
-        if covers(anchors, cell) { stays_near(lines, cuts, v, cell, across, along) }
-      }
-
       prove every cell in span.start - along..span.end + along {
         stays_near(lines, cuts, v, cell, across, along)
       } by {

@@ -100,7 +100,6 @@ fn Needle.move_to(edit self, target: Point, action: Action) {
 
   loop {
     invariant action is :stitch(_) or @is_cut()
-    invariant @continues(old self)
 
     @add(Command { action, at: first_step(@position(), target, @machine.max_stitch) })
     if @position() == target { return }

@@ -151,15 +151,11 @@ fn lay_out(
 
   var slots = List<Slot>(), gates = List<Gate>()
   for i, line in laid {
-    invariant has_slots(laid[..i], slots) and are_sound(slots, laid, frame, machine)
-    invariant every gate in gates { gate.is_sound(slots, spacing) }
     invariant i == 0 or are_on(slots, slots.size - laid[i - 1].spans.size, laid[i - 1])
 
     first = slots.size
     slots.append(slots_on(line, stacks.first_items(i + 1).last_items(depth), frame, machine))
-    prove are_on(slots, first, line)
     if laid.get(i - 1) is some(lower) {
-      prove are_on(slots, first - lower.spans.size, lower)
       gates.append(gates_between(lower, line, first - lower.spans.size, depth > 0))
     }
   }
@@ -183,9 +179,6 @@ fn slots_on(line: Line, stacks: [List<Span>], frame: Frame, machine: Machine) ->
   for index, drawn in line.spans {
     invariant slots.size == index
       and every i, slot in slots { slot.v == line.v and slot.drawn == line.spans[i] }
-    invariant every slot in slots {
-      reach.holds(slot.room) and leaves_gaps(slot.drawn, slot.room, line.spans, machine)
-    }
 
     var room = room_among(line.spans, index, opening, reach)
     spec widest = room

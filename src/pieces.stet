@@ -43,12 +43,12 @@ pub fn separate(rows: [Row], links: [Link]) -> List<Piece> {
   }
 
   for at, link in links {
+    // Each piece has all the links that joined its rows, which is why it's connected.
+    invariant has_links(homes, pieces, links[..at])
     invariant are_homes(homes, pieces, rows, roots)
     invariant every piece in pieces {
       lists_links(piece.rows, piece.links) and is_taken_from(piece, rows, links)
     }
-
-    invariant has_links(homes, pieces, links[..at])
 
     (lower, upper) = (homes[link.lower], homes[link.upper])
     pieces[lower.piece].add(Link { ..link, lower: lower.row, upper: upper.row })
@@ -80,11 +80,6 @@ fn roots_of(count: Size, links: [Link]) -> List<Size> {
 
   var sets = UnionFind()
   for at, link in links {
-    invariant every k in 0..count {
-      0 <= sets.smallest_in_set(k) <= k
-        and sets.smallest_in_set(sets.smallest_in_set(k)) == sets.smallest_in_set(k)
-    }
-
     invariant every each in links[..at] {
       sets.smallest_in_set(each.lower) == sets.smallest_in_set(each.upper)
     }

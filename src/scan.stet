@@ -60,8 +60,6 @@ pub fn Scanner.band(edit self, low: Int, high: Int) -> Band {
   var bottom = F64(low) + noise
   var band = @slab(edit bottom, F64(high))
   while bottom < F64(high) {
-    invariant are_in_order(band.base) and are_in_order(band.touched)
-
     slab = @slab(edit bottom, F64(high))
     band.touched = spans.union(band.touched + slab.touched)
     band.solid = spans.intersection(band.solid, slab.solid)

@@ -58,7 +58,6 @@ pub fn union(take spans: List<Span>) -> List<Span> {
   spans.sort_by(span => span.start)
   var merged = List<Span>()
   for at, span in spans {
-    invariant are_in_order(merged)
     invariant merged.is_empty()
       or every later in spans[at..] { merged[merged.size - 1].start <= later.start }
     invariant every cell: Int { covers(merged, cell) == covers(spans[..at], cell) }
@@ -108,13 +107,6 @@ pub fn intersection(a: [Span], b: [Span]) -> List<Span> {
       part.start < part.end and is_part_of(part, a[..at]) and is_part_of(part, b)
     }
 
-    invariant if are_in_order(a) and are_in_order(b) { are_in_order(shared) }
-    invariant if are_in_order(b) {
-      every cell: Int {
-        covers(shared, cell) == (covers(a[..at], cell) and covers(b, cell))
-      }
-    }
-
     var parts = within(b, span)
     parts.retain(part => part.length() > 0)
     if shared.is_empty() { shared = parts } else { shared.append(parts) }
@@ -133,15 +125,7 @@ pub fn difference(spans: [Span], removed: [Span]) -> List<Span> {
   }
 
   var left = List<Span>()
-  for at, span in spans {
-    invariant every part in left { part.start < part.end and is_part_of(part, spans[..at]) }
-    invariant if are_in_order(spans) and are_in_order(removed) { are_in_order(left) }
-    invariant if are_in_order(removed) {
-      every cell: Int {
-        covers(left, cell) == (covers(spans[..at], cell) and not covers(removed, cell))
-      }
-    }
-
+  for span in spans {
     gaps = within(removed, span)
     if gaps.is_empty() and span.length() > 0 {
       left.push(span)

@@ -53,6 +53,7 @@ pub fn find(patch: Patch, is_sewn: [Bool], from: Spot, goal_near: fn(Spot) -> In
   var reached = Map<Size, Crossing?>(), steps = Heap<Step>()
   steps.push(Step { cost: 0, spot: from, by: none }, is_cheaper)
   while steps.pop(is_cheaper) is some(step) {
+    // Only rows that aren't sewn are reached, each by a lane from one that was reached before.
     invariant every row, by in reached {
       row < is_sewn.size and not is_sewn[row] and leads_to(row, by, patch, from, reached)
     }
@@ -80,15 +81,6 @@ pub fn find(patch: Patch, is_sewn: [Bool], from: Spot, goal_near: fn(Spot) -> In
     }
 
     for link in patch.rows[row].links {
-      invariant every each in steps.items() {
-        if each.is_goal {
-          reached.has(each.spot.row)
-            and any near: Spot { near.row == each.spot.row and goal_near(near) == each.spot.u }
-        } else {
-          leads_to(each.spot.row, each.by, patch, from, reached)
-        }
-      }
-
       lane = patch.links[link].lane else continue
       next = Spot { row: patch.links[link].other(row), u: lane.core(comfort).nearest(u) }
       if reached.has(next.row) { continue }
@@ -148,12 +140,13 @@ pub fn follow(edit needle: Needle, patch: Patch, route: Route, purpose: Purpose)
     next = farthest_in_one_stitch(patch, route, corners, at, length)
     (from, to) = (corners[at], corners[next])
 
+    // The stitch either follows the route, or cuts corners where it's still covered.
+    prove next == at + 1 or is_shortcut(patch, route, corners, at, next, length)
+
     // Only a stretch along a row can need more than one stitch.
     count = max((to.u - from.u).abs().ceil_div(length), 1)
     prove count == 1 or from.row == to.row
     for i in 1..count {
-      invariant needle.continues(old needle)
-
       needle.sew_to(patch.point(Spot { row: to.row, u: part_way(from.u, to.u, i, count) }), purpose)
     }
 
@@ -174,13 +167,7 @@ fn corners_of(route: Route) -> List<Spot> {
   claim are_corners(result, route)
 
   var corners: List<Spot> = [route.from]
-  for at, crossing in route.crossings {
-    invariant corners.size == 2 * at + 1 and corners[0] == route.from
-    invariant every i in 1..corners.size {
-      each = route.crossings[(i - 1) / 2]
-      corners[i] == Spot { row: if i % 2 == 1 { each.from } else { each.to }, u: each.u }
-    }
-
+  for crossing in route.crossings {
     corners.push(Spot { row: crossing.from, u: crossing.u })
     corners.push(Spot { row: crossing.to, u: crossing.u })
   }

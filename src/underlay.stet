@@ -21,8 +21,6 @@ pub fn sew(edit needle: Needle, patch: Patch, underlay: Underlay, start: Spot?) 
     invariant are_ends(waiting, runs)
 
     for end in [run.from, run.to] {
-      invariant are_ends(waiting, runs)
-
       waiting.get_or_insert(end.row, []).push(End { run: index, u: end.u })
     }
   }
@@ -30,7 +28,6 @@ pub fn sew(edit needle: Needle, patch: Patch, underlay: Underlay, start: Spot?) 
   var at = start
   for _ in runs {
     invariant are_ends(waiting, runs) and patch.may_have_needle(needle, at)
-    invariant needle.continues(old needle)
 
     spot = go_to_nearest(edit needle, patch, is_sewn, at, waiting)
     index = (nearest_end(waiting, spot) else panic("the needle is at a run's end")).run
@@ -38,8 +35,6 @@ pub fn sew(edit needle: Needle, patch: Patch, underlay: Underlay, start: Spot?) 
     travel.follow(edit needle, patch, run, :underlay)
     at = run.to
     for end in [run.from, run.to] {
-      invariant are_ends(waiting, runs)
-
       edit ends = waiting.get(end.row) else panic("the run was waiting")
       ends.retain(each => each.run != index)
       if ends.is_empty() { _ = waiting.swap_remove(end.row) }

@@ -51,8 +51,11 @@ pub fn Area.allows(self, thread: Thread, spot: Dot) -> Bool {
 
   // A thread that crosses between two rows can be half a spacing from both.
   across = if @is_along_rows(thread) { to_row } else { to_row + spacing / 2.0 }
+
+  // A corner that passes a row's end by half a thread or less goes to that row, and not the nearer.
+  along = @overshoot + F64(@machine.thread_width) / 2.0
   upright = spot.turned(@back)
-  @has_edge_near(spot, @overshoot, across)
+  @has_edge_near(spot, along, across)
     and @edges.any(edge => edge.is_near(upright, @overshoot + to_row + rounding))
 }
 

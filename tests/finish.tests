@@ -77,7 +77,10 @@ fn Area.top_stitching(self, threads: [Thread]) -> List<Bool> {
       })
 
     found.push(is_top)
-    if not is_top { last_row = none } else if is_row { last_row = upright.to.y }
+
+    // A turn can also land on a row that's just a point, and the next turn then starts from there.
+    has_landed = last_row is some(y) and (upright.to.y - y).abs() >= spacing - rounding
+    if not is_top { last_row = none } else if is_row or has_landed { last_row = upright.to.y }
   }
 
   found

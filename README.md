@@ -49,35 +49,51 @@ A design is refused, with the shape's index, if an outline leaves the hoop or ha
 setting that's out of range stops the call, and `fillstitch_stopped()` says why. hosts/c/sew.c
 handles each of those.
 
-The sample badge is planned in about 4 ms, and a 40 cm design with 2,500 holes in under 2 s.
+The sample badge is planned in about 4 ms, and a 40 cm design with 2,500 holes in about 2 s.
 
 ## How it works
 | In src/ | Its job |
 |-|-|
 | scan, lines | Cut a shape into rows, and put back the tips and holes that fall between them |
-| patch | Widen the rows, and find the lanes where a thread can cross between two and be covered |
+| patch, pieces | Widen the rows, find the lanes where a thread can cross and be covered, and group connected rows |
 | layers | Gather the colors |
 | underlay, strips, fill | Sew a connected piece, in an order that never cuts the needle off |
 | travel, bridge | Find covered routes within a piece, and from one piece to the next |
 | needle, machine | Make the commands, within the machine's limits |
+| lemmas/ | Hold the terms and lemmas that only proofs use |
 
 ## What's proved
-For every run that's returned:
+For every design:
 - No stitch or jump is longer than the machine's limit.
 - The thread is trimmed before each jump and color change, and at the end.
-- The needle never leaves the hoop. That's checked on every call: a point outside it would stop the
-  call, and it's only tested that none does.
+- The needle never leaves the hoop. It's never asked to either, so the check that keeps it there
+  can't stop a call.
+- Each end of every row of every shape gets a stitch in that shape's color, unless the row is so
+  short that its ends are the same point.
+- A design is refused as outside the hoop exactly when a corner of an outline is. Otherwise it's
+  refused exactly when a shape has no rows. The index is that of the first such shape. That a shape
+  with some area has rows is only tested.
 
-A design is refused as outside the hoop exactly when a corner of an outline is.
+The other rules are proved in part. These proofs are about rows, before they're turned onto the
+cloth and rounded, and they start from what the scan says is inside a shape.
 
-Three parts of the planner are proved too, but the code that feeds and uses them is only tested:
-- Gathering colors lists each piece once, and never swaps two whose bounding boxes meet.
-- A row's share of the gap beside it leaves at least half of that gap open.
-- A lane lies between two rows that touch, and at least half a thread's width inside both.
+| Rule | Proved | Where the proof stops |
+|-|-|-|
+| Travel is hidden | A route for travel or underlay runs along rows, and crosses between two only by a lane. A lane is between rows that touch, and at least half a thread's width inside both. A stitch that cuts a corner stays within a micrometer of the lanes. Within a fill, a route keeps off the rows that are marked as sewn, and the rest are all sewn later. The last pass over each part of a row is fill. A way between two shapes is under a piece that comes later. | The short step on and off that piece, the locks, where a turn lies between its two rows, and that each search is given the right marks and no travel bypasses it |
+| Holes stay open | Before it's widened, a row lies only where the scan finds some of the shape within one spacing across. Widening leaves at least half of each gap along a line, and two threads' width of it, or all of a narrower one. | Enlarging a thin hole, turns, and whether cloth is left bare between the threads |
+| Tips are filled | If a shape has no thin hole, all that the scan finds between two lines, however thin, is on a row of one of them, wherever both are in the hoop. What one thin hole cuts away is beside thread that it leaves. | Which holes count as thin, what several take away together, and parts where a line is out of the hoop |
+| The later shape is on top | Gathering colors lists each piece once, and never swaps two whose bounding boxes meet. A box holds the thread's width at each end of each row. | That the pieces are sewn in that order |
 
 ## What's only tested
-That travel and underlay are hidden, holes stay open, tips are filled, the later shape is on top,
-and planning finishes. tests/ tries those on random designs against a plain model of the cloth, and
-hosts/c/tests.c looks at the simulated machine's pixels. Both take thread to be a line of even width
-on cloth that doesn't move. Nothing here has been sewn on a real machine, so try the fabric settings
-on a scrap first.
+Everything in the last column above, the scan, and that a call finishes without a panic. So is what
+each shape's direction, spacing, stitch length and texture, and the fabric's pull and underlay, look
+like on the cloth.
+
+tests/ tries all the rules on random designs, against a plain model of the cloth. One check judges
+what shows by where each thread lies, without the planner's labels. hosts/c/tests.c looks at the
+simulated machine's pixels. Both take thread to be a line of even width on cloth that doesn't move.
+Nothing here has been sewn on a real machine, so try the fabric settings on a scrap first.
+
+## What's checked on every call
+Each setting has to be in its range. The hoop's proof also relies on the size of the stitch
+direction's sine and cosine, which is checked too, and is tested for all 180 directions.

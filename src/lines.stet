@@ -35,7 +35,10 @@ pub fn lay(shape: Shape, frame: Frame, machine: Machine) -> List<Line> {
   // Holes stay open: a line has thread only where some of the shape is within one spacing of it.
   claim keeps_to_shape(result, levels)
 
-  // Tips are filled. `keep_open` says what a thin hole may then take away.
+  // Tips are filled, and whatever the thin holes then take away is beside thread that stays.
+  spec whole = lines_on(levels, frame, machine)
+  claim fills_bands(whole, levels, whole.size - 1)
+  claim stays_beside(result, whole, shape.spacing, machine.thread_width)
   claim if not shape.holes.any(hole => is_thin(hole, machine)) {
     fills_bands(result, levels, result.size - 1)
   }
@@ -207,19 +210,7 @@ fn keep_open(edit lines: [Line], hole: [Point], frame: Frame, spacing: Int, mach
   claim has_no_more(lines, old lines)
 
   // Whatever is cut away is beside thread that stays.
-  claim every line in old lines {
-    every cell: Int {
-      if covers(line.spans, cell) {
-        has_thread_near(
-          lines,
-          line.v,
-          cell,
-          max(spacing, machine.thread_width),
-          machine.thread_width,
-        )
-      }
-    }
-  }
+  claim stays_beside(lines, old lines, spacing, machine.thread_width)
 
   width = machine.thread_width
   cuts = cuts_for(lines, hole, frame, machine)

@@ -74,6 +74,17 @@ spec fn are_rising(lines: [Line]) -> Bool {
   }
 }
 
+// Says that wherever `whole` has thread, `lines` have some within a row and a thread's width.
+spec fn stays_beside(lines: [Line], whole: [Line], spacing: Int, thread_width: Int) -> Bool {
+  every line in whole {
+    every cell: Int {
+      if covers(line.spans, cell) {
+        has_thread_near(lines, line.v, cell, max(spacing, thread_width), thread_width)
+      }
+    }
+  }
+}
+
 spec fn has_thread_near(lines: [Line], v: Int, cell: Int, across: Int, along: Int) -> Bool {
   any line in lines {
     (line.v - v).abs() <= across

@@ -36,9 +36,7 @@ pub fn lay(shape: Shape, frame: Frame, machine: Machine) -> List<Line> {
   claim keeps_to_shape(result, levels)
 
   // Tips are filled, and whatever the thin holes then take away is beside thread that stays.
-  spec whole = lines_on(levels, frame, machine)
-  claim fills_bands(whole, levels, whole.size - 1)
-  claim stays_beside(result, whole, shape.spacing, machine.thread_width)
+  claim stays_beside(result, lines_on(levels, frame, machine), shape.spacing, machine.thread_width)
   claim if not shape.holes.any(hole => is_thin(hole, machine)) {
     fills_bands(result, levels, result.size - 1)
   }
@@ -46,9 +44,8 @@ pub fn lay(shape: Shape, frame: Frame, machine: Machine) -> List<Line> {
   var lines = lines_on(scan_levels(shape, frame, machine), frame, machine)
 
   // This comes last, so that a cut never counts on a wall that the hoop then takes away.
-  for hole in shape.holes {
-    if is_thin(hole, machine) { keep_open(edit lines, hole, frame, shape.spacing, machine) }
-  }
+  thin_holes = shape.holes.filter(hole => is_thin(hole, machine))
+  keep_open(edit lines, thin_holes, frame, shape.spacing, machine)
 
   lines
 }
@@ -203,20 +200,36 @@ fn is_thin(hole: [Point], machine: Machine) -> Bool {
   double_area.abs() < 1.5 * F64(machine.thread_width) * perimeter
 }
 
-// Cuts back each line whose thread would touch the hole, unless that would lose a wall or a tip.
-fn keep_open(edit lines: [Line], hole: [Point], frame: Frame, spacing: Int, machine: Machine) {
+// Cuts back each line whose thread would touch a hole, unless that would lose a wall or a tip.
+fn keep_open(
+  edit lines: [Line],
+  holes: [List<Point>],
+  frame: Frame,
+  spacing: Int,
+  machine: Machine,
+) {
   proved require are_rising(lines) and every line in lines { line.is_sound(frame, machine) }
   claim every line in lines { line.is_sound(frame, machine) }
   claim has_no_more(lines, old lines)
+  claim if holes.is_empty() { lines == old lines }
 
   // Whatever is cut away is beside thread that stays.
   claim stays_beside(lines, old lines, spacing, machine.thread_width)
 
   width = machine.thread_width
-  cuts = cuts_for(lines, hole, frame, machine)
+  var cuts = Map<Int, List<Span>>()
+  for hole in holes {
+    invariant every _, cut in cuts { are_in_order(cut) }
 
-  // A tip between two arms of the hole could be cut away whole, so each cut has to be beside
-  // something that stays.
+    for (i, cut) in cuts_for(lines, cuts, hole, frame, machine) {
+      invariant every _, each in cuts { are_in_order(each) }
+
+      cuts[i] = spans.union(copy (cuts.get(i) else []) + cut)
+    }
+  }
+
+  // A tip between two arms of a hole could be cut away whole, so each cut has to be beside
+  // something that no hole takes.
   var anchored = List<(Int, List<Span>)>()
   for i, cut in cuts {
     invariant every each in anchored {
@@ -272,35 +285,45 @@ fn anchors_near(
   spans.union(anchors)
 }
 
-// Returns what to clear from each line, by the line's index. It always leaves a wall.
-fn cuts_for(lines: [Line], hole: [Point], frame: Frame, machine: Machine) -> Map<Int, List<Span>> {
-  claim every _, cut in result { are_in_order(cut) }
-
+// Returns what to clear from each line, by the line's index. It always leaves a wall, of the thread
+// that the earlier cuts have left.
+fn cuts_for(
+  lines: [Line],
+  earlier: Map<Int, List<Span>>,
+  hole: [Point],
+  frame: Frame,
+  machine: Machine,
+) -> List<(Int, List<Span>)> {
   radius = machine.thread_width / 2
-  extent = extent_across(hole, frame) else return Map()
-  var shadows = Map<Int, List<Span>>()
-  for i in lines_over(lines, extent.outset(radius)) {
-    // These bands may overlap, so they can't share a scanner.
-    var scanner = Scanner(frame, hole, [])
-    shadows[i] = scanner.band(lines[i].v - radius, lines[i].v + radius).touched
+  extent = extent_across(hole, frame) else return []
+  near = lines_over(lines, extent.outset(radius))
+  (first, last) = (near.first() else return [], near[near.size - 1])
+
+  // This is where each line still has thread, or is bare for this hole alone.
+  var refilled = Map<Int, List<Span>>(), scanner = Scanner(frame, hole, [])
+  for i in first - 1..=last + 1 {
+    line = lines.get(i) else continue
+    inside = scanner.band(line.v, line.v + 1).base
+    refilled[i] = spans.difference(spans.union(inside + line.spans), earlier.get(i) else [])
   }
 
-  var cuts = Map<Int, List<Span>>()
-  for i, shadow in shadows {
-    invariant every _, cut in cuts { are_in_order(cut) }
+  near.map(i => {
+    shadow = shadow_on(lines[i].v, hole, frame, radius)
+    wanted = spans.union(shadow.map(span => span.outset(radius).grown_to(min_opening(machine))))
+    thread = spans.difference(lines[i].spans, earlier.get(i) else [])
 
-    inner = refilled(lines, shadows, i).filter_map(span => span.inset(radius))
-    flanked = spans.intersection(refilled(lines, shadows, i - 1), refilled(lines, shadows, i + 1))
-    wanted = shadow.map(span => span.outset(radius).grown_to(min_opening(machine)))
-    cuts[i] = spans.intersection(spans.union(wanted), spans.intersection(inner, flanked))
-  }
-
-  cuts
+    // Outside these, the line is the last thread between the hole and other bare cloth.
+    inner = spans.union(shadow + thread).filter_map(span => span.inset(radius))
+    flanked = spans.intersection(refilled.get(i - 1) else [], refilled.get(i + 1) else [])
+    (i, spans.intersection(spans.intersection(wanted, thread), spans.intersection(inner, flanked)))
+  })
 }
 
-// Returns what a line would have without the hole.
-fn refilled(lines: [Line], shadows: Map<Int, List<Span>>, index: Int) -> List<Span> {
-  spans.union((lines.get(index)?.spans else []) + (shadows.get(index) else []))
+// Returns where a hole comes within `radius` of a line. Two lines' bands may overlap, so they can't
+// share a scanner.
+fn shadow_on(v: Int, hole: [Point], frame: Frame, radius: Int) -> List<Span> {
+  var scanner = Scanner(frame, hole, [])
+  scanner.band(v - radius, v + radius).touched
 }
 
 fn lines_over(lines: [Line], extent: Span) -> List<Int> {

@@ -1,9 +1,12 @@
 // Asks that the turns of an open fill, which all show, stay out of holes and gaps.
 
-import ./cloth { Dot, Thread }
+import random { Rng }
+
+import ./cloth { Dot, Thread, rounding }
 import /fillstitch { plan }
 import /src/design { Fabric, Shape }
 import /src/drawing { box, ring, workshop }
+import /src/machine { Machine, Point }
 
 test "an open fill is trimmed at a gap between two rows, and no thread crosses it" {
   gap = box(-500, 1_050, 9_500, 1_950)
@@ -20,4 +23,55 @@ test "a turn doesn't cut across a hole by the edge of an open fill" {
   shape = Shape { color: 1, outline, holes: [hole], spacing: 2_000 }
   threads = cloth.threads_of(plan([shape], Fabric { pull: each(0, 200) }, workshop))
   expect not threads.any(thread => thread.is_near(Dot { x: 6_800.0, y: 1_500.0 }, 200.0))
+}
+
+fn pick(edit rng: Rng, choices: [Int]) -> Int { choices[rng.below(choices.size)] }
+
+// The corners are on an ellipse, which is often level with the rows.
+fn random_ring(edit rng: Rng, center: Dot, length: Int, width: Int) -> List<Point> {
+  (count, tilt) = (pick(edit rng, [3, 4, 12]), rng.below(2) * rng.below(360))
+  List.filled_by(count, i => {
+    unit = Dot { x: 1.0, y: 0.0 }.turned(360 * i / count + 45)
+    corner = Dot { x: F64(length) * unit.x, y: F64(width) * unit.y }.turned(tilt)
+    Dot { x: center.x + corner.x, y: center.y + corner.y }.point()
+  })
+}
+
+// The holes can be enclosed, make a notch, or cut the shape in two.
+fn random_shape(edit rng: Rng) -> Shape {
+  var holes = List<List<Point>>()
+  for _ in 0..1 + rng.below(4) {
+    center = Dot { x: 20_000.0 * (rng.float() - 0.5), y: 20_000.0 * (rng.float() - 0.5) }
+    length = pick(edit rng, [1_000, 3_000, 30_000])
+    holes.push(random_ring(edit rng, center, length, 300 + rng.below(1_500)))
+  }
+
+  Shape {
+    color: 1,
+    outline: random_ring(edit rng, Dot { x: 0.0, y: 0.0 }, 12_000, 8_000 + rng.below(4_000)),
+    holes,
+    angle: rng.below(2) * rng.below(180),
+    spacing: pick(edit rng, [500, 1_200, 2_000, 4_000]),
+  }
+}
+
+test "a turn that goes well off the shape never comes back onto it" (seed: u32) {
+  var rng = random.new(seed)
+  shape = random_shape(edit rng)
+  width = pick(edit rng, [100, 400])
+
+  // With this limit, each turn is one stitch.
+  machine = Machine { ..workshop, max_stitch: 100_000, thread_width: width }
+  run = plan([shape], Fabric { pull: pick(edit rng, [0, 0, 200, 450]) }, machine)
+  edges = ([shape.outline] + shape.holes).flat_map(each_ring => cloth.edges_of(each_ring))
+  for thread in cloth.threads_of(run) {
+    upright = thread.turned(-shape.angle)
+    if (upright.to.y - upright.from.y).abs() <= rounding { continue }
+    dots = thread.dots()
+    first = dots.find_where(spot => cloth.is_inside(shape, spot)) else continue
+    last = dots.find_last_where(spot => cloth.is_inside(shape, spot)) else first
+    for spot in dots[first..last] {
+      expect cloth.is_inside(shape, spot) or edges.any(edge => edge.is_near(spot, F64(width)))
+    }
+  }
 }

@@ -28,6 +28,7 @@
 - The allowance for pull stops at the hoop. It takes at most half of a gap between two rows, and never leaves less than two threads' width of one. Where the spacing is half the thread's width or less, that goes too for the part of a gap that overlapping rows share.
 - Where there's room, a row is at least one thread's width long, even if there's no pull.
 - A fill whose spacing is more than the thread's width is open. It gets no underlay, it's trimmed between strips, and nothing travels across it. Near its edges, part of a row may be doubled.
+- In an open fill, the thread turns before a hole or a gap, or else it's trimmed. It may cross one that's less than about half a thread wide across the rows, or one thread along them.
 - Underlay runs across the rows, or along the middle of a narrow stroke. A part that's too narrow for its inset gets none.
 - Between two shapes of one color, the needle travels if they overlap or if one later shape covers the whole way. A way under a chain of several shapes isn't looked for.
 - A stitch at the end of a row can be up to 1.4 times the shape's stitch length, to avoid a very short one. The machine's limit still holds.

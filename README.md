@@ -56,6 +56,7 @@ The sample badge is planned in about 4 ms, and a 40 cm design with 2,500 holes i
 |-|-|
 | scan, lines | Cut a shape into rows, and put back the tips and holes that fall between them |
 | patch, pieces | Widen the rows, find the lanes where a thread can cross and be covered, and group connected rows |
+| survey | Say whether a turn in an open fill would cross a hole or a gap |
 | layers | Gather the colors |
 | underlay, strips, fill | Sew a connected piece, in an order that never cuts the needle off |
 | travel, bridge | Find covered routes within a piece, and from one piece to the next |

@@ -9,6 +9,7 @@ import ./machine { Command, Machine, Point, StitchLength, ThreadWidth, has_ends,
 import ./needle { Needle }
 import ./pieces { is_connected, lists_links }
 import ./spans { Side, Span, are_in_order }
+import ./survey { Survey }
 
 pub data Row {
   v: Int,
@@ -87,9 +88,11 @@ pub fn patches_of(shape: Shape, fabric: Fabric, machine: Machine) -> List<Patch>
   }
 
   frame = Frame(shape.angle)
-  (slots, gates) = lay_out(lines.lay(shape, frame, machine), shape.spacing, frame, machine)
+  all_lines = lines.lay(shape, frame, machine)
+  survey = Survey(shape, frame, all_lines, machine.thread_width)
+  (slots, gates) = lay_out(all_lines, survey, shape.spacing, frame, machine)
   rows = widen(slots, gates, fabric, machine)
-  links = gates.map(gate => link_through(gate, rows, machine.thread_width))
+  links = gates.map(gate => link_through(gate, rows, survey, machine.thread_width))
   prove every link in links { link.is_sound(rows, shape.spacing, machine.thread_width) }
   prove every row in rows {
     frame.row_fits(row.v, row.sewn, machine) and is_laid(row.v, row.drawn, row.sewn, laid, machine)
@@ -133,6 +136,7 @@ type Gate { lower: Size, upper: Size, door: Span, seam: List<Span> }
 
 fn lay_out(
   laid: [Line],
+  survey: Survey,
   spacing: Spacing,
   frame: Frame,
   machine: Machine,
@@ -156,7 +160,7 @@ fn lay_out(
     first = slots.size
     slots.append(slots_on(line, stacks.first_items(i + 1).last_items(depth), frame, machine))
     if laid.get(i - 1) is some(lower) {
-      gates.append(gates_between(lower, line, first - lower.spans.size, depth > 0))
+      gates.append(gates_between(lower, line, first - lower.spans.size, survey, depth > 0))
     }
   }
 
@@ -195,7 +199,13 @@ fn slots_on(line: Line, stacks: [List<Span>], frame: Frame, machine: Machine) ->
 }
 
 // `first` is the number of the first row on the lower line.
-fn gates_between(lower: Line, upper: Line, first: Size, is_dense: Bool) -> List<Gate> {
+fn gates_between(
+  lower: Line,
+  upper: Line,
+  first: Size,
+  survey: Survey,
+  is_dense: Bool,
+) -> List<Gate> {
   claim every gate in result {
     (i, j) = (gate.lower - first, gate.upper - first - lower.spans.size)
     0 <= i < lower.spans.size
@@ -210,7 +220,7 @@ fn gates_between(lower: Line, upper: Line, first: Size, is_dense: Bool) -> List<
       shared = span.overlap(upper.spans[j]) else break
 
       // Rows that touch hide whatever is between them. Others might have a hole there.
-      door = if is_dense { shared } else { widest_way(lower, shared) else continue }
+      door = if is_dense { shared } else { widest_way(lower, upper, shared, survey) else continue }
       seam = spans.within(lower.seam, span.joined(upper.spans[j]))
       gates.push(Gate { lower: first + i, upper: first + lower.spans.size + j, door, seam })
     }
@@ -219,12 +229,19 @@ fn gates_between(lower: Line, upper: Line, first: Size, is_dense: Bool) -> List<
   gates
 }
 
-// A thin, slanted stroke has no solid way from one line to the next, so it's crossed at its seam.
-fn widest_way(line: Line, window: Span) -> Span? {
+// A thin, slanted stroke has no solid way from one line to the next, so it's crossed at the middle
+// of its seam.
+fn widest_way(lower: Line, upper: Line, window: Span, survey: Survey) -> Span? {
   claim if result is some(way) { window.holds(way) }
 
-  spans.within(line.solid, window).max_by(span => span.length())
-    else spans.within(line.seam, window).max_by(span => span.length())
+  if spans.within(lower.solid, window).max_by(span => span.length()) is some(way) { return way }
+  seams = spans.within(lower.seam, window).filter(span => {
+    u = span.middle()
+    not survey.crosses_gap(Place { u, v: lower.v }, Place { u, v: upper.v })
+  })
+
+  middle = (try seams.max_by(span => span.length())).middle()
+  spans.between(middle, middle)
 }
 
 // Adds the allowance for pull. Narrow places get a thread's width too, since a shorter stitch would
@@ -303,7 +320,7 @@ fn share_of_gap(gap: Size, opening: Size) -> Size {
   min(gap / 4, max(gap - opening, 0) / 2)
 }
 
-fn link_through(gate: Gate, rows: [Row], thread_width: ThreadWidth) -> Link {
+fn link_through(gate: Gate, rows: [Row], survey: Survey, thread_width: ThreadWidth) -> Link {
   claim result.lower == gate.lower and result.upper == gate.upper
   claim if rows[gate.lower].drawn.holds(gate.door) and rows[gate.upper].drawn.holds(gate.door) {
     result.is_sound(rows, rows[gate.upper].v - rows[gate.lower].v, thread_width)
@@ -313,8 +330,8 @@ fn link_through(gate: Gate, rows: [Row], thread_width: ThreadWidth) -> Link {
     lower: gate.lower,
     upper: gate.upper,
     lane: lane_between(rows[gate.lower], rows[gate.upper], thread_width),
-    turn_at_start: turn_at(:start, gate, rows, thread_width),
-    turn_at_end: turn_at(:end, gate, rows, thread_width),
+    turn_at_start: turn_at(:start, gate, rows, survey, thread_width),
+    turn_at_end: turn_at(:end, gate, rows, survey, thread_width),
   }
 }
 
@@ -330,25 +347,36 @@ fn lane_between(lower: Row, upper: Row, thread_width: ThreadWidth) -> Span? {
 }
 
 // A turn joins the ends of the two rows if it can, and otherwise goes straight across.
-fn turn_at(side: Side, gate: Gate, rows: [Row], thread_width: ThreadWidth) -> Turn {
+fn turn_at(side: Side, gate: Gate, rows: [Row], survey: Survey, thread_width: ThreadWidth) -> Turn {
   claim if rows[gate.lower].drawn.holds(gate.door) and rows[gate.upper].drawn.holds(gate.door) {
     result.is_on(rows[gate.lower], rows[gate.upper])
   }
 
   (lower, upper) = (rows[gate.lower], rows[gate.upper])
   drawn = lower.drawn.overlap(upper.drawn) else panic("linked rows overlap")
-  if (drawn.at(side) - gate.door.at(side)).abs() > thread_width {
-    // There's a hole between the rows, so the turn is made before it, and clear of it.
-    u = gate.door.core(thread_width).at(side)
-    return Turn { on_lower: u, on_upper: u }
+  if (drawn.at(side) - gate.door.at(side)).abs() <= thread_width {
+    // Pull takes the rows' ends back to where they're drawn, so that turn has to be clear too.
+    joining = Turn { on_lower: lower.sewn.at(side), on_upper: upper.sewn.at(side) }
+    pulled = Turn { on_lower: lower.drawn.at(side), on_upper: upper.drawn.at(side) }
+    if can_join_ends(side, gate, rows, thread_width)
+        and not passes_a_row(side, gate, rows)
+        and joining.is_clear(lower, upper, survey)
+        and pulled.is_clear(lower, upper, survey) {
+      return joining
+    }
+
+    sewn = lower.sewn.overlap(upper.sewn) else panic("linked rows overlap")
+    straight = Turn { on_lower: sewn.at(side), on_upper: sewn.at(side) }
+    if straight.is_clear(lower, upper, survey) { return straight }
   }
 
-  if can_join_ends(side, gate, rows, thread_width) and not passes_a_row(side, gate, rows) {
-    return Turn { on_lower: lower.sewn.at(side), on_upper: upper.sewn.at(side) }
-  }
+  // There's a hole between the rows, so the turn is made before it, and clear of it.
+  u = gate.door.core(thread_width).at(side)
+  Turn { on_lower: u, on_upper: u }
+}
 
-  sewn = lower.sewn.overlap(upper.sewn) else panic("linked rows overlap")
-  Turn { on_lower: sewn.at(side), on_upper: sewn.at(side) }
+fn Turn.is_clear(self, lower: Row, upper: Row, survey: Survey) -> Bool {
+  not survey.crosses_gap(Place { u: @on_lower, v: lower.v }, Place { u: @on_upper, v: upper.v })
 }
 
 // A turn that's any shallower would look like a stray row.

@@ -75,3 +75,9 @@ test "a turn that goes well off the shape never comes back onto it" (seed: u32) 
     }
   }
 }
+
+test "a slanted hairline in an open fill is still sewn with one thread" {
+  outline = ring([(0, 0), (30_000, 9_000), (30_000, 9_050), (0, 50)])
+  shape = Shape { color: 1, outline, angle: each(0, 45, 120), spacing: each(500, 2_000) }
+  expect cloth.count_trims(plan([shape], Fabric { pull: each(0, 200) }, workshop)) == 1
+}

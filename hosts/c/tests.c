@@ -2,6 +2,7 @@
 #include <math.h>
 #include <stdio.h>
 #include <stdlib.h>
+#include <time.h>
 
 #include "samples.h"
 #include "simulator.h"
@@ -131,6 +132,26 @@ static void test_large_design(void) {
   design_free(&design);
 }
 
+// A picture of 150 by 150 squares that touch, in six colors. It takes about a second to plan.
+static void test_mosaic(void) {
+  Design design = {.scale = 1};
+  uint32_t random = 1;
+  for (int i = 0; i < 150 * 150; i++) {
+    random = random * 1664525 + 1013904223;
+    pen_begin_shape(&design, (random >> 16) % 6, 0);
+    pen_place(&design, i % 150 * 2 - 150, i / 150 * 2 - 150, 2, 0);
+    for (int corner = 0; corner < 4; corner++) pen_point(&design, corner % 3 != 0, corner / 2);
+  }
+
+  fillstitch_Machine machine = {.hoop_width = 400000, .hoop_height = 400000, .max_stitch = 7000, .thread_width = 400};
+  clock_t start = clock();
+  fillstitch_CommandListOrProblem run = plan(design, fillstitch_Cloth_felt, machine);
+  EXPECT(run.kind == fillstitch_CommandListOrProblem_ok);
+  EXPECT(clock() - start < 15 * CLOCKS_PER_SEC);
+  fillstitch_drop_CommandList(&run.ok);
+  design_free(&design);
+}
+
 static void test_largest_hoop(void) {
   Design design = {.scale = 1};
   pen_begin_shape(&design, 0, 45);
@@ -150,6 +171,7 @@ int main(void) {
   test_tight_machine();
   test_bad_setting();
   test_large_design();
+  test_mosaic();
   test_largest_hoop();
   puts("The C tests passed.");
 }

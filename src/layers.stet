@@ -1,5 +1,7 @@
 // Orders patches to save color changes, without changing which one is on top anywhere.
 
+import cost
+
 import ./machine { Point }
 import ./patch { Patch, Spot }
 import ./spans { Span }
@@ -62,6 +64,9 @@ pub fn sewing_order(layers: [Layer]) -> List<Size> {
 
   // A layer only goes ahead of an earlier one if the two are apart.
   claim is_in_order(layers, result)
+
+  // However many rounds it takes, the work grows no faster than the pairs of layers.
+  claim cost.steps() <= 20 * (layers.size + 1) * (layers.size + 1)
 
   var order = List<Size>(), left: List<Size> = List.filled_by(layers.size, index => index)
   while left.first() is some(first) {

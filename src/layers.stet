@@ -68,38 +68,49 @@ pub fn sewing_order(layers: [Layer]) -> List<Size> {
   // However many rounds it takes, the work grows no faster than the pairs of layers.
   claim cost.steps() <= 20 * (layers.size + 1) * (layers.size + 1)
 
-  var order = List<Size>(), left: List<Size> = List.filled_by(layers.size, index => index)
-  while left.first() is some(first) {
-    invariant is_in_order(layers, order)
-      and all_precede(layers, order, left)
-      and is_rising(layers, left)
+  // Each layer is checked against the earlier ones in turn, and takes up where it was last stopped.
+  var order = List<Size>(), is_sewn = List.filled(layers.size, false)
+  var checked: List<Size> = List.filled(layers.size, 0)
+  for first in 0..layers.size {
+    invariant is_progress(layers, order, is_sewn, checked)
+    invariant every i in 0..first { is_sewn[i] }
+    invariant cost.steps() <= 4 * (first + 1) * (layers.size + 1) + 2 * checked.sum()
 
-    color = layers[first].color
-    var passed = List<Size>()
-    for at, index in left {
-      invariant order.size + passed.size + left.size - at == layers.size
-      invariant every each in 0..layers.size {
-        order.has(each) or passed.has(each) or left[at..].has(each)
-      }
+    if is_sewn[first] { continue }
+    for index in first..layers.size {
+      invariant is_progress(layers, order, is_sewn, checked)
+      invariant every i in 0..min(first + 1, index) { is_sewn[i] }
+      invariant cost.steps()
+        <= 4 * (first + 1) * (layers.size + 1) + 3 * index + 1 + 2 * checked.sum()
 
-      invariant all_precede(layers, order, passed) and all_precede(layers, order, left[at..])
-      invariant every other in passed {
-        every i in at..left.size { other < left[i] }
-      }
-
-      layer = layers[index]
-      if layer.color == color
-          and not passed.any(other => layers[other].bounds.meets(layer.bounds)) {
+      if is_sewn[index] or layers[index].color != layers[first].color { continue }
+      checked[index] = first_in_the_way(layers, is_sewn, index, checked[index])
+      if checked[index] == index {
         order.push(index)
-      } else {
-        passed.push(index)
+        is_sewn[index] = true
       }
     }
-
-    left = passed
   }
 
   order
+}
+
+// Returns the first layer from `start` on that has to be sewn before this one, or else its own
+// index.
+fn first_in_the_way(layers: [Layer], is_sewn: [Bool], index: Size, start: Size) -> Size {
+  proved require start <= index < layers.size and is_sewn.size == layers.size
+  claim start <= result <= index and (result == index or not is_sewn[result])
+  claim every i in start..result {
+    is_sewn[i] or are_apart(layers[i].bounds, layers[index].bounds)
+  }
+
+  claim cost.steps() <= result - start + 1
+
+  for other in start..index {
+    if not is_sewn[other] and layers[other].bounds.meets(layers[index].bounds) { return other }
+  }
+
+  index
 }
 
 // Says whether the bounds hold the whole width of a thread at this point.
@@ -114,16 +125,21 @@ spec fn is_in_order(layers: [Layer], order: [Size]) -> Bool {
   }
 }
 
-spec fn all_precede(layers: [Layer], sooner: [Size], later: [Size]) -> Bool {
-  every a in sooner {
-    every b in later { may_precede(layers, a, b) }
-  }
-}
-
-spec fn is_rising(layers: [Layer], indexes: [Size]) -> Bool {
-  every j in 0..indexes.size {
-    indexes[j] < layers.size and every i in 0..j { indexes[i] < indexes[j] }
-  }
+spec fn is_progress(layers: [Layer], order: [Size], is_sewn: [Bool], checked: [Size]) -> Bool {
+  is_sewn.size == layers.size
+    and checked.size == layers.size
+    and order.size == is_sewn.count(each => each)
+    and is_in_order(layers, order)
+    and (every index in order {
+      index < layers.size and is_sewn[index] and checked[index] == index
+    })
+    and every index in 0..layers.size {
+      checked[index] <= index
+        and (not is_sewn[index] or order.has(index))
+        and every i in 0..checked[index] {
+          is_sewn[i] or are_apart(layers[i].bounds, layers[index].bounds)
+        }
+    }
 }
 
 spec fn may_precede(layers: [Layer], a: Int, b: Int) -> Bool {

@@ -182,3 +182,9 @@ test "it's trimmed if the cover is already sewn, is an open fill or has a gap" {
   broken = Shape { ..bar(0), holes: [box(6_000, 0, 8_000, 4_000)] }
   expect cloth.count_trims(plan([left, right, broken], firm, workshop)) == 4
 }
+
+test "a hairline gets no underlay, however far the allowance for pull widens its rows" {
+  hairline = Shape { color: 1, outline: box(0, 0, 100, 20_000) }
+  fabric = Fabric { pull: each(450, 5_000), underlay: Underlay { spacing: 2_000, inset: 200 } }
+  expect plan([hairline], fabric, workshop).all(command => command.action != :stitch(:underlay))
+}

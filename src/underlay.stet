@@ -87,6 +87,11 @@ type Track = column(Int) | middle
 fn runs_of(patch: Patch, underlay: Underlay) -> List<Route> {
   claim every run in result { run.is_on(patch) }
 
+  // The inset is from the shape itself, and not from the allowance for pull.
+  claim every run in result {
+    every crossing in run.crossings { is_inset(crossing, patch, underlay.inset) }
+  }
+
   // Each chain is a list of crossings going up, and `open` finds one by the row that it's reached.
   var chains = List<List<Crossing>>(), open = Map<(Size, Track), Size>()
   for index, link in patch.links {
@@ -133,6 +138,15 @@ fn tracks_in(lane: Span, spacing: design.UnderlaySpacing) -> List<Track> {
   if lane.length() < spacing { return [:middle] }
   first = lane.start + (-lane.start).floor_mod(spacing)
   List.filled_by((lane.end - first) / spacing + 1, i => Track.column(first + i * spacing))
+}
+
+// Says that the whole width of the thread is this far inside the drawn part of both rows.
+spec fn is_inset(crossing: Crossing, patch: Patch, inset: Int) -> Bool {
+  every index in [crossing.from, crossing.to] {
+    patch.rows.get(index) is some(row)
+      and 2 * (min(crossing.u - row.drawn.start, row.drawn.end - crossing.u) - inset)
+        >= patch.machine.thread_width
+  }
 }
 
 spec fn is_waiting(waiting: Map<Size, List<End>>, spot: Spot) -> Bool {

@@ -3,7 +3,7 @@
 
 import ./design { Underlay }
 import ./needle { Needle }
-import ./patch { Patch, Spot }
+import ./patch { Link, Patch, Spot }
 import ./spans { Span }
 import ./travel { Crossing, Route }
 
@@ -95,11 +95,11 @@ fn runs_of(patch: Patch, underlay: Underlay) -> List<Route> {
   // Each chain is a list of crossings going up, and `open` finds one by the row that it's reached.
   var chains = List<List<Crossing>>(), open = Map<(Size, Track), Size>()
   for index, link in patch.links {
-    invariant are_chains(chains, open, patch)
+    invariant are_chains(chains, open, patch) and are_inset(chains, patch, underlay.inset)
 
-    lane = link.lane?.inset(underlay.inset) else continue
+    lane = inner_lane(patch, link, underlay.inset) else continue
     for track in tracks_in(lane, underlay.spacing) {
-      invariant are_chains(chains, open, patch)
+      invariant are_chains(chains, open, patch) and are_inset(chains, patch, underlay.inset)
 
       chain = open.swap_remove((link.lower, track)) else chains.size
       if chain == chains.size { chains.push([]) }
@@ -130,6 +130,12 @@ fn runs_of(patch: Patch, underlay: Underlay) -> List<Route> {
 
 const min_run = 800
 
+// A narrow part's lane is in the allowance for pull, so it's no guide to where the shape is.
+fn inner_lane(patch: Patch, link: Link, inset: Int) -> Span? {
+  drawn = try patch.rows[link.lower].drawn.overlap(patch.rows[link.upper].drawn)
+  (try link.lane).overlap(try drawn.inset(patch.machine.thread_width.ceil_div(2) + inset))
+}
+
 fn tracks_in(lane: Span, spacing: design.UnderlaySpacing) -> List<Track> {
   claim every track in result {
     if track is :column(u) { lane.has(u) }
@@ -146,6 +152,12 @@ spec fn is_inset(crossing: Crossing, patch: Patch, inset: Int) -> Bool {
     patch.rows.get(index) is some(row)
       and 2 * (min(crossing.u - row.drawn.start, row.drawn.end - crossing.u) - inset)
         >= patch.machine.thread_width
+  }
+}
+
+spec fn are_inset(chains: [List<Crossing>], patch: Patch, inset: Int) -> Bool {
+  every chain in chains {
+    every crossing in chain { is_inset(crossing, patch, inset) }
   }
 }
 

@@ -134,6 +134,13 @@ test "a stitch length that's over the machine's limit is shortened to it" {
   expect fill.map(command => Int(command.at.x)) == [7_000, 14_000, 21_000, 28_000]
 }
 
+test "stitches of the machine's full length aren't halved on slanted rows" {
+  shape = Shape { color: 1, outline: box(0, 0, 45_000, 45_000), angle: 45, stitch_length: 7_000 }
+  threads = cloth.threads_of(plan([shape], Fabric { pull: 0 }, workshop))
+  halves = threads.count(thread => is_about(thread.length(), 3_500.0))
+  expect halves * 20 < threads.size
+}
+
 test "each dense shape has the fabric's underlay, before any of its fill" (seed: u32) {
   var rng = random.new(seed)
   swatches = three_swatches(edit rng)

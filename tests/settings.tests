@@ -7,7 +7,7 @@ import ./cloth { Dot, Thread, rounding }
 import /fillstitch { plan }
 import /src/design { Fabric, Shape, Texture, Underlay }
 import /src/drawing { box, workshop }
-import /src/machine { Command, Point }
+import /src/machine { Command, Machine, Point }
 
 // A swatch is a rectangle whose long sides are in its stitch direction. Its height isn't a
 // multiple of any spacing here, since a row that grazed a long side would be only partly sewn.
@@ -139,6 +139,20 @@ test "stitches of the machine's full length aren't halved on slanted rows" {
   threads = cloth.threads_of(plan([shape], Fabric { pull: 0 }, workshop))
   halves = threads.count(thread => is_about(thread.length(), 3_500.0))
   expect halves * 20 < threads.size
+}
+
+test "a row's stitches are even, however near the limit their length is" (seed: u32) {
+  var rng = random.new(seed)
+  swatch = random_swatch(edit rng, Dot { x: 0.0, y: 0.0 })
+  limit = max(swatch.shape.stitch_length + [-500, -1, 0, 1, 2, 3][rng.below(6)], 1_000)
+  run = plan([swatch.shape], Fabric { pull: 0 }, Machine { ..workshop, max_stitch: limit })
+  length = F64(min(swatch.shape.stitch_length, limit))
+  for row in swatch.rows_in(run) {
+    // The stitch at each end may be longer than the rest, and so be sewn in two.
+    for i in 3..row.size - 2 {
+      expect length - 2.0 * rounding <= row[i].x - row[i - 1].x <= length + rounding
+    }
+  }
 }
 
 test "each dense shape has the fabric's underlay, before any of its fill" (seed: u32) {

@@ -32,5 +32,5 @@
 - Underlay runs across the rows, or along the middle of a narrow stroke. A part that's too narrow for its inset gets none.
 - Between two shapes of one color, the needle travels if they overlap or if one later shape covers the whole way. A way under a chain of several shapes isn't looked for.
 - A stitch at the end of a row can be up to 1.4 times the shape's stitch length, to avoid a very short one. The machine's limit still holds.
-- A stitch length over the machine's limit is shortened to it. On slanted rows, rounding then takes some stitches just over the limit, and those are sewn in two halves.
+- A stitch length over the machine's limit is shortened to it, or on slanted rows to 2 micrometers under it, which leaves room for rounding.
 - Each thread begins and ends with a lock of up to 1 mm, out and back along its own line.

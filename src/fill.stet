@@ -3,7 +3,7 @@
 import ./design { Texture }
 import ./machine { Purpose, has_ends }
 import ./needle { Needle }
-import ./patch { Patch, Spot }
+import ./patch { Patch, RowStitchLength, Spot }
 import ./spans { Span }
 import ./strips
 import ./travel
@@ -171,7 +171,7 @@ fn sew_along(edit needle: Needle, patch: Patch, row: Size, from: Int, to: Int, p
 
 // Holes are on a grid that's shared by the whole shape, so that no seam shows between strips. One
 // that would leave a very short stitch at either end is skipped.
-fn needle_holes(from: Int, to: Int, offset: Int, length: machine.StitchLength) -> List<Int> {
+fn needle_holes(from: Int, to: Int, offset: Int, length: RowStitchLength) -> List<Int> {
   claim result.last() == to and every u in result { min(from, to) <= u <= max(from, to) }
 
   var holes = List<Int>()

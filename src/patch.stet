@@ -5,7 +5,7 @@ part lemmas/patch
 import ./design { Fabric, Shape, Spacing, Texture }
 import ./frame { Frame, Place }
 import ./lines { Line }
-import ./machine { Command, Machine, Point, StitchLength, ThreadWidth, has_ends, is_in_hoop }
+import ./machine { Command, Machine, Point, ThreadWidth, has_ends, is_in_hoop }
 import ./needle { Needle }
 import ./pieces { is_connected, lists_links }
 import ./spans { Side, Span, are_in_order }
@@ -36,13 +36,16 @@ pub fn Link.other(self, row: Size) -> Size {
   if row == @lower { @upper } else { @lower }
 }
 
+// A stitch length, less any room for rounding.
+pub type RowStitchLength = Int where 998 <= it <= 100_000
+
 // The rows are in order of v and then u, and the links are in order of their lower rows.
 pub type Patch {
   pub readonly machine: Machine,
   pub readonly color: u32,
   pub readonly frame: Frame,
   pub readonly spacing: Spacing,
-  pub readonly stitch_length: StitchLength,
+  pub readonly stitch_length: RowStitchLength,
   pub readonly texture: Texture,
   pub readonly rows: List<Row>,
   pub readonly links: List<Link>,
@@ -71,7 +74,7 @@ pub fn patches_of(shape: Shape, fabric: Fabric, machine: Machine) -> List<Patch>
       and identical(patch.frame, Frame(shape.angle))
       and patch.spacing == shape.spacing
       and patch.texture == shape.texture
-      and patch.stitch_length == min(shape.stitch_length, machine.max_stitch)
+      and patch.stitch_length == stitch_length_for(shape, machine)
   }
 
   // Each span of each line becomes a row. There are no other rows, and pull closes no gap.
@@ -108,7 +111,7 @@ pub fn patches_of(shape: Shape, fabric: Fabric, machine: Machine) -> List<Patch>
         and identical(patch.frame, frame)
         and patch.spacing == shape.spacing
         and patch.texture == shape.texture
-        and patch.stitch_length == min(shape.stitch_length, machine.max_stitch)
+        and patch.stitch_length == stitch_length_for(shape, machine)
         and patch.rows == given[i].rows
     }
 
@@ -117,7 +120,7 @@ pub fn patches_of(shape: Shape, fabric: Fabric, machine: Machine) -> List<Patch>
       color: shape.color,
       frame,
       spacing: shape.spacing,
-      stitch_length: min(shape.stitch_length, machine.max_stitch),
+      stitch_length: stitch_length_for(shape, machine),
       texture: shape.texture,
       rows: take piece.rows,
       links: take piece.links,
@@ -125,6 +128,14 @@ pub fn patches_of(shape: Shape, fabric: Fabric, machine: Machine) -> List<Patch>
   }
 
   patches
+}
+
+// On slanted rows, rounding both ends of a stitch can lengthen it by nearly 2 micrometers. That
+// mustn't take it over the limit, or it would be sewn in two halves.
+fn stitch_length_for(shape: Shape, machine: Machine) -> RowStitchLength {
+  claim min(shape.stitch_length, machine.max_stitch - 2) <= result <= shape.stitch_length
+
+  min(shape.stitch_length, machine.max_stitch - if shape.angle % 90 == 0 { 0 } else { 2 })
 }
 
 // What's known of a row before it's been widened. The room is the most that it can be widened to.

@@ -49,7 +49,8 @@ A design is refused, with the shape's index, if an outline leaves the hoop or ha
 setting that's out of range stops the call, and `fillstitch_stopped()` says why. hosts/c/sew.c
 handles each of those.
 
-The sample badge is planned in about 4 ms, and a 40 cm design with 2,500 holes in about 2 s.
+The sample badge is planned in about 4 ms, and a 40 cm design with 2,500 holes in about 2 s. With
+tens of thousands of shapes, the time grows as the square of their number: 40,000 take about 4 s.
 
 ## How it works
 | In src/ | Its job |
@@ -74,6 +75,7 @@ For every design:
 - A design is refused as outside the hoop exactly when a corner of an outline is. Otherwise it's
   refused exactly when a shape has no rows. The index is that of the first such shape. That a shape
   with some area has rows is only tested.
+- The work of gathering colors grows no faster than the square of the number of pieces.
 
 The other rules are proved in part. These proofs are about rows, before they're turned onto the
 cloth and rounded, and they start from what the scan says is inside a shape.
@@ -81,8 +83,9 @@ cloth and rounded, and they start from what the scan says is inside a shape.
 | Rule | Proved | Where the proof stops |
 |-|-|-|
 | Travel is hidden | A route for travel or underlay runs along rows, and crosses between two only by a lane. A lane is between rows that touch, and at least half a thread's width inside both. A stitch that cuts a corner stays within a micrometer of the lanes. Within a fill, a route keeps off the rows that are marked as sewn, and the rest are all sewn later. The last pass over each part of a row is fill. A way between two shapes is under a piece that comes later. | The short step on and off that piece, the locks, where a turn lies between its two rows, and that each search is given the right marks and no travel bypasses it |
-| Holes stay open | Before it's widened, a row lies only where the scan finds some of the shape within one spacing across. Widening leaves at least half of each gap along a line, and two threads' width of it, or all of a narrower one. | Enlarging a thin hole, turns, and whether cloth is left bare between the threads |
-| Tips are filled | If a shape has no thin hole, all that the scan finds between two lines, however thin, is on a row of one of them, wherever both are in the hoop. What one thin hole cuts away is beside thread that it leaves. | Which holes count as thin, what several take away together, and parts where a line is out of the hoop |
+| Holes stay open | Before it's widened, a row lies only where the scan finds some of the shape within one spacing across. Widening leaves at least half of each gap along a line, and two threads' width of it, or all of a narrower one. | Enlarging a thin hole, that a turn keeps out of holes, and whether cloth is left bare between the threads |
+| Tips are filled | All that the scan finds between two lines, however thin, is given to a row of one of them, wherever both are in the hoop. Only thin holes cut any of that away. However many there are, thread stays within a thread's width of each cut along the rows, and a spacing or a thread's width across them. | Which holes count as thin, that a wall stays in one piece, and parts where a line is out of the hoop |
+| Underlay is inset | Its route crosses from row to row at least the inset inside the shape's part of both. | The way between two crossings, and the inset at a line's ends |
 | The later shape is on top | Gathering colors lists each piece once, and never swaps two whose bounding boxes meet. A box holds the thread's width at each end of each row. | That the pieces are sewn in that order |
 
 ## What's only tested

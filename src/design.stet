@@ -30,7 +30,7 @@ pub data Shape {
 pub data Underlay {
   // The distance between its lines, which run across the fill's rows.
   spacing: UnderlaySpacing,
-  // How far it stays from the shape's edges.
+  // How far it stays from the shape's edges, measured along the fill's rows and at its own ends.
   inset: Allowance,
 }
 

@@ -37,6 +37,7 @@ pub fn sew(edit needle: Needle, patch: Patch, start: Spot?, end: Spot?) {
       not is_final and strip.exits.last() is some(link) and patch.links[link].lane is not none
     turns = if is_final or leads_on { strip.exits.size } else { strip.exits.size - 1 }
     for i, link in strip.exits[..turns] {
+      // Each turn leaves the needle on the next row of the strip.
       invariant patch.has_needle(needle, at) and is_sewn.size == patch.rows.size
       invariant i == strip.rows.size or at.row == strip.rows[i]
 

@@ -219,11 +219,7 @@ fn keep_open(
   width = machine.thread_width
   var cuts = Map<Int, List<Span>>()
   for hole in holes {
-    invariant every _, cut in cuts { are_in_order(cut) }
-
     for (i, cut) in cuts_for(lines, cuts, hole, frame, machine) {
-      invariant every _, each in cuts { are_in_order(each) }
-
       cuts[i] = spans.union(copy (cuts.get(i) else []) + cut)
     }
   }

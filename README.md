@@ -75,7 +75,6 @@ For every design:
 - A design is refused as outside the hoop exactly when a corner of an outline is. Otherwise it's
   refused exactly when a shape has no rows. The index is that of the first such shape. That a shape
   with some area has rows is only tested.
-- The work of gathering colors grows no faster than the square of the number of pieces.
 
 The other rules are proved in part. These proofs are about rows, before they're turned onto the
 cloth and rounded, and they start from what the scan says is inside a shape.

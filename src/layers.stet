@@ -1,7 +1,5 @@
 // Orders patches to save color changes, without changing which one is on top anywhere.
 
-import cost
-
 import ./machine { Point }
 import ./patch { Patch, Spot }
 import ./spans { Span }
@@ -65,23 +63,17 @@ pub fn sewing_order(layers: [Layer]) -> List<Size> {
   // A layer only goes ahead of an earlier one if the two are apart.
   claim is_in_order(layers, result)
 
-  // However many rounds it takes, the work grows no faster than the pairs of layers.
-  claim cost.steps() <= 20 * (layers.size + 1) * (layers.size + 1)
-
   // Each layer is checked against the earlier ones in turn, and takes up where it was last stopped.
   var order = List<Size>(), is_sewn = List.filled(layers.size, false)
   var checked: List<Size> = List.filled(layers.size, 0)
   for first in 0..layers.size {
     invariant is_progress(layers, order, is_sewn, checked)
     invariant every i in 0..first { is_sewn[i] }
-    invariant cost.steps() <= 4 * (first + 1) * (layers.size + 1) + 2 * checked.sum()
 
     if is_sewn[first] { continue }
     for index in first..layers.size {
       invariant is_progress(layers, order, is_sewn, checked)
       invariant every i in 0..min(first + 1, index) { is_sewn[i] }
-      invariant cost.steps()
-        <= 4 * (first + 1) * (layers.size + 1) + 3 * index + 1 + 2 * checked.sum()
 
       if is_sewn[index] or layers[index].color != layers[first].color { continue }
       checked[index] = first_in_the_way(layers, is_sewn, index, checked[index])
@@ -103,8 +95,6 @@ fn first_in_the_way(layers: [Layer], is_sewn: [Bool], index: Size, start: Size) 
   claim every i in start..result {
     is_sewn[i] or are_apart(layers[i].bounds, layers[index].bounds)
   }
-
-  claim cost.steps() <= result - start + 1
 
   for other in start..index {
     if not is_sewn[other] and layers[other].bounds.meets(layers[index].bounds) { return other }

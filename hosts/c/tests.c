@@ -132,24 +132,38 @@ static void test_large_design(void) {
   design_free(&design);
 }
 
-// A picture of 150 by 150 squares that touch, in six colors. It takes about a second to plan.
-static void test_mosaic(void) {
+// Returns the time that it takes to plan a picture of 150 by 150 squares that touch. They're given
+// `stride` squares apart, and their colors are random.
+static double seconds_for_mosaic(int colors, int stride) {
+  enum { SIDE = 150 };
   Design design = {.scale = 1};
   uint32_t random = 1;
-  for (int i = 0; i < 150 * 150; i++) {
+  for (int i = 0; i < SIDE * SIDE; i++) {
+    int square = i * stride % (SIDE * SIDE);
     random = random * 1664525 + 1013904223;
-    pen_begin_shape(&design, (random >> 16) % 6, 0);
-    pen_place(&design, i % 150 * 2 - 150, i / 150 * 2 - 150, 2, 0);
+    pen_begin_shape(&design, (random >> 16) % colors, 0);
+    pen_place(&design, square % SIDE * 2 - SIDE, square / SIDE * 2 - SIDE, 2, 0);
     for (int corner = 0; corner < 4; corner++) pen_point(&design, corner % 3 != 0, corner / 2);
   }
 
   fillstitch_Machine machine = {.hoop_width = 400000, .hoop_height = 400000, .max_stitch = 7000, .thread_width = 400};
   clock_t start = clock();
   fillstitch_CommandListOrProblem run = plan(design, fillstitch_Cloth_felt, machine);
+  double seconds = (double)(clock() - start) / CLOCKS_PER_SEC;
   EXPECT(run.kind == fillstitch_CommandListOrProblem_ok);
-  EXPECT(clock() - start < 15 * CLOCKS_PER_SEC);
   fillstitch_drop_CommandList(&run.ok);
   design_free(&design);
+  return seconds;
+}
+
+// However many rounds the colors need, gathering them costs little more than one color would.
+static void test_mosaics(void) {
+  double plain = seconds_for_mosaic(1, 1);
+  int layouts[][2] = {{2, 1}, {6, 1}, {6, 151}, {40, 7919}};
+  for (size_t i = 0; i < sizeof layouts / sizeof *layouts; i++) {
+    double seconds = seconds_for_mosaic(layouts[i][0], layouts[i][1]);
+    EXPECT(seconds < 15 && seconds < 8 * plain);
+  }
 }
 
 static void test_largest_hoop(void) {
@@ -171,7 +185,7 @@ int main(void) {
   test_tight_machine();
   test_bad_setting();
   test_large_design();
-  test_mosaic();
+  test_mosaics();
   test_largest_hoop();
   puts("The C tests passed.");
 }

@@ -67,7 +67,10 @@ pub fn sewing_order(layers: [Layer]) -> List<Size> {
   var order = List<Size>(), is_sewn = List.filled(layers.size, false)
   var checked: List<Size> = List.filled(layers.size, 0)
   for first in 0..layers.size {
+    // All that a layer has been checked against is sewn already, or is apart from it.
     invariant is_progress(layers, order, is_sewn, checked)
+
+    // So nothing is in the way of the layer that a round begins with.
     invariant every i in 0..first { is_sewn[i] }
 
     if is_sewn[first] { continue }

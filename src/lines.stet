@@ -104,7 +104,7 @@ fn lines_on(levels: [Level], frame: Frame, machine: Machine) -> List<Line> {
   lines
 }
 
-fn extent_across(ring: [Point], frame: Frame) -> Span? {
+pub fn extent_across(ring: [Point], frame: Frame) -> Span? {
   spans.around(ring.map(point => rounded(frame.turn(point).1)))
 }
 

@@ -137,6 +137,19 @@ pub fn difference(spans: [Span], removed: [Span]) -> List<Span> {
   left
 }
 
+// This is `difference` for one span. It works in place, and only looks at the spans that it meets.
+pub fn remove(edit spans: List<Span>, removed: Span) {
+  first = spans.partition_point(each => each.end <= removed.start)
+  var last = first
+  while last < spans.size and spans[last].start < removed.end { last += 1 }
+  if first == last or removed.length() == 0 { return }
+
+  whole = spans[first].joined(spans[last - 1])
+  spans.remove_range(first, last)
+  if removed.end < whole.end { spans.insert(first, between(removed.end, whole.end)) }
+  if whole.start < removed.start { spans.insert(first, between(whole.start, removed.start)) }
+}
+
 fn Span.without(self, gaps: [Span]) -> List<Span> {
   proved require every gap in gaps { @holds(gap) }
   claim every part in result { part.start < part.end and @holds(part) }

@@ -26,6 +26,16 @@ test "lists of spans act as sets of cells" (
   }
 }
 
+test "removing a span in place gives the difference" (
+  pairs: List<(Place, Place)>,
+  a: Place,
+  b: Place,
+) {
+  var left = from_pairs(pairs)
+  remove(edit left, between(a, b))
+  expect left == difference(from_pairs(pairs), from_pairs([(a, b)]))
+}
+
 test "an inset can leave a single point, but no less" {
   expect between(0, 10).inset(5) == between(5, 5)
   expect between(0, 10).inset(6) is none

@@ -2,13 +2,19 @@
 // between two slices, so each function says which way it errs.
 
 import ./design { Shape }
-import ./frame { Frame }
+import ./frame { Frame, Place, rounded }
 import ./lines
+import ./patch { Patch }
 import ./scan { Band, Scanner }
 import ./spans { Span }
 
-// Slice n is from `bottom + n * step` to the next one.
-pub type Mask { frame: Frame, bottom: Int, step: Size, slices: List<List<Span>> }
+// Slice n is from `bottom + n * step` to the next one. All their spans lie in `along`.
+pub type Mask { frame: Frame, bottom: Int, step: Size, along: Span, slices: List<List<Span>> }
+
+fn Mask.new(frame: Frame, bottom: Int, step: Size, take slices: List<List<Span>>) -> Mask {
+  ends = slices.flat_map(slice => slice.flat_map(span => [span.start, span.end]))
+  Mask { frame, bottom, step, along: spans.around(ends) else spans.between(0, 0), slices }
+}
 
 // How thick a shape's slices are. The errors of three of them, added up, are still within what's
 // allowed for the finest thread and spacing.
@@ -16,6 +22,9 @@ const grain = 40
 
 // Returns no more than the shape. It has an empty slice below it, and another above.
 pub fn Mask.inside(shape: Shape) -> Mask { sliced(shape, Frame(0), band => band.solid) }
+
+// Returns no less than the shape.
+pub fn Mask.around(shape: Shape) -> Mask { sliced(shape, Frame(shape.angle), band => band.touched) }
 
 fn sliced(shape: Shape, frame: Frame, part_of: fn(Band) -> List<Span>) -> Mask {
   extent = lines.extent_across(shape.outline, frame) else panic("it has something to sew")
@@ -25,7 +34,42 @@ fn sliced(shape: Shape, frame: Frame, part_of: fn(Band) -> List<Span>) -> Mask {
     part_of(scanner.band(bottom + i * grain, bottom + (i + 1) * grain))
   })
 
-  Mask { frame, bottom, step: grain, slices }
+  Mask(frame, bottom, grain, slices)
+}
+
+// Returns no more than what the rows of one dense shape cover.
+pub fn Mask.inside_thread(patches: [Patch]) -> Mask {
+  (across, spacing) = (extent_of_rows(patches), patches[0].spacing)
+  var slices = List.filled(across.length() / spacing + 1, List<Span>())
+  for patch in patches {
+    for row in patch.rows { slices[(row.v - across.start) / spacing].push(row.sewn) }
+  }
+
+  for edit slice in slices { slice = spans.union(slice.take()) }
+  Mask(patches[0].frame, across.start - spacing / 2, spacing, slices)
+}
+
+// Returns no less than what the rows of one shape cover.
+pub fn Mask.around_thread(patches: [Patch]) -> Mask {
+  radius = patches[0].machine.thread_width.ceil_div(2)
+  across = extent_of_rows(patches).outset(radius)
+  var slices = List.filled(across.length().ceil_div(grain), List<Span>())
+  for patch in patches {
+    for row in patch.rows {
+      v = row.v - across.start
+      for i in (v - radius) / grain..(v + radius).ceil_div(grain) {
+        distance = spans.between(i * grain, (i + 1) * grain).distance_to(v)
+        slices[i].push(row.sewn.outset(half_chord(radius, distance) + 1))
+      }
+    }
+  }
+
+  for edit slice in slices { slice = spans.union(slice.take()) }
+  Mask(patches[0].frame, across.start, grain, slices)
+}
+
+fn extent_of_rows(patches: [Patch]) -> Span {
+  spans.around(patches.flat_map(patch => patch.rows.map(row => row.v))) else panic("it has a row")
 }
 
 pub fn Mask.is_empty(self) -> Bool { @slices.all(slice => slice.is_empty()) }
@@ -57,7 +101,7 @@ pub fn Mask.intersection(self, other: Mask) -> Mask {
 
 fn Mask.combined(self, other: Mask, combine: fn([Span], [Span]) -> List<Span>) -> Mask {
   slices = List.filled_by(@slices.size, i => combine(@slices[i], other.slices[i]))
-  Mask { frame: @frame, bottom: @bottom, step: @step, slices }
+  Mask(@frame, @bottom, @step, slices)
 }
 
 // Takes away what's near some other slices. A span that's n slices away reaches `reaches[n]` past
@@ -73,7 +117,7 @@ fn Mask.clear_of(self, others: [List<Span>], reaches: [Int]) -> Mask {
     }
   }
 
-  Mask { frame: @frame, bottom: @bottom, step: @step, slices }
+  Mask(@frame, @bottom, @step, slices)
 }
 
 // Returns half of a circle's width at this distance from its middle, rounded down.
@@ -81,11 +125,110 @@ fn half_chord(radius: Size, distance: Size) -> Size {
   (radius * radius - distance * distance).isqrt()
 }
 
-// Says whether a place, unrounded and in the mask's own frame, is in the mask.
-fn Mask.has(self, u: F64, v: F64) -> Bool {
-  slice = @slices.get(@slice_at(frame.rounded(v.floor()))) else return false
-  at = frame.rounded(u)
-  not spans.within(slice, spans.between(at, at)).is_empty()
+// Returns where the mask has anything in a rectangle of its own frame, as spans along the rows.
+pub fn Mask.shadow_in(self, along: Span, across: Span) -> List<Span> {
+  over = @slices_over(across)
+  spans.union(@slices[over.start..over.end].flat_map(slice => spans.within(slice, along)))
 }
 
-fn Mask.slice_at(self, v: Int) -> Int { (v - @bottom).floor_div(@step) }
+// Places are rounded to whole micrometers on the way from one frame to another.
+const rounding = 2
+
+// Takes away no more than what's under another mask, which may lie in any direction. Says whether
+// there was any.
+pub fn Mask.remove(edit self, cover: Mask) -> Bool {
+  (along, across) = cover.extents_in(@frame)
+  over = @slices_over(across)
+  nearby = @slices[over.start..over.end].map(slice => spans.within(slice, along))
+  if nearby.all(slice => slice.is_empty()) { return false }
+
+  var crossed = List.filled(nearby.size, List<Span>())
+  for (start, end) in cover.rim_near(self) {
+    (from, to) = (cover.seen_in(@frame, start), cover.seen_in(@frame, end))
+    touched = @slices_over(spans.between(from.v, to.v).outset(rounding)).overlap(over) else continue
+    for i in touched.start..touched.end {
+      crossed[i - over.start].push(part_of_line(from, to, @band(i).outset(rounding)))
+    }
+  }
+
+  // What the cover's rim doesn't cross is all under it, or all clear of it.
+  var has_removed = false
+  for i in over.start..over.end {
+    rim = spans.union(crossed[i - over.start].take())
+    for part in spans.difference(nearby[i - over.start], rim) {
+      if cover.has(@seen_in(cover.frame, Place { u: part.middle(), v: @band(i).middle() })) {
+        spans.remove(edit @slices[i], part)
+        has_removed = true
+      }
+    }
+  }
+
+  has_removed
+}
+
+// Returns the mask's outline as straight lines, as far as it could meet another mask.
+fn Mask.rim_near(self, other: Mask) -> List<(Place, Place)> {
+  (along, across) = other.extents_in(@frame)
+  over = @slices_over(across)
+  var rim = List<(Place, Place)>(), below = List<Span>()
+  for i in over.start..=over.end {
+    slice = if i < over.end { spans.within(@slices[i], along) } else { [] }
+    (low, high) = (@band(i).start, @band(i).end)
+    for step in spans.difference(slice, below) + spans.difference(below, slice) {
+      rim.push((Place { u: step.start, v: low }, Place { u: step.end, v: low }))
+    }
+
+    for span in slice {
+      for u in [span.start, span.end] { rim.push((Place { u, v: low }, Place { u, v: high })) }
+    }
+
+    below = slice
+  }
+
+  rim
+}
+
+// Returns no less than the values of u that a line takes in a band.
+fn part_of_line(from: Place, to: Place, band: Span) -> Span {
+  if from.v == to.v { return spans.between(from.u, to.u).outset(rounding) }
+  ends = [band.start, band.end].map(edge => {
+    v = spans.between(from.v, to.v).nearest(edge)
+    from.u + (to.u - from.u) * (v - from.v) / (to.v - from.v)
+  })
+
+  // The division rounds too.
+  spans.between(ends[0], ends[1]).outset(rounding + 1)
+}
+
+// Returns the values of u and of v that the mask takes in another frame, with enough to spare that
+// an outline that's cropped to them gains no line beside the mask.
+fn Mask.extents_in(self, other: Frame) -> (Span, Span) {
+  corners = [@along.start, @along.end].flat_map(u => {
+    [@bottom, @band(@slices.size).start].map(v => @seen_in(other, Place { u, v }))
+  })
+
+  along = spans.around(corners.map(corner => corner.u)) else panic("there are four corners")
+  across = spans.around(corners.map(corner => corner.v)) else panic("there are four corners")
+  (along.outset(grain), across.outset(grain))
+}
+
+fn Mask.seen_in(self, other: Frame, place: Place) -> Place {
+  (u, v) = other.turn(@frame.point(place))
+  Place { u: rounded(u), v: rounded(v) }
+}
+
+fn Mask.has(self, place: Place) -> Bool {
+  slice = @slices.get((place.v - @bottom).floor_div(@step)) else return false
+  slice.get(slice.partition_point(span => span.end < place.u)) is some(span) and span.has(place.u)
+}
+
+fn Mask.band(self, index: Int) -> Span {
+  spans.between(@bottom + index * @step, @bottom + (index + 1) * @step)
+}
+
+// Returns the indexes of the slices that overlap some values of v. The end isn't one of them.
+fn Mask.slices_over(self, across: Span) -> Span {
+  all = spans.between(0, @slices.size)
+  (first, end) = ((across.start - @bottom).floor_div(@step), (across.end - @bottom).ceil_div(@step))
+  spans.between(all.nearest(first), all.nearest(end))
+}

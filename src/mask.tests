@@ -1,4 +1,4 @@
-import ./drawing { box, ring }
+import ./drawing { box, ring, workshop }
 import ./machine { Point }
 
 fn inside(outline: List<Point>, holes: List<List<Point>> = []) -> Mask {
@@ -7,7 +7,7 @@ fn inside(outline: List<Point>, holes: List<List<Point>> = []) -> Mask {
 
 fn Mask.has_point(self, x: Int, y: Int) -> Bool {
   (u, v) = @frame.turn(Point { x, y })
-  @has(u, v)
+  @has(Place { u: rounded(u), v: rounded(v) })
 }
 
 test "shrinking takes a margin from the outline, and a round one from a hole's corner" {
@@ -47,4 +47,39 @@ test "a bar has a wide part only if the circle fits" {
 test "a radius of 0 changes nothing" {
   mask = inside(ring([(0, 0), (9_000, 3_000), (3_000, 9_000)]))
   expect mask.shrunk(0).slices == mask.slices and mask.wide_parts(0).slices == mask.slices
+}
+
+test "a cover is taken away nearly to its edge, and no farther, whichever way each lies" {
+  var mask = Mask.around(Shape {
+    color: 0,
+    outline: box(0, 0, 9_000, 9_000),
+    angle: each(0, 1, 45, 90, 160),
+  })
+
+  cover = inside(box(2_000, 2_000, 7_000, 20_000), [box(4_000, 4_010, 4_002, 4_012)])
+  expect mask.remove(cover)
+  for y in 2_100..8_900 by 7 {
+    expect mask.has_point(2_000, y) and not mask.has_point(2_050, y)
+    expect mask.has_point(7_000, y) and not mask.has_point(6_950, y)
+  }
+
+  expect mask.has_point(4_001, 4_011) and not mask.has_point(4_001, 4_150)
+  expect not mask.remove(cover)
+}
+
+test "a mask in a cover's hole is left alone, and one that's beneath it is all taken" {
+  var mask = Mask.around(Shape { color: 0, outline: box(0, 0, 900, 900), angle: each(0, 30) })
+  outline = box(-5_000, -5_000, 5_000, 5_000)
+  expect not mask.remove(inside(outline, [box(-100, -100, 1_000, 1_000)]))
+  expect mask.remove(inside(outline)) and mask.is_empty()
+}
+
+test "a row's thread is between its two masks" {
+  shape = Shape { color: 0, outline: box(0, 0, 9_000, 300), spacing: 300 }
+  patches = patch.patches_of(shape, design.Fabric { pull: 500 }, workshop)
+  (least, most) = (Mask.inside_thread(patches), Mask.around_thread(patches))
+  expect least.has_point(-500, 0) and not least.has_point(-501, 150) and not least.has_point(0, -1)
+  expect most.has_point(-700, 150) and most.has_point(0, -50) and not most.has_point(-700, -50)
+  expect most.shadow_in(spans.between(0, 20_000), spans.between(100, 200))
+    == [spans.between(0, 9_701)]
 }

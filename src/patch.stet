@@ -1,6 +1,6 @@
 // A patch is one connected piece of a shape, as rows of thread and the links between them.
 
-part lemmas/patch
+part remains, lemmas/patch
 
 import ./design { Fabric, Shape, Spacing, Texture }
 import ./frame { Frame, Place }
@@ -90,18 +90,26 @@ pub fn patches_of(shape: Shape, fabric: Fabric, machine: Machine) -> List<Patch>
     every row in patch.rows { is_laid(row.v, row.drawn, row.sewn, laid, machine) }
   }
 
+  draft_of(shape, fabric, machine).patches(shape, machine)
+}
+
+// All of a shape's rows, before they're linked and dealt out to patches.
+type Draft { rows: List<Row>, gates: List<Gate>, survey: Survey }
+
+fn draft_of(shape: Shape, fabric: Fabric, machine: Machine) -> Draft {
   frame = Frame(shape.angle)
   all_lines = lines.lay(shape, frame, machine)
   survey = Survey(shape, frame, all_lines, machine.thread_width)
   (slots, gates) = lay_out(all_lines, survey, shape.spacing, frame, machine)
-  rows = widen(slots, gates, fabric, machine)
-  links = gates.map(gate => link_through(gate, rows, survey, machine.thread_width))
-  prove every link in links { link.is_sound(rows, shape.spacing, machine.thread_width) }
-  prove every row in rows {
-    frame.row_fits(row.v, row.sewn, machine) and is_laid(row.v, row.drawn, row.sewn, laid, machine)
-  }
+  Draft { rows: widen(slots, gates, fabric, machine), gates, survey }
+}
 
-  found = pieces.separate(rows, links)
+fn Draft.patches(self, shape: Shape, machine: Machine) -> List<Patch> {
+  frame = Frame(shape.angle)
+  links = @gates.map(gate => link_through(gate, @rows, @survey, machine.thread_width))
+  prove every link in links { link.is_sound(@rows, shape.spacing, machine.thread_width) }
+
+  found = pieces.separate(@rows, links)
   spec given = found
   var patches = List<Patch>()
   for at, piece in take found {

@@ -51,3 +51,43 @@ test "rows that are far apart aren't linked through a hole between them" {
   link = patches_of(shape, Fabric { pull: 0 }, workshop)[0].links[0]
   expect link.turn_at_end == Turn { on_lower: 600, on_upper: 600 }
 }
+
+// Returns what's left of a bar with three rows, if each needs these spans.
+fn remains(needed: [(Int, Int)], pull: design.Allowance = 0) -> List<Patch> {
+  shape = Shape { color: 0, outline: box(0, 0, 9_000, 1_200) }
+  remains_of(shape, Fabric { pull }, workshop, _ => needed.map(((a, b)) => spans.between(a, b)))
+}
+
+fn middle_rows(found: [Patch]) -> List<(Int, Int)> { found.flat_map(each => sewn_at(each, 600)) }
+
+test "a row's cut ends get the allowance for pull, and at least half a thread's width" {
+  needed = [(0, 2_000), (6_000, 7_000)]
+  expect middle_rows(remains(needed, 500)) == [(-500, 2_500), (5_500, 7_500)]
+  expect middle_rows(remains(needed, 0)) == [(0, 2_200), (5_800, 7_200)]
+}
+
+test "a thin cut isn't kept open" {
+  expect middle_rows(remains([(0, 4_000), (4_900, 9_000)], 450)) == [(-450, 9_450)]
+}
+
+test "the end of an allowance can be kept alone, as a row that's a thread's width long" {
+  expect middle_rows(remains([(-300, -290)], 100)) == [(-100, 300)]
+  expect middle_rows(remains([(-2_000, -1_900)], 2_000)) == [(-2_000, 100)]
+}
+
+test "a cut through every row leaves two patches, and each has lanes however narrow it is" {
+  found = remains([(1_000, 1_001), (5_000, 9_000)])
+  expect found.map(each => (each.rows.size, each.links.count(link => link.lane is not none)))
+    == [(3, 2), (3, 2)]
+}
+
+test "nothing remains if nothing is needed, and everything if it all is" {
+  expect remains([]).is_empty()
+
+  hairline = ring([(0, 0), (20_000, 5_000), (20_000, 5_010), (0, 10)])
+  shape = Shape { color: 0, outline: hairline, angle: each(0, 70), spacing: each(400, 900) }
+  fabric = Fabric { pull: each(0, 450) }
+  found = remains_of(shape, fabric, workshop, row => [row.drawn])
+  expect found.map(each => (each.rows, each.links))
+    == patches_of(shape, fabric, workshop).map(each => (each.rows, each.links))
+}

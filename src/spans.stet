@@ -21,6 +21,11 @@ pub fn Span.has(self, position: Int) -> Bool { @start <= position <= @end }
 
 pub fn Span.nearest(self, position: Int) -> Int { position.clamp(@start, @end) }
 
+// Returns the part of another span that's in this one, or else this one's nearer end.
+pub fn Span.nearest_part(self, other: Span) -> Span {
+  Span { start: @nearest(other.start), end: @nearest(other.end) }
+}
+
 pub fn Span.distance_to(self, position: Int) -> Int { (@nearest(position) - position).abs() }
 
 // Spans that only touch have an overlap of no length.

@@ -1,0 +1,69 @@
+// Cuts a shape's rows down to the parts that are needed. That's done once they've been laid and
+// widened, so what remains lies just where it would have, and a cut is never taken for a hole.
+
+part of patch
+
+// `needed_by` says which spans of a row's line still need its thread.
+pub fn remains_of(
+  shape: Shape,
+  fabric: Fabric,
+  machine: Machine,
+  needed_by: pure fn(Row) -> List<Span>,
+) -> List<Patch> {
+  whole = draft_of(shape, fabric, machine)
+  parts = whole.rows.map(row => row.parts_for(needed_by(row), fabric.pull, machine.thread_width))
+  whole.split_into(parts).patches(shape, machine)
+}
+
+fn Row.parts_for(self, needed: [Span], pull: Size, thread_width: ThreadWidth) -> List<Row> {
+  radius = thread_width.ceil_div(2)
+  kept = spans.union(needed.map(span => @stretch_for(span, pull, radius)))
+  kept.map(sewn => {
+    // A cut end is half a thread past the drawn part, so that rows which meet there have a lane.
+    core = sewn.core(radius)
+    start = if sewn.start == @sewn.start { sewn.start } else { core.start }
+    end = if sewn.end == @sewn.end { sewn.end } else { core.end }
+    Row { v: @v, drawn: @drawn.nearest_part(Span { start, end }), sewn }
+  })
+}
+
+// Returns the thread to keep for one span. It's at least a thread's width long, as any row is.
+fn Row.stretch_for(self, needed: Span, pull: Size, radius: Size) -> Span {
+  drawn = @drawn.nearest_part(needed)
+  neck = @sewn.core(radius).nearest_part(needed).outset(radius)
+  var stretch = @sewn.nearest_part(needed.outset(pull).joined(neck).joined(drawn))
+
+  // At the shape's own edge, the row ends where it did.
+  if drawn.start == @drawn.start { stretch.start = @sewn.start }
+  if drawn.end == @drawn.end { stretch.end = @sewn.end }
+  stretch
+}
+
+// `parts` has a list for each row. Two parts get a gate if both reach their rows' door.
+fn Draft.split_into(self, parts: [List<Row>]) -> Draft {
+  var rows = List<Row>(), firsts = List<Size>()
+  for its in parts {
+    firsts.push(rows.size)
+    rows.extend(its)
+  }
+
+  var gates = List<Gate>()
+  for gate in @gates {
+    for i, lower in parts[gate.lower] {
+      way = lower.drawn.overlap(gate.door) else continue
+      uppers = parts[gate.upper]
+      for j in uppers.partition_point(upper => upper.drawn.end < way.start)..uppers.size {
+        door = way.overlap(uppers[j].drawn) else break
+        seam = spans.within(gate.seam, lower.drawn.joined(uppers[j].drawn))
+        gates.push(Gate {
+          lower: firsts[gate.lower] + i,
+          upper: firsts[gate.upper] + j,
+          door,
+          seam,
+        })
+      }
+    }
+  }
+
+  Draft { rows, gates, survey: @survey }
+}

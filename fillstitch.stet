@@ -1,8 +1,9 @@
 // Turns outlined shapes into a run of embroidery stitches. All lengths are in micrometers.
 
 import ./src/bridge
-import ./src/design { Cloth, Fabric, Shape, Underlay }
+import ./src/design { Cloth, Cutting, Fabric, Shape, Underlay }
 import ./src/fill
+import ./src/hiding
 import ./src/layers
 import ./src/machine { Command, Machine, is_in_hoop, is_safe }
 import ./src/needle { Needle }
@@ -51,24 +52,41 @@ export fn plan(shapes: [Shape], fabric: Fabric, machine: Machine) -> List<Comman
     every shape in shapes { not patch.patches_of(shape, fabric, machine).is_empty() }
   }
 
+  run_of(whole_patches(shapes, fabric, machine), fabric, machine)
+}
+
+// Like `plan`, but leaves out the stitching that later shapes hide. It refuses the same designs.
+export fn plan_cut(
+  shapes: [Shape],
+  fabric: Fabric,
+  machine: Machine,
+  cutting: Cutting,
+) -> List<Command> fails Problem {
+  whole = whole_patches(shapes, fabric, machine)
+  run_of(hiding.leave_out_hidden(shapes, whole, fabric, machine, cutting), fabric, machine)
+}
+
+// Returns a list for each shape.
+fn whole_patches(shapes: [Shape], fabric: Fabric, machine: Machine) -> List<List<Patch>>
+    fails Problem {
   if shapes.find_where(shape => shape.outline.any(point => not machine.reaches(point)))
       is some(index) {
     fail :outside_hoop(index)
   }
 
-  var patches = List<Patch>()
+  var patches = List<List<Patch>>()
   for index, shape in shapes {
-    invariant every earlier in shapes[..index] {
-      its = patch.patches_of(earlier, fabric, machine)
-      not its.is_empty() and every piece in its {
-        any each in patches { identical(each, piece) }
-      }
-    }
-
     pieces = patch.patches_of(shape, fabric, machine)
     if pieces.is_empty() { fail :nothing_to_sew(index) }
-    patches.append(pieces)
+    patches.push(pieces)
   }
+
+  patches
+}
+
+fn run_of(take by_shape: List<List<Patch>>, fabric: Fabric, machine: Machine) -> List<Command> {
+  var patches = List<Patch>()
+  for pieces in take by_shape { patches.append(pieces) }
 
   var needle = Needle(machine)
   sew_all(edit needle, patches, fabric)

@@ -5,6 +5,7 @@ import ./machine { Point, StitchLength }
 pub type Spacing = Int where 100 <= it <= 20_000
 pub type UnderlaySpacing = Int where 500 <= it <= 20_000
 pub type Allowance = Int where 0 <= it <= 5_000
+pub type LeastWidth = Int where 0 <= it <= 100_000
 
 // The pattern that the needle holes make from one row to the next.
 pub type Texture = twill | brick | chevron
@@ -24,6 +25,17 @@ pub data Shape {
   // The distance between needle holes along a row.
   stitch_length: StitchLength = 3_500,
   texture: Texture = :twill,
+  // Keeps all of its stitching when the design is cut. It still hides the shapes beneath it.
+  is_sewn_whole: Bool = false,
+}
+
+// Says which places a later shape hides, if its fill is dense. Start with 1,000 and 6,000.
+pub data Cutting {
+  // How far a lower shape runs on under each edge, so that no seam gapes when the cloth pulls.
+  overlap: Allowance,
+  // A place is only hidden if it's in a circle that's this far across and fits in the later shape.
+  // So small letters, thin strokes and narrow tips sit on whole stitching.
+  least_width: LeastWidth,
 }
 
 // Sparse stitching that holds the cloth still beneath a fill.

@@ -4,7 +4,7 @@ import ./machine { Point }
 import ./patch { Patch, Spot }
 import ./spans { Span }
 
-// An upright rectangle that holds all of a patch's thread.
+// An upright rectangle, such as the one that holds all of a patch's thread.
 pub data Bounds { x: Span, y: Span }
 
 pub fn Bounds.meets(self, other: Bounds) -> Bool {
@@ -18,6 +18,13 @@ pub fn Bounds.middle(self) -> Point { Point { x: @x.middle(), y: @y.middle() } }
 
 pub fn Bounds.corners(self) -> List<Point> {
   [@x.start, @x.end].flat_map(x => [@y.start, @y.end].map(y => Point { x, y }))
+}
+
+pub fn bounds_of(points: [Point]) -> Bounds {
+  Bounds {
+    x: extent_of(points.map(each => Int(each.x))),
+    y: extent_of(points.map(each => Int(each.y))),
+  }
 }
 
 pub data Layer { color: u32, bounds: Bounds }
@@ -47,11 +54,11 @@ pub fn layer_of(patch: Patch, thread_width: Size) -> Layer {
   }
 
   radius = thread_width.ceil_div(2)
-  (x, y) = (extent_of(ends.map(end => Int(end.x))), extent_of(ends.map(end => Int(end.y))))
+  Bounds { x, y } = bounds_of(ends)
   Layer { color: patch.color, bounds: Bounds { x: x.outset(radius), y: y.outset(radius) } }
 }
 
-fn extent_of(values: [Int]) -> Span { spans.around(values) else panic("a patch has a row") }
+fn extent_of(values: [Int]) -> Span { spans.around(values) else panic("there is a point") }
 
 // Returns the layers' indexes. Each round takes the first layer that's left, and every later one of
 // its color that's clear of those it would overtake.

@@ -132,7 +132,7 @@ pub fn Mask.shadow_in(self, along: Span, across: Span) -> List<Span> {
 }
 
 // Places are rounded to whole micrometers on the way from one frame to another.
-const rounding = 2
+pub const rounding = 2
 
 // Takes away no more than what's under another mask, which may lie in any direction. Says whether
 // there was any.

@@ -1,0 +1,222 @@
+// The owner's cases for leaving out hidden stitching.
+
+import ./cloth { Dot, Thread, rounding }
+import /fillstitch { fabric_for, plan, plan_cut }
+import /src/design { Cutting, Shape }
+import /src/drawing { box, ring, workshop }
+import /src/machine { Command, Point }
+
+const blue: u32 = 1
+const red: u32 = 2
+const white: u32 = 3
+const green: u32 = 4
+
+const felt = fabric_for(:felt)
+const usual = Cutting { overlap: 1_000, least_width: 6_000 }
+
+// Each pair has a direction for the lower shape's rows, and one for the upper's.
+const directions: List<(Int, Int)> = [
+  (0, 0),
+  (0, 90),
+  (90, 0),
+  (90, 90),
+  (1, 45),
+  (30, 120),
+  (45, 45),
+  (89, 179),
+  (133, 20),
+]
+
+fn centered(width: Int, height: Int) -> List<Point> {
+  box(-width / 2, -height / 2, width / 2, height / 2)
+}
+
+fn square(color: u32, side: Int, angle: Int) -> Shape {
+  Shape { color, outline: centered(side, side), angle }
+}
+
+fn circle(radius: Int) -> List<Point> {
+  List.filled_by(180, i => Dot { x: F64(radius), y: 0.0 }.turned(2 * i).point())
+}
+
+// Travel has to be hidden in every case.
+fn cut(shapes: [Shape], cutting: Cutting = usual) -> List<Command> {
+  run = plan_cut(shapes, felt, workshop, cutting)
+  expect cloth.find_showing(run, 400) == none
+  run
+}
+
+// Says whether blue fill covers a whole rectangle, apart from the places that `is_spared` picks.
+fn is_filled(run: [Command], area: [Point], is_spared: fn(Dot) -> Bool) -> Bool {
+  fill = cloth.threads_of(run).filter(each => each.color == blue and each.purpose is :fill)
+  for y in area[0].y..=area[2].y by 250 {
+    line = Thread { from: cloth.dot(Point { ..area[0], y }), to: cloth.dot(Point { ..area[2], y }) }
+    near = fill.filter(each => each.meets_box(line.at(0.5), line.length(), 250.0))
+    for spot in line.dots() {
+      if not is_spared(spot) and not near.any(each => each.is_near(spot, 200.0 + rounding)) {
+        return false
+      }
+    }
+  }
+
+  true
+}
+
+// Says whether a rectangle is clear of the whole width of blue's fill and underlay.
+fn is_clear(run: [Command], center_x: F64, width: F64, height: F64) -> Bool {
+  not cloth.threads_of(run).any(each => {
+    each.color == blue
+      and each.purpose is :fill | :underlay
+      and each.meets_box(Dot { x: center_x, y: 0.0 }, width / 2.0 + 200.0, height / 2.0 + 200.0)
+  })
+}
+
+fn from_center(spot: Dot) -> F64 { max(spot.x.abs(), spot.y.abs()) }
+
+test "a lower shape runs on under each edge, and is left out beyond that" {
+  (lower, upper) = each(directions)
+  run = cut([square(blue, 40_000, lower), square(red, 20_000, upper)])
+  expect is_filled(run, centered(38_000, 38_000), spot => from_center(spot) < 9_000.0)
+  expect is_clear(run, 0.0, 15_000.0, 15_000.0)
+}
+
+test "a narrow arm sits on whole stitching" {
+  (lower, upper) = each(directions)
+  arm = ring([(10_000, -2_000), (18_000, -2_000), (18_000, 2_000), (10_000, 2_000)])
+  body = centered(20_000, 20_000)
+  with_arm = Shape { color: red, outline: body[..2] + arm + body[2..], angle: upper }
+  run = cut([square(blue, 40_000, lower), with_arm])
+  expect is_filled(run, box(11_000, -2_000, 18_000, 2_000), _ => false)
+  expect is_clear(run, 0.0, 15_000.0, 15_000.0)
+}
+
+test "if nothing is hidden, the run is the same as without cutting" {
+  (lower, upper) = each(directions)
+  (base, top) = (square(blue, 40_000, lower), square(red, 20_000, upper))
+  for (shapes, cutting) in [
+    ([base, Shape { ..top, spacing: 401 }], usual),
+    ([Shape { ..base, is_sewn_whole: true }, top], usual),
+    ([base, top], Cutting { ..usual, least_width: 21_000 }),
+    ([base, Shape { ..top, outline: centered(5_000, 30_000) }], usual),
+  ] {
+    expect plan_cut(shapes, felt, workshop, cutting) == plan(shapes, felt, workshop)
+  }
+}
+
+test "a lower shape shows in a hole, and runs on under its rim" {
+  (lower, upper) = each(directions)
+  frame = Shape { ..square(red, 30_000, upper), holes: [centered(8_000, 8_000)] }
+  run = cut([square(blue, 40_000, lower), frame])
+  hole = cloth.edges_of(frame.holes[0])
+  expect is_filled(run, centered(10_000, 10_000), spot => {
+    from_center(spot) > 4_000.0 and not hole.any(edge => edge.is_near(spot, 1_000.0))
+  })
+
+  expect is_clear(run, 9_500.0, 6_000.0, 20_000.0)
+}
+
+test "a lower shape shows in all of an enlarged hole, even with no overlap" {
+  (lower, upper) = each(directions)
+  shapes = [
+    square(blue, 40_000, lower),
+    Shape { ..square(red, 30_000, upper), holes: [circle(150)] },
+  ]
+  (now, before) = (cut(shapes, Cutting { ..usual, overlap: 0 }), plan(shapes, felt, workshop))
+  expect is_clear(now, 8_000.0, 8_000.0, 20_000.0)
+
+  middle = Dot { x: 0.0, y: 0.0 }
+  near =
+    [now, before].map(run => cloth.threads_of(run).filter(each => each.is_near(middle, 3_000.0)))
+  var blue_dots = 0
+  for x in -1_500..=1_500 by 30 {
+    for y in -1_500..=1_500 by 30 {
+      spot = cloth.dot(Point { x, y })
+      top = near[0].last_where(each => each.is_near(spot, 200.0 + rounding))
+      expect top is not none
+      if top?.color == blue { blue_dots += 1 }
+
+      // Only red's turns may have moved.
+      was = near[1].last_where(each => each.is_near(spot, 200.0 + rounding))
+      expect top?.color == was?.color
+        or [top, was].any(
+          each => each is some(thread) and thread.color == red and not thread.is_along(upper)
+        )
+    }
+  }
+
+  expect blue_dots > 80
+}
+
+fn Thread.is_along(self, angle: Int) -> Bool {
+  upright = @turned(-angle)
+  (upright.to.y - upright.from.y).abs() <= rounding
+}
+
+test "a shape that's wholly hidden isn't sewn, unless it's marked to be" {
+  (lower, upper) = each(directions)
+  (small, top) = (square(green, 10_000, lower), square(red, 20_000, upper))
+  expect cut([small, top]) == plan([top], felt, workshop)
+  expect cut([Shape { ..small, is_sewn_whole: true }, top]) == plan([small, top], felt, workshop)
+}
+
+test "a shape that's sewn whole, or is hidden itself, still hides those beneath it" {
+  (base, top) = (square(blue, 40_000, 30), square(red, 20_000, 0))
+  expect cut([base, Shape { ..top, is_sewn_whole: true }]) == cut([base, top])
+
+  // The two halves leave a strip of red, but none of blue.
+  halves = [box(-15_000, -15_000, 0, 15_000), box(0, -15_000, 15_000, 15_000)]
+  run = cut([base, top] + halves.map(outline => Shape { color: white, outline }))
+  expect is_clear(run, 0.0, 15_000.0, 15_000.0)
+}
+
+test "refusals are judged on the shapes as they're given" {
+  flat = Shape {
+    color: green,
+    outline: ring([(-1_000, 0), (0, 0), (1_000, 0)]),
+    angle: each(0, 33),
+  }
+
+  (small, top) = (square(green, 10_000, 0), square(red, 20_000, 0))
+  expect plan_cut([flat, top], felt, workshop, usual) fails :nothing_to_sew(0)
+  expect plan_cut([small, top, flat], felt, workshop, usual) fails :nothing_to_sew(2)
+  expect plan_cut(
+    [flat, small, square(red, 100_002, 0)],
+    felt,
+    workshop,
+    usual,
+  ) fails :outside_hoop(2)
+}
+
+test "a strip stays to back the seam where two shapes meet" {
+  (lower, upper) = each(directions)
+  left = Shape { color: red, outline: box(-15_000, -15_000, 0, 15_000), angle: upper }
+  right = Shape { color: white, outline: box(0, -15_000, 15_000, 15_000), angle: upper }
+  run = cut([square(blue, 40_000, lower), left, right])
+  expect is_filled(run, centered(2_000, 30_000), _ => false)
+  expect [-7_500.0, 7_500.0].all(x => is_clear(run, x, 10_000.0, 25_000.0))
+}
+
+test "the needle travels under a bar that cuts a shape in two" {
+  (lower, upper) = each(directions)
+  run = cut([
+    square(blue, 40_000, lower),
+    Shape { color: red, outline: centered(10_000, 50_000), angle: upper },
+  ])
+  expect is_filled(run, centered(38_000, 38_000), spot => spot.x.abs() < 4_000.0)
+  expect is_clear(run, 0.0, 5_000.0, 45_000.0) and cloth.count_trims(run) == 2
+}
+
+test "a stack of discs takes little more than half the thread, and no more trims" {
+  shapes = [
+    Shape { color: 1, outline: circle(42_000), angle: 30 },
+    Shape { color: 2, outline: circle(39_500), angle: 120 },
+    Shape { color: 3, outline: circle(27_000), angle: 45 },
+    square(4, 30_000, 100),
+  ]
+
+  (now, before) = (cut(shapes), plan(shapes, felt, workshop))
+  expect meters_of(before).to_fixed(1) == "40.7" and cloth.count_trims(before) == 4
+  expect meters_of(now) < 22.0 and cloth.count_trims(now) == 4
+}
+
+fn meters_of(run: [Command]) -> F64 { cloth.threads_of(run).sum(each => each.length()) / 1e6 }

@@ -14,6 +14,14 @@ dist/tests
 
 compile sew
 for design in badge awkward; do
-  dist/sew $design felt dist/$design.png
+  dist/sew $design felt dist/$design.png >dist/$design.txt
+  dist/sew --cut $design felt dist/$design-cut.png >dist/$design-cut.txt
   test -s dist/$design.png
+  test -s dist/$design-cut.png
 done
+
+meters() { sed -n 's/.* color changes, \([0-9]*\)\.[0-9] m of thread$/\1/p' "dist/$1.txt"; }
+
+# Only the badge has anything hidden.
+test "$(meters badge-cut)" -lt "$(meters badge)"
+cmp dist/awkward.png dist/awkward-cut.png

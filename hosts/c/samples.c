@@ -7,6 +7,7 @@ enum { NAVY = 0x1F3A78, GOLD = 0xF2B632, WHITE = 0xF6F3EA, RED = 0xC42B35, SKY =
 
 const fillstitch_Machine SAMPLE_MACHINE = {
     .hoop_width = 90000, .hoop_height = 90000, .max_stitch = 7000, .thread_width = 400};
+const fillstitch_Cutting SAMPLE_CUTTING = {.overlap = 1000, .least_width = 6000};
 
 // Returns `items` with room for one more after the first `count`.
 static void *grown(void *items, size_t count, size_t size) {

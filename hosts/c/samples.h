@@ -11,6 +11,7 @@ typedef struct {
 } Design;
 
 extern const fillstitch_Machine SAMPLE_MACHINE;
+extern const fillstitch_Cutting SAMPLE_CUTTING;
 
 void pen_place(Design *design, double x, double y, double scale, double degrees);
 

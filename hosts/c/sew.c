@@ -28,20 +28,23 @@ static bool draw(fillstitch_CommandList commands, const char *path) {
   } else if (!is_saved) {
     perror(path);
   } else {
-    printf("%ld stitches, %ld jumps, %ld trims, %ld color changes\n", simulator.stitches, simulator.jumps,
-           simulator.trims, simulator.color_changes);
+    printf("%ld stitches, %ld jumps, %ld trims, %ld color changes, %.1f m of thread\n", simulator.stitches,
+           simulator.jumps, simulator.trims, simulator.color_changes, simulator.thread_length / 1e6);
   }
   simulator_free(&simulator);
   return is_saved;
 }
 
-static bool sew(Design design, fillstitch_Fabric fabric, const char *path) {
+static bool sew(Design design, fillstitch_Fabric fabric, bool is_cut, const char *path) {
   // The try form returns a status where the plain one would abort, as on a setting that's out of range.
   fillstitch_Heap heap = {0};
   fillstitch_ShapeSlice shapes = {design.shapes, design.count};
   fillstitch_CommandListOrProblem plan;
   bool is_sewn = false;
-  if (fillstitch_try_plan(&heap, shapes, &fabric, &SAMPLE_MACHINE, &plan) != fillstitch_RETURNED) {
+  fillstitch_TryStatus status =
+      is_cut ? fillstitch_try_plan_cut(&heap, shapes, &fabric, &SAMPLE_MACHINE, &SAMPLE_CUTTING, &plan)
+             : fillstitch_try_plan(&heap, shapes, &fabric, &SAMPLE_MACHINE, &plan);
+  if (status != fillstitch_RETURNED) {
     fprintf(stderr, "The design can't be planned: %s\n", fillstitch_stopped());
   } else if (plan.kind == fillstitch_CommandListOrProblem_ok) {
     is_sewn = draw(plan.ok, path);
@@ -55,14 +58,18 @@ static bool sew(Design design, fillstitch_Fabric fabric, const char *path) {
 }
 
 int main(int argc, char **argv) {
+  bool is_cut = argc > 1 && strcmp(argv[1], "--cut") == 0;
+  argc -= is_cut;
+  argv += is_cut;
+
   fillstitch_Cloth cloth;
   if (argc != 4 || (strcmp(argv[1], "badge") && strcmp(argv[1], "awkward")) || !find_cloth(argv[2], &cloth)) {
-    fputs("Usage: sew badge|awkward canvas|felt|pique|fleece PICTURE.png\n", stderr);
+    fputs("Usage: sew [--cut] badge|awkward canvas|felt|pique|fleece PICTURE.png\n", stderr);
     return 2;
   }
 
   Design design = strcmp(argv[1], "badge") == 0 ? sample_badge() : sample_awkward();
-  bool is_sewn = sew(design, fillstitch_fabric_for(cloth), argv[3]);
+  bool is_sewn = sew(design, fillstitch_fabric_for(cloth), is_cut, argv[3]);
   design_free(&design);
   return is_sewn ? 0 : 1;
 }

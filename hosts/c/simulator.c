@@ -71,7 +71,10 @@ static const char *obey(Simulator *s, fillstitch_Command command) {
   switch (command.action.kind) {
     case fillstitch_Action_stitch:
       if (s->color_changes == 0) return "no color was chosen";
-      if (s->is_threaded) draw_thread(s, s->needle, command.at, command.action.stitch);
+      if (s->is_threaded) {
+        draw_thread(s, s->needle, command.at, command.action.stitch);
+        s->thread_length += hypot(dx, dy);
+      }
       s->is_threaded = true;
       s->stitches++;
       break;

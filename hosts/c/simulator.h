@@ -19,6 +19,7 @@ typedef struct {
   uint32_t color;  // 0xRRGGBB
   bool is_threaded;  // Whether the thread is still attached to the cloth.
   long stitches, jumps, trims, color_changes;
+  double thread_length;  // Of all that lies on the cloth, in micrometers.
 } Simulator;
 
 Simulator simulator_new(fillstitch_Machine machine);

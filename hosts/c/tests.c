@@ -20,9 +20,14 @@ static fillstitch_CommandListOrProblem plan(Design design, fillstitch_Cloth clot
   return fillstitch_plan((fillstitch_ShapeSlice){design.shapes, design.count}, &fabric, &machine);
 }
 
-// Sews a design, and checks that the machine accepts it and that no pixel shows travel or underlay.
-static Simulator sew(Design design, fillstitch_Cloth cloth, fillstitch_Machine machine) {
-  fillstitch_CommandListOrProblem run = plan(design, cloth, machine);
+static fillstitch_CommandListOrProblem plan_cut(Design design, fillstitch_Cloth cloth, fillstitch_Machine machine,
+                                                fillstitch_Cutting cutting) {
+  fillstitch_Fabric fabric = fillstitch_fabric_for(cloth);
+  return fillstitch_plan_cut((fillstitch_ShapeSlice){design.shapes, design.count}, &fabric, &machine, &cutting);
+}
+
+// Sews a run, and checks that the machine accepts it and that no pixel shows travel or underlay.
+static Simulator sew_run(fillstitch_CommandListOrProblem run, fillstitch_Machine machine) {
   EXPECT(run.kind == fillstitch_CommandListOrProblem_ok);
   Simulator simulator = simulator_new(machine);
   EXPECT(simulator_run(&simulator, run.ok) == NULL);
@@ -32,6 +37,10 @@ static Simulator sew(Design design, fillstitch_Cloth cloth, fillstitch_Machine m
     EXPECT(top != fillstitch_Purpose_travel && top != fillstitch_Purpose_underlay);
   }
   return simulator;
+}
+
+static Simulator sew(Design design, fillstitch_Cloth cloth, fillstitch_Machine machine) {
+  return sew_run(plan(design, cloth, machine), machine);
 }
 
 enum { BARE = -1 };
@@ -177,9 +186,84 @@ static void test_largest_hoop(void) {
   design_free(&design);
 }
 
+static void test_cut_badge(fillstitch_Cloth cloth) {
+  Design design = sample_badge();
+  Simulator whole = sew(design, cloth, SAMPLE_MACHINE);
+  Simulator cut = sew_run(plan_cut(design, cloth, SAMPLE_MACHINE, SAMPLE_CUTTING), SAMPLE_MACHINE);
+  EXPECT(cut.thread_length < 0.97 * whole.thread_length && cut.color_changes == whole.color_changes);
+  EXPECT(!simulator_pixel_at(&cut, middle_of(design.shapes[0].holes.data[0]))->has_thread);
+  simulator_free(&cut);
+
+  for (size_t i = 0; i < design.count; i++) design.shapes[i].is_sewn_whole = true;
+  cut = sew_run(plan_cut(design, cloth, SAMPLE_MACHINE, SAMPLE_CUTTING), SAMPLE_MACHINE);
+  EXPECT(cut.thread_length == whole.thread_length && cut.stitches == whole.stitches);
+  simulator_free(&cut);
+  simulator_free(&whole);
+  design_free(&design);
+}
+
+static void test_cutting_ranges(void) {
+  Design design = sample_badge();
+  fillstitch_Fabric fabric = {0};
+  fillstitch_ShapeSlice shapes = {design.shapes, design.count};
+  struct { int64_t overlap, least_width; bool is_allowed; } cases[] = {
+      {0, 0, true}, {5000, 100000, true}, {5001, 0, false}, {-1, 0, false}, {0, 100001, false}, {0, -1, false}};
+  for (size_t i = 0; i < sizeof cases / sizeof *cases; i++) {
+    fillstitch_Heap heap = {0};
+    fillstitch_Cutting cutting = {.overlap = cases[i].overlap, .least_width = cases[i].least_width};
+    fillstitch_CommandListOrProblem run;
+    fillstitch_TryStatus status = fillstitch_try_plan_cut(&heap, shapes, &fabric, &SAMPLE_MACHINE, &cutting, &run);
+    EXPECT((status == fillstitch_RETURNED) == cases[i].is_allowed);
+    fillstitch_free_heap(&heap);
+  }
+  design_free(&design);
+}
+
+static void add_square(Design *design, uint32_t color, int angle, double x, double y, double side) {
+  pen_place(design, x, y, side / 2, 0);
+  pen_begin_shape(design, color, angle)->spacing = 400;
+  for (int i = 0; i < 4; i++) pen_point(design, i % 3 ? 1 : -1, i / 2 ? 1 : -1);
+}
+
+// A square that fills a large hoop is cut under each of 900 small ones.
+static void test_many_cuts(int angle) {
+  enum { SIDE = 30, PITCH = 13 };
+  Design design = {0};
+  add_square(&design, 1, angle, 0, 0, 398);
+  for (int i = 0; i < SIDE * SIDE; i++) {
+    add_square(&design, 2, 7 * i, (i % SIDE - 14.5) * PITCH, (i / SIDE - 14.5) * PITCH, 10);
+  }
+
+  fillstitch_Machine machine = {.hoop_width = 400000, .hoop_height = 400000, .max_stitch = 7000, .thread_width = 400};
+  clock_t start = clock();
+  fillstitch_CommandListOrProblem run = plan_cut(design, fillstitch_Cloth_felt, machine, SAMPLE_CUTTING);
+  EXPECT((double)(clock() - start) / CLOCKS_PER_SEC < 10);
+  EXPECT(run.kind == fillstitch_CommandListOrProblem_ok);
+
+  // Only the first color is sewn, so that the cuts can be seen.
+  fillstitch_CommandList first = {.data = run.ok.data, .size = 1};
+  while (first.data[first.size].action.kind != fillstitch_Action_change_color) first.size++;
+  Simulator simulator = simulator_new(machine);
+  EXPECT(simulator_run(&simulator, first) == NULL && simulator.trims == 1);
+  for (size_t i = 1; i < design.count; i++) {
+    fillstitch_Point middle = middle_of(design.shapes[i].outline);
+    for (int dy = -2000; dy <= 2000; dy += 100) {
+      for (int dx = -2000; dx <= 2000; dx += 100) {
+        EXPECT(!simulator_pixel_at(&simulator, (fillstitch_Point){middle.x + dx, middle.y + dy})->has_thread);
+      }
+    }
+  }
+  simulator_free(&simulator);
+
+  simulator = sew_run(run, machine);
+  simulator_free(&simulator);
+  design_free(&design);
+}
+
 int main(void) {
   for (fillstitch_Cloth cloth = fillstitch_Cloth_canvas; cloth <= fillstitch_Cloth_fleece; cloth++) {
     test_badge(cloth);
+    test_cut_badge(cloth);
     for (int turn = 0; turn < 180; turn += 30) test_tips_and_holes(cloth, turn + cloth);
   }
   test_tight_machine();
@@ -187,5 +271,8 @@ int main(void) {
   test_large_design();
   test_mosaics();
   test_largest_hoop();
+  test_cutting_ranges();
+  test_many_cuts(0);
+  test_many_cuts(37);
   puts("The C tests passed.");
 }

@@ -52,10 +52,13 @@ fn may_hide(shape: Shape, bounds: Bounds, machine: Machine, cutting: Cutting) ->
 
 fn cover_of(shape: Shape, bounds: Bounds, patches: [Patch], cutting: Cutting) -> Cover? {
   area = Mask.inside(shape)
-  hidden =
+  var hidden =
     area.shrunk(cutting.overlap).intersection(area.wide_parts(cutting.least_width.ceil_div(2)))
-  if hidden.is_empty() { return none }
-  Cover { bounds, hidden, thread: Mask.inside_thread(patches) }
+
+  // Thread can fall short of its shape, as it does round a hole that was enlarged.
+  thread = Mask.inside_thread(patches)
+  hidden.keep_under(thread)
+  if hidden.is_empty() { none } else { Cover { bounds, hidden, thread } }
 }
 
 // The places in a shape that aren't hidden, and the part of its thread that no cover's is over.

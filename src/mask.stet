@@ -138,32 +138,44 @@ pub const rounding = 2
 // there was any.
 pub fn Mask.remove(edit self, cover: Mask) -> Bool {
   (along, across) = cover.extents_in(@frame)
-  over = @slices_over(across)
-  nearby = @slices[over.start..over.end].map(slice => spans.within(slice, along))
-  if nearby.all(slice => slice.is_empty()) { return false }
+  parts = @parts_off_rim(cover, along, @slices_over(across)).filter(part => part.is_under)
+  for part in parts { spans.remove(edit @slices[part.slice], part.span) }
+  not parts.is_empty()
+}
 
-  var crossed = List.filled(nearby.size, List<Span>())
-  for (start, end) in cover.rim_near(self) {
-    (from, to) = (cover.seen_in(@frame, start), cover.seen_in(@frame, end))
+// Keeps no more than what's under another mask.
+pub fn Mask.keep_under(edit self, cover: Mask) {
+  parts = @parts_off_rim(cover, @along, spans.between(0, @slices.size))
+  for edit slice in @slices { slice.clear() }
+  for part in parts {
+    if part.is_under { @slices[part.slice].push(part.span) }
+  }
+}
+
+// What another mask's rim doesn't cross is all under it, or all clear of it.
+type Part { slice: Size, span: Span, is_under: Bool }
+
+// `over` has the indexes of the slices to look at.
+fn Mask.parts_off_rim(self, other: Mask, along: Span, over: Span) -> List<Part> {
+  var crossed = List.filled(over.length(), List<Span>())
+  for (start, end) in other.rim_near(self) {
+    (from, to) = (other.seen_in(@frame, start), other.seen_in(@frame, end))
     touched = @slices_over(spans.between(from.v, to.v).outset(rounding)).overlap(over) else continue
     for i in touched.start..touched.end {
       crossed[i - over.start].push(part_of_line(from, to, @band(i).outset(rounding)))
     }
   }
 
-  // What the cover's rim doesn't cross is all under it, or all clear of it.
-  var has_removed = false
+  var parts = List<Part>()
   for i in over.start..over.end {
     rim = spans.union(crossed[i - over.start].take())
-    for part in spans.difference(nearby[i - over.start], rim) {
-      if cover.has(@seen_in(cover.frame, Place { u: part.middle(), v: @band(i).middle() })) {
-        spans.remove(edit @slices[i], part)
-        has_removed = true
-      }
+    for span in spans.difference(spans.within(@slices[i], along), rim) {
+      middle = @seen_in(other.frame, Place { u: span.middle(), v: @band(i).middle() })
+      parts.push(Part { slice: i, span, is_under: other.has(middle) })
     }
   }
 
-  has_removed
+  parts
 }
 
 // Returns the mask's outline as straight lines, as far as it could meet another mask.

@@ -11,26 +11,38 @@ pub fn remains_of(
   needed_by: pure fn(Row) -> List<Span>,
 ) -> List<Patch> {
   whole = draft_of(shape, fabric, machine)
-  parts = whole.rows.map(row => row.parts_for(needed_by(row), fabric.pull, machine.thread_width))
+  margins = Margins {
+    pull: fabric.pull,
+    radius: machine.thread_width.ceil_div(2),
+    spacing: shape.spacing,
+  }
+
+  parts = whole.rows.map(row => row.parts_for(needed_by(row), margins))
   whole.split_into(parts).patches(shape, machine)
 }
 
-fn Row.parts_for(self, needed: [Span], pull: Size, thread_width: ThreadWidth) -> List<Row> {
-  radius = thread_width.ceil_div(2)
-  kept = spans.union(needed.map(span => @stretch_for(span, pull, radius)))
+// The lengths by which a row goes past what's needed. The radius is half the thread's width.
+type Margins { pull: design.Allowance, radius: Size, spacing: Spacing }
+
+fn Row.parts_for(self, needed: [Span], margins: Margins) -> List<Row> {
+  kept = spans.union(needed.map(span => @stretch_for(span, margins)))
   kept.map(sewn => {
     // A cut end is half a thread past the drawn part, so that rows which meet there have a lane.
-    core = sewn.core(radius)
+    core = sewn.core(margins.radius)
     start = if sewn.start == @sewn.start { sewn.start } else { core.start }
     end = if sewn.end == @sewn.end { sewn.end } else { core.end }
     Row { v: @v, drawn: @drawn.nearest_part(Span { start, end }), sewn }
   })
 }
 
-// Returns the thread to keep for one span. It's at least a thread's width long, as any row is.
-fn Row.stretch_for(self, needed: Span, pull: Size, radius: Size) -> Span {
+// Returns the thread to keep for one span.
+fn Row.stretch_for(self, needed: Span, margins: Margins) -> Span {
+  Margins { pull, radius, spacing } = margins
   drawn = @drawn.nearest_part(needed)
-  neck = @sewn.core(radius).nearest_part(needed).outset(radius)
+
+  // It's a thread's width long, as any row is. At a row's end, it's moved in to make room for that,
+  // but by no more than the spacing, which limits how far a row may go into a hidden place.
+  neck = @sewn.core(min(radius, spacing)).nearest_part(needed).outset(radius)
   var stretch = @sewn.nearest_part(needed.outset(pull).joined(neck).joined(drawn))
 
   // At the shape's own edge, the row ends where it did.

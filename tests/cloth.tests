@@ -45,10 +45,21 @@ pub fn Thread.at(self, part: F64) -> Dot {
 }
 
 pub fn Thread.is_near(self, spot: Dot, distance: F64) -> Bool {
+  @squared_distance_to(spot) <= distance * distance
+}
+
+pub fn Thread.distance_to(self, spot: Dot) -> F64 { @squared_distance_to(spot).sqrt() }
+
+fn Thread.squared_distance_to(self, spot: Dot) -> F64 {
   (dx, dy, px, py) = (@to.x - @from.x, @to.y - @from.y, spot.x - @from.x, spot.y - @from.y)
   along = ((px * dx + py * dy) / max(dx * dx + dy * dy, 1.0)).clamp(0.0, 1.0)
   (off_x, off_y) = (px - along * dx, py - along * dy)
-  off_x * off_x + off_y * off_y <= distance * distance
+  off_x * off_x + off_y * off_y
+}
+
+pub fn Thread.is_along(self, degrees: Int) -> Bool {
+  upright = @turned(-degrees)
+  (upright.to.y - upright.from.y).abs() <= rounding
 }
 
 pub fn Thread.turned(self, degrees: Int) -> Thread {

@@ -1,6 +1,7 @@
 // The owner's cases for leaving out hidden stitching.
 
 import ./cloth { Dot, Thread, rounding }
+import ./finish
 import /fillstitch { fabric_for, plan, plan_cut }
 import /src/design { Cutting, Shape }
 import /src/drawing { box, ring, workshop }
@@ -147,9 +148,11 @@ test "a lower shape shows in all of an enlarged hole, even with no overlap" {
   expect blue_dots > 80
 }
 
-fn Thread.is_along(self, angle: Int) -> Bool {
-  upright = @turned(-angle)
-  (upright.to.y - upright.from.y).abs() <= rounding
+test "an open fill doesn't turn at a cut in a hole that was enlarged" {
+  top = Shape { ..square(red, 30_000, each(0, 50, 90)), holes: [box(-3_000, -10, 3_000, 10)] }
+  shapes = [Shape { ..square(blue, 40_000, each(0, 45, 90)), spacing: 1_200 }, top]
+  run = cut(shapes, Cutting { overlap: 0, least_width: 0 })
+  expect finish.find_showing(run, shapes, felt, workshop) == none
 }
 
 test "a shape that's wholly hidden isn't sewn, unless it's marked to be" {

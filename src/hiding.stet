@@ -17,64 +17,76 @@ pub fn leave_out_hidden(
   cutting: Cutting,
 ) -> List<List<Patch>> {
   all_bounds = shapes.map(shape => layers.bounds_of(shape.outline))
-  var covers = List<Cover>()
+  var later = Covers(machine)
   for index, shape in reverse shapes {
     bounds = all_bounds[index]
+    exposure = later.exposure_of(shape, bounds, patches[index])
 
-    // A cover is made from all of a shape's rows. Any that are then cut lie under later thread.
-    cover = if may_hide(shape, bounds, machine, cutting)
+    // It covers with all of its rows. Any that are then cut lie under later thread.
+    if may_hide(shape, bounds, machine, cutting)
         and all_bounds[..index].any(lower => lower.meets(bounds)) {
-      cover_of(shape, bounds, patches[index], cutting)
-    } else {
-      none
+      later.add(shape, bounds, patches[index], cutting)
     }
 
-    if not shape.is_sewn_whole
-        and exposure_of(shape, bounds, patches[index], covers) is some(exposure) {
+    if exposure is some(left) {
       patches[index] = patch.remains_of(shape, fabric, machine, row => {
-        exposure.needs(row, shape.spacing, machine.thread_width)
+        left.needs(row, shape.spacing, machine.thread_width)
       })
     }
-
-    if take cover is some(made) { covers.push(made) }
   }
 
   patches
 }
-
-// The places that one shape hides, and those that its thread covers.
-type Cover { bounds: Bounds, hidden: Mask, thread: Mask }
 
 fn may_hide(shape: Shape, bounds: Bounds, machine: Machine, cutting: Cutting) -> Bool {
   shape.spacing <= machine.thread_width
     and min(bounds.x.length(), bounds.y.length()) >= max(cutting.least_width, 2 * cutting.overlap)
 }
 
-fn cover_of(shape: Shape, bounds: Bounds, patches: [Patch], cutting: Cutting) -> Cover? {
+// The shapes that hide something. They share two masks, so that the time for each lower shape
+// doesn't grow with the depth of the stack.
+type Covers {
+  bounds: List<Bounds> = [],
+  // What none of them hides, and what none of their thread is over.
+  exposed: Mask,
+  bare: Mask,
+}
+
+fn Covers.new(machine: Machine) -> Covers {
+  // A thread's side can be outside the hoop.
+  (x, y) = (machine.hoop_width / 2, machine.hoop_height / 2)
+  margin = 2 * machine.thread_width
+  cloth = Mask.of_box(spans.between(-x, x).outset(margin), spans.between(-y, y).outset(margin))
+  Covers { exposed: cloth, bare: cloth }
+}
+
+fn Covers.add(edit self, shape: Shape, bounds: Bounds, patches: [Patch], cutting: Cutting) {
   area = Mask.inside(shape)
   var hidden =
     area.shrunk(cutting.overlap).intersection(area.wide_parts(cutting.least_width.ceil_div(2)))
+  if hidden.is_empty() { return }
 
   // Thread can fall short of its shape, as it does round a hole that was enlarged.
   thread = Mask.inside_thread(patches)
   hidden.keep_under(thread)
-  if hidden.is_empty() { none } else { Cover { bounds, hidden, thread } }
+
+  @bounds.push(bounds)
+  @exposed.remove(hidden)
+  @bare.remove(thread)
 }
 
 // The places in a shape that aren't hidden, and the part of its thread that no cover's is over.
 type Exposure { places: Mask, thread: Mask }
 
-// Returns none if nothing is hidden.
-fn exposure_of(shape: Shape, bounds: Bounds, patches: [Patch], covers: [Cover]) -> Exposure? {
-  first = try covers.find_where(cover => cover.bounds.meets(bounds))
-  var places = Mask.around(shape), thread = Mask.around_thread(patches), is_any_hidden = false
-  for cover in covers[first..] {
-    if not cover.bounds.meets(bounds) { continue }
-    if places.remove(cover.hidden) { is_any_hidden = true }
-    _ = thread.remove(cover.thread)
-  }
+// Returns none if nothing is to be left out.
+fn Covers.exposure_of(self, shape: Shape, bounds: Bounds, patches: [Patch]) -> Exposure? {
+  if shape.is_sewn_whole or not @bounds.any(each => each.meets(bounds)) { return none }
+  var places = Mask.around(shape)
+  if not places.remove_outside(@exposed) { return none }
 
-  if is_any_hidden { Exposure { places, thread } } else { none }
+  var thread = Mask.around_thread(patches)
+  _ = thread.remove_outside(@bare)
+  Exposure { places, thread }
 }
 
 // Returns the spans of a row's line that still need its thread.

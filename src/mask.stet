@@ -16,9 +16,13 @@ fn Mask.new(frame: Frame, bottom: Int, step: Size, take slices: List<List<Span>>
   Mask { frame, bottom, step, along: spans.around(ends) else spans.between(0, 0), slices }
 }
 
-// How thick a shape's slices are. The errors of three of them, added up, are still within what's
+// How thick a shape's slices are. The errors of four of them, added up, are still within what's
 // allowed for the finest thread and spacing.
-const grain = 40
+const grain = 35
+
+pub fn Mask.of_box(x: Span, y: Span) -> Mask {
+  Mask(Frame(0), y.start, grain, List.filled_by(y.length().ceil_div(grain), _ => [x]))
+}
 
 // Returns no more than the shape. It has an empty slice below it, and another above.
 pub fn Mask.inside(shape: Shape) -> Mask { sliced(shape, Frame(0), band => band.solid) }
@@ -134,13 +138,22 @@ pub fn Mask.shadow_in(self, along: Span, across: Span) -> List<Span> {
 // Places are rounded to whole micrometers on the way from one frame to another.
 pub const rounding = 2
 
-// Takes away no more than what's under another mask, which may lie in any direction. Says whether
-// there was any.
-pub fn Mask.remove(edit self, cover: Mask) -> Bool {
+// Takes away no more than what's under another mask, which may lie in any direction.
+pub fn Mask.remove(edit self, cover: Mask) {
   (along, across) = cover.extents_in(@frame)
-  parts = @parts_off_rim(cover, along, @slices_over(across)).filter(part => part.is_under)
-  for part in parts { spans.remove(edit @slices[part.slice], part.span) }
-  not parts.is_empty()
+  for part in @parts_off_rim(cover, along, @slices_over(across)) {
+    if part.is_under { spans.remove(edit @slices[part.slice], part.span) }
+  }
+}
+
+// Takes away no more than what's outside another mask. Says whether there was any.
+pub fn Mask.remove_outside(edit self, other: Mask) -> Bool {
+  parts = @parts_off_rim(other, @along, spans.between(0, @slices.size))
+  for part in parts {
+    if not part.is_under { spans.remove(edit @slices[part.slice], part.span) }
+  }
+
+  parts.any(part => not part.is_under)
 }
 
 // Keeps no more than what's under another mask.
@@ -158,13 +171,13 @@ type Part { slice: Size, span: Span, is_under: Bool }
 // `over` has the indexes of the slices to look at.
 fn Mask.parts_off_rim(self, other: Mask, along: Span, over: Span) -> List<Part> {
   var crossed = List.filled(over.length(), List<Span>())
-  for (start, end) in other.rim_near(self) {
+  other.trace_rim(self, (start, end) => {
     (from, to) = (other.seen_in(@frame, start), other.seen_in(@frame, end))
-    touched = @slices_over(spans.between(from.v, to.v).outset(rounding)).overlap(over) else continue
+    touched = @slices_over(spans.between(from.v, to.v).outset(rounding)).overlap(over) else return
     for i in touched.start..touched.end {
       crossed[i - over.start].push(part_of_line(from, to, @band(i).outset(rounding)))
     }
-  }
+  })
 
   var parts = List<Part>()
   for i in over.start..over.end {
@@ -178,26 +191,24 @@ fn Mask.parts_off_rim(self, other: Mask, along: Span, over: Span) -> List<Part> 
   parts
 }
 
-// Returns the mask's outline as straight lines, as far as it could meet another mask.
-fn Mask.rim_near(self, other: Mask) -> List<(Place, Place)> {
+// Visits each straight line of the mask's outline, as far as it could meet another mask.
+fn Mask.trace_rim(self, other: Mask, visit: fn(Place, Place)) {
   (along, across) = other.extents_in(@frame)
   over = @slices_over(across)
-  var rim = List<(Place, Place)>(), below = List<Span>()
+  var below = List<Span>()
   for i in over.start..=over.end {
     slice = if i < over.end { spans.within(@slices[i], along) } else { [] }
     (low, high) = (@band(i).start, @band(i).end)
     for step in spans.difference(slice, below) + spans.difference(below, slice) {
-      rim.push((Place { u: step.start, v: low }, Place { u: step.end, v: low }))
+      visit(Place { u: step.start, v: low }, Place { u: step.end, v: low })
     }
 
     for span in slice {
-      for u in [span.start, span.end] { rim.push((Place { u, v: low }, Place { u, v: high })) }
+      for u in [span.start, span.end] { visit(Place { u, v: low }, Place { u, v: high }) }
     }
 
     below = slice
   }
-
-  rim
 }
 
 // Returns no less than the values of u that a line takes in a band.

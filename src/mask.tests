@@ -12,7 +12,7 @@ fn Mask.has_point(self, x: Int, y: Int) -> Bool {
 
 test "shrinking takes a margin from the outline, and a round one from a hole's corner" {
   mask = inside(box(0, 0, 9_000, 9_000), [box(4_000, 4_000, 5_000, 5_000)]).shrunk(1_000)
-  expect mask.has_point(1_002, 1_000) and not mask.has_point(999, 2_000)
+  expect mask.has_point(1_002, 1_035) and not mask.has_point(999, 2_000)
   expect not mask.has_point(2_000, 999) and not mask.has_point(2_000, 8_001)
   expect mask.has_point(3_250, 3_250) and not mask.has_point(3_300, 3_300)
 }
@@ -41,7 +41,7 @@ test "the wide parts leave out corners and thin arms" {
 test "a bar has a wide part only if the circle fits" {
   expect inside(box(0, 0, 3_999, 30_000)).wide_parts(2_000).is_empty()
   expect inside(box(0, 0, 30_000, 3_999)).wide_parts(2_000).is_empty()
-  expect not inside(box(0, 0, 30_000, 4_080)).wide_parts(2_000).is_empty()
+  expect not inside(box(0, 0, 30_000, 4_140)).wide_parts(2_000).is_empty()
 }
 
 test "a radius of 0 changes nothing" {
@@ -57,21 +57,36 @@ test "a cover is taken away nearly to its edge, and no farther, whichever way ea
   })
 
   cover = inside(box(2_000, 2_000, 7_000, 20_000), [box(4_000, 4_010, 4_002, 4_012)])
-  expect mask.remove(cover)
+  mask.remove(cover)
   for y in 2_100..8_900 by 7 {
     expect mask.has_point(2_000, y) and not mask.has_point(2_050, y)
     expect mask.has_point(7_000, y) and not mask.has_point(6_950, y)
   }
 
   expect mask.has_point(4_001, 4_011) and not mask.has_point(4_001, 4_150)
-  expect not mask.remove(cover)
 }
 
 test "a mask in a cover's hole is left alone, and one that's beneath it is all taken" {
   var mask = Mask.around(Shape { color: 0, outline: box(0, 0, 900, 900), angle: each(0, 30) })
   outline = box(-5_000, -5_000, 5_000, 5_000)
-  expect not mask.remove(inside(outline, [box(-100, -100, 1_000, 1_000)]))
-  expect mask.remove(inside(outline)) and mask.is_empty()
+  before = mask.slices
+  mask.remove(inside(outline, [box(-100, -100, 1_000, 1_000)]))
+  expect mask.slices == before
+
+  mask.remove(inside(outline))
+  expect mask.is_empty()
+}
+
+test "the rim of another mask is kept by one way of cropping to it, and lost by the other" {
+  window = Mask.of_box(spans.between(0, 3_500), spans.between(0, 3_500))
+  shape = Shape { color: 0, outline: box(1_000, 1_000, 9_000, 9_000), angle: each(0, 30, 90) }
+  var more = Mask.around(shape), less = Mask.around(shape)
+  expect more.remove_outside(window) and not more.remove_outside(window)
+  less.keep_under(window)
+  for y in 1_001..3_400 by 7 {
+    expect more.has_point(3_500, y) and not more.has_point(3_550, y)
+    expect less.has_point(3_450, y) and not less.has_point(3_500, y)
+  }
 }
 
 test "a row's thread is between its two masks" {

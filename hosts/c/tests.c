@@ -26,16 +26,20 @@ static fillstitch_CommandListOrProblem plan_cut(Design design, fillstitch_Cloth 
   return fillstitch_plan_cut((fillstitch_ShapeSlice){design.shapes, design.count}, &fabric, &machine, &cutting);
 }
 
+static void expect_travel_hidden(const Simulator *simulator) {
+  for (size_t i = 0; i < (size_t)simulator->width * simulator->height; i++) {
+    fillstitch_Purpose top = simulator->pixels[i].purpose;
+    EXPECT(top != fillstitch_Purpose_travel && top != fillstitch_Purpose_underlay);
+  }
+}
+
 // Sews a run, and checks that the machine accepts it and that no pixel shows travel or underlay.
 static Simulator sew_run(fillstitch_CommandListOrProblem run, fillstitch_Machine machine) {
   EXPECT(run.kind == fillstitch_CommandListOrProblem_ok);
   Simulator simulator = simulator_new(machine);
   EXPECT(simulator_run(&simulator, run.ok) == NULL);
   fillstitch_drop_CommandList(&run.ok);
-  for (size_t i = 0; i < (size_t)simulator.width * simulator.height; i++) {
-    fillstitch_Purpose top = simulator.pixels[i].purpose;
-    EXPECT(top != fillstitch_Purpose_travel && top != fillstitch_Purpose_underlay);
-  }
+  expect_travel_hidden(&simulator);
   return simulator;
 }
 
@@ -240,7 +244,7 @@ static void test_many_cuts(int angle) {
   EXPECT((double)(clock() - start) / CLOCKS_PER_SEC < 10);
   EXPECT(run.kind == fillstitch_CommandListOrProblem_ok);
 
-  // Only the first color is sewn, so that the cuts can be seen.
+  // The first color is sewn alone, so that the cuts can be seen.
   fillstitch_CommandList first = {.data = run.ok.data, .size = 1};
   while (first.data[first.size].action.kind != fillstitch_Action_change_color) first.size++;
   Simulator simulator = simulator_new(machine);
@@ -253,12 +257,34 @@ static void test_many_cuts(int angle) {
       }
     }
   }
-  simulator_free(&simulator);
 
-  simulator = sew_run(run, machine);
+  fillstitch_CommandList rest = {.data = first.data + first.size, .size = run.ok.size - first.size};
+  EXPECT(simulator_run(&simulator, rest) == NULL);
+  expect_travel_hidden(&simulator);
+  fillstitch_drop_CommandList(&run.ok);
   simulator_free(&simulator);
   design_free(&design);
 }
+
+// Returns the time that it takes to plan and cut a stack of discs, each a little smaller than the last.
+static double seconds_for_stack(int depth) {
+  Design design = {.scale = 1};
+  for (int i = 0; i < depth; i++) {
+    pen_begin_shape(&design, i % 5, 31 * i);
+    pen_oval(&design, 0, 0, 30 - 10.0 * i / depth, 30 - 10.0 * i / depth);
+  }
+
+  clock_t start = clock();
+  fillstitch_CommandListOrProblem run = plan_cut(design, fillstitch_Cloth_felt, SAMPLE_MACHINE, SAMPLE_CUTTING);
+  double seconds = (double)(clock() - start) / CLOCKS_PER_SEC;
+  EXPECT(run.kind == fillstitch_CommandListOrProblem_ok);
+  fillstitch_drop_CommandList(&run.ok);
+  design_free(&design);
+  return seconds;
+}
+
+// Ten times the layers take about ten times as long, and not a hundred.
+static void test_deep_stack(void) { EXPECT(seconds_for_stack(100) < 30 * seconds_for_stack(10)); }
 
 int main(void) {
   for (fillstitch_Cloth cloth = fillstitch_Cloth_canvas; cloth <= fillstitch_Cloth_fleece; cloth++) {
@@ -274,5 +300,6 @@ int main(void) {
   test_cutting_ranges();
   test_many_cuts(0);
   test_many_cuts(37);
+  test_deep_stack();
   puts("The C tests passed.");
 }

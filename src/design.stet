@@ -38,6 +38,8 @@ pub data Cutting {
   least_width: LeastWidth,
 }
 
+pub fn Cutting.least_radius(self) -> Size { @least_width.ceil_div(2) }
+
 // Sparse stitching that holds the cloth still beneath a fill.
 pub data Underlay {
   // The distance between its lines, which run across the fill's rows.

@@ -1,6 +1,7 @@
 // Decides which stitching later shapes hide. Part of a row is left out only if the shape is hidden
 // for a spacing on each side of it, and later thread really covers all of its own.
 
+import ./clearance
 import ./design { Cutting, Fabric, Shape }
 import ./layers { Bounds }
 import ./machine { Machine }
@@ -28,10 +29,17 @@ pub fn leave_out_hidden(
       later.add(shape, bounds, patches[index], cutting)
     }
 
-    if exposure is some(left) {
-      patches[index] = patch.remains_of(shape, fabric, machine, row => {
-        left.needs(row, shape.spacing, machine.thread_width)
-      })
+    left = exposure else continue
+    patches[index] = if left.is_sliver()
+        and shapes[index + 1..].any(cover => hides_all(cover, shape, machine, cutting)) {
+      []
+    } else {
+      patch.remains_of(
+        shape,
+        fabric,
+        machine,
+        row => left.needs(row, shape.spacing, machine.thread_width),
+      )
     }
   }
 
@@ -41,6 +49,21 @@ pub fn leave_out_hidden(
 fn may_hide(shape: Shape, bounds: Bounds, machine: Machine, cutting: Cutting) -> Bool {
   shape.spacing <= machine.thread_width
     and min(bounds.x.length(), bounds.y.length()) >= max(cutting.least_width, 2 * cutting.overlap)
+}
+
+// The masks' errors would leave slivers of a shape that's only just hidden, and those would cost a
+// color change. So this measures the overlap exactly.
+fn hides_all(cover: Shape, shape: Shape, machine: Machine, cutting: Cutting) -> Bool {
+  bounds = layers.bounds_of(cover.outline)
+  if not may_hide(cover, bounds, machine, cutting)
+      or not bounds.meets(layers.bounds_of(shape.outline))
+      or not clearance.keeps_clear(shape, cover, max(cutting.overlap - mask.rounding, 0)) {
+    return false
+  }
+
+  var places = Mask.around(shape)
+  places.remove(Mask.inside(cover).wide_parts(cutting.least_radius()))
+  places.is_empty()
 }
 
 // The shapes that hide something. They share two masks, so that the time for each lower shape
@@ -62,8 +85,7 @@ fn Covers.new(machine: Machine) -> Covers {
 
 fn Covers.add(edit self, shape: Shape, bounds: Bounds, patches: [Patch], cutting: Cutting) {
   area = Mask.inside(shape)
-  var hidden =
-    area.shrunk(cutting.overlap).intersection(area.wide_parts(cutting.least_width.ceil_div(2)))
+  var hidden = area.shrunk(cutting.overlap).intersection(area.wide_parts(cutting.least_radius()))
   if hidden.is_empty() { return }
 
   // Thread can fall short of its shape, as it does round a hole that was enlarged.
@@ -87,6 +109,11 @@ fn Covers.exposure_of(self, shape: Shape, bounds: Bounds, patches: [Patch]) -> E
   var thread = Mask.around_thread(patches)
   _ = thread.remove_outside(@bare)
   Exposure { places, thread }
+}
+
+// Says that nothing would show without the shape, and that next to nothing of it is exposed.
+fn Exposure.is_sliver(self) -> Bool {
+  @thread.is_empty() and not @places.is_empty() and @places.is_sliver()
 }
 
 // Returns the spans of a row's line that still need its thread.

@@ -14,6 +14,10 @@ pub fn Bounds.meets(self, other: Bounds) -> Bool {
     and other.y.start <= @y.end
 }
 
+pub fn Bounds.outset(self, margin: Size) -> Bounds {
+  Bounds { x: @x.outset(margin), y: @y.outset(margin) }
+}
+
 pub fn Bounds.middle(self) -> Point { Point { x: @x.middle(), y: @y.middle() } }
 
 pub fn Bounds.corners(self) -> List<Point> {
@@ -54,8 +58,7 @@ pub fn layer_of(patch: Patch, thread_width: Size) -> Layer {
   }
 
   radius = thread_width.ceil_div(2)
-  Bounds { x, y } = bounds_of(ends)
-  Layer { color: patch.color, bounds: Bounds { x: x.outset(radius), y: y.outset(radius) } }
+  Layer { color: patch.color, bounds: bounds_of(ends).outset(radius) }
 }
 
 fn extent_of(values: [Int]) -> Span { spans.around(values) else panic("there is a point") }

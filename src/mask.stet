@@ -78,6 +78,9 @@ fn extent_of_rows(patches: [Patch]) -> Span {
 
 pub fn Mask.is_empty(self) -> Bool { @slices.all(slice => slice.is_empty()) }
 
+// Says whether it's so thin that it could be nothing but the errors of its slices.
+pub fn Mask.is_sliver(self) -> Bool { @shrunk(4 * grain).is_empty() }
+
 // Returns no more than the places that have the mask all round them, out to `radius`.
 pub fn Mask.shrunk(self, radius: Size) -> Mask {
   everywhere = spans.between(Int.min_value() / 4, Int.max_value() / 4)

@@ -162,6 +162,45 @@ test "a shape that's wholly hidden isn't sewn, unless it's marked to be" {
   expect cut([Shape { ..small, is_sewn_whole: true }, top]) == plan([small, top], felt, workshop)
 }
 
+test "a shape that's hidden with nothing to spare isn't sewn, but one a little larger is" {
+  (lower, upper) = each(directions)
+  for (exact, larger, outline) in [
+    (centered(18_000, 18_000), centered(18_000, 18_010), centered(20_000, 20_000)),
+    (circle(9_000), circle(9_005), circle(10_000)),
+  ] {
+    top = Shape { color: red, outline, angle: upper }
+    expect cut([Shape { color: green, outline: exact, angle: lower }, top])
+      == plan([top], felt, workshop)
+    expect cut([Shape { color: green, outline: larger, angle: lower }, top])[0].action
+      == :change_color(green)
+  }
+}
+
+test "a hairline stays under a narrow arm, though it's clear of every edge" {
+  arm = ring([(10_000, -2_000), (18_000, -2_000), (18_000, 2_000), (10_000, 2_000)])
+  body = centered(20_000, 20_000)
+  hairline = Shape { color: blue, outline: box(0, -25, 16_000, 25) }
+  run = cut([hairline, Shape { color: red, outline: body[..2] + arm + body[2..] }])
+  expect is_filled(run, box(11_000, 0, 16_000, 0), _ => false)
+    and is_clear(run, 0.0, 15_000.0, 15_000.0)
+}
+
+test "a shape is wholly hidden by two that overlap well, even if its rows are far apart" {
+  small = Shape { ..square(green, 10_000, each(0, 30, 90)), spacing: each(400, 5_000) }
+  tops = [box(-9_000, -9_000, 1_200, 9_000), box(-1_200, -9_000, 9_000, 9_000)].map(
+    outline => Shape { color: red, outline }
+  )
+  expect cut([small] + tops) == cut(tops)
+}
+
+test "a hidden shape keeps the ends of its rows that would show" {
+  shapes = [square(green, 20_000, 0), square(red, 20_000, 90)]
+  run = cut(shapes, Cutting { overlap: 0, least_width: 0 })
+  green_fill = cloth.threads_of(run).filter(each => each.color == green and each.purpose is :fill)
+  expect green_fill.any(each => each.is_near(Dot { x: 10_200.0, y: 200.0 }, rounding))
+  expect not green_fill.any(each => each.meets_box(Dot { x: 0.0, y: 0.0 }, 9_000.0, 9_000.0))
+}
+
 test "a shape that's sewn whole, or is hidden itself, still hides those beneath it" {
   (base, top) = (square(blue, 40_000, 30), square(red, 20_000, 0))
   expect cut([base, Shape { ..top, is_sewn_whole: true }]) == cut([base, top])

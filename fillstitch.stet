@@ -62,6 +62,42 @@ export fn plan_cut(
   machine: Machine,
   cutting: Cutting,
 ) -> List<Command> fails Problem {
+  claim if succeeds { is_safe(result, machine) }
+  claim if succeeds and result.last() is some(command) { command.action is not :stitch(_) }
+
+  // Every row that remains is sewn.
+  claim if succeeds {
+    whole = shapes.map(shape => patch.patches_of(shape, fabric, machine))
+    every pieces in hiding.leave_out_hidden(shapes, whole, fabric, machine, cutting) {
+      every piece in pieces { piece.is_sewn_in(result) }
+    }
+  }
+
+  // That's all the rows of a shape that's marked to be sewn whole, or has no dense fill after it.
+  claim if succeeds {
+    every i, shape in shapes {
+      if hiding.is_kept_whole(shapes, i, machine) {
+        every piece in patch.patches_of(shape, fabric, machine) { piece.is_sewn_in(result) }
+      }
+    }
+  }
+
+  // Refusals are judged on the shapes as they're given.
+  claim (fails :outside_hoop(_)) == any shape in shapes { leaves_hoop(shape, machine) }
+  claim if fails :outside_hoop(index) {
+    index < shapes.size and every i in 0..=index { leaves_hoop(shapes[i], machine) == (i == index) }
+  }
+
+  claim if fails :nothing_to_sew(index) {
+    index < shapes.size and every i in 0..=index {
+      patch.patches_of(shapes[i], fabric, machine).is_empty() == (i == index)
+    }
+  }
+
+  claim if succeeds {
+    every shape in shapes { not patch.patches_of(shape, fabric, machine).is_empty() }
+  }
+
   whole = whole_patches(shapes, fabric, machine)
   run_of(hiding.leave_out_hidden(shapes, whole, fabric, machine, cutting), fabric, machine)
 }
@@ -69,6 +105,12 @@ export fn plan_cut(
 // Returns a list for each shape.
 fn whole_patches(shapes: [Shape], fabric: Fabric, machine: Machine) -> List<List<Patch>>
     fails Problem {
+  claim if succeeds {
+    result.size == shapes.size and hiding.are_for(result, machine) and every i, shape in shapes {
+      identical(result[i], patch.patches_of(shape, fabric, machine))
+    }
+  }
+
   if shapes.find_where(shape => shape.outline.any(point => not machine.reaches(point)))
       is some(index) {
     fail :outside_hoop(index)
@@ -76,6 +118,12 @@ fn whole_patches(shapes: [Shape], fabric: Fabric, machine: Machine) -> List<List
 
   var patches = List<List<Patch>>()
   for index, shape in shapes {
+    invariant patches.size == index and hiding.are_for(patches, machine)
+    invariant every i in 0..index {
+      not patches[i].is_empty()
+        and identical(patches[i], patch.patches_of(shapes[i], fabric, machine))
+    }
+
     pieces = patch.patches_of(shape, fabric, machine)
     if pieces.is_empty() { fail :nothing_to_sew(index) }
     patches.push(pieces)
@@ -85,8 +133,24 @@ fn whole_patches(shapes: [Shape], fabric: Fabric, machine: Machine) -> List<List
 }
 
 fn run_of(take by_shape: List<List<Patch>>, fabric: Fabric, machine: Machine) -> List<Command> {
+  proved require hiding.are_for(by_shape, machine)
+  claim is_safe(result, machine)
+  claim if result.last() is some(command) { command.action is not :stitch(_) }
+  claim every pieces in old by_shape {
+    every piece in pieces { piece.is_sewn_in(result) }
+  }
+
   var patches = List<Patch>()
-  for pieces in take by_shape { patches.append(pieces) }
+  for at, pieces in take by_shape {
+    invariant every each in patches { each.machine == machine }
+    invariant every earlier in (old by_shape)[..at] {
+      every piece in earlier {
+        any each in patches { identical(each, piece) }
+      }
+    }
+
+    patches.append(pieces)
+  }
 
   var needle = Needle(machine)
   sew_all(edit needle, patches, fabric)

@@ -17,9 +17,25 @@ pub fn leave_out_hidden(
   machine: Machine,
   cutting: Cutting,
 ) -> List<List<Patch>> {
+  proved require patches.size == shapes.size and are_for(patches, machine)
+  claim result.size == shapes.size and are_for(result, machine)
+
+  // Nothing is left out of a shape that's sewn whole, or that has only open fills after it.
+  claim every i in 0..shapes.size {
+    if is_kept_whole(shapes, i, machine) { identical(result[i], (old patches)[i]) }
+  }
+
   all_bounds = shapes.map(shape => layers.bounds_of(shape.outline))
   var later = Covers(machine)
   for index, shape in reverse shapes {
+    invariant patches.size == shapes.size and are_for(patches, machine)
+    invariant every i in 0..shapes.size {
+      if i < index or is_kept_whole(shapes, i, machine) { identical(patches[i], (old patches)[i]) }
+    }
+
+    invariant later.bounds.is_empty()
+      or any i in index..shapes.size { shapes[i].spacing <= machine.thread_width }
+
     bounds = all_bounds[index]
     exposure = later.exposure_of(shape, bounds, patches[index])
 
@@ -124,4 +140,16 @@ fn Exposure.needs(self, row: Row, spacing: Size, thread_width: Size) -> List<Spa
   places = @places.shadow_in(row.drawn.outset(mask.rounding), line.outset(spacing))
   places.map(span => span.outset(mask.rounding))
     + @thread.shadow_in(row.sewn.outset(radius), line.outset(radius))
+}
+
+pub spec fn are_for(patches: [List<Patch>], machine: Machine) -> Bool {
+  every pieces in patches {
+    every piece in pieces { piece.machine == machine }
+  }
+}
+
+pub spec fn is_kept_whole(shapes: [Shape], index: Int, machine: Machine) -> Bool {
+  0 <= index < shapes.size
+    and (shapes[index].is_sewn_whole
+      or every i in index + 1..shapes.size { shapes[i].spacing > machine.thread_width })
 }

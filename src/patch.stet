@@ -7,8 +7,8 @@ import ./frame { Frame, Place }
 import ./lines { Line }
 import ./machine { Command, Machine, Point, ThreadWidth, has_ends, is_in_hoop }
 import ./needle { Needle }
-import ./pieces { is_connected, lists_links }
-import ./spans { Side, Span, are_in_order }
+import ./pieces { is_connected, is_like, lists_links }
+import ./spans { Side, Span, are_in_order, covers }
 import ./survey { Survey }
 
 pub data Row {
@@ -69,12 +69,7 @@ pub fn Patch.point(self, spot: Spot) -> Point {
 pub fn patches_of(shape: Shape, fabric: Fabric, machine: Machine) -> List<Patch> {
   spec laid = lines.lay(shape, Frame(shape.angle), machine)
   claim every patch in result {
-    patch.machine == machine
-      and patch.color == shape.color
-      and identical(patch.frame, Frame(shape.angle))
-      and patch.spacing == shape.spacing
-      and patch.texture == shape.texture
-      and patch.stitch_length == stitch_length_for(shape, machine)
+    patch.has_settings(shape, Frame(shape.angle), stitch_length_for(shape, machine), machine)
   }
 
   // Each span of each line becomes a row. There are no other rows, and pull closes no gap.
@@ -97,6 +92,16 @@ pub fn patches_of(shape: Shape, fabric: Fabric, machine: Machine) -> List<Patch>
 type Draft { rows: List<Row>, gates: List<Gate>, survey: Survey }
 
 fn draft_of(shape: Shape, fabric: Fabric, machine: Machine) -> Draft {
+  spec laid = lines.lay(shape, Frame(shape.angle), machine)
+  claim result.is_sound(Frame(shape.angle), shape.spacing, machine)
+  claim every line in laid {
+    every span in line.spans {
+      any row in result.rows { row.v == line.v and row.drawn == span }
+    }
+  }
+
+  claim every row in result.rows { is_laid(row.v, row.drawn, row.sewn, laid, machine) }
+
   frame = Frame(shape.angle)
   all_lines = lines.lay(shape, frame, machine)
   survey = Survey(shape, frame, all_lines, machine.thread_width)
@@ -105,6 +110,24 @@ fn draft_of(shape: Shape, fabric: Fabric, machine: Machine) -> Draft {
 }
 
 fn Draft.patches(self, shape: Shape, machine: Machine) -> List<Patch> {
+  proved require @is_sound(Frame(shape.angle), shape.spacing, machine)
+  claim every patch in result {
+    patch.has_settings(shape, Frame(shape.angle), stitch_length_for(shape, machine), machine)
+  }
+
+  // No row is lost, and none is made up.
+  claim every row in @rows {
+    any patch in result {
+      any each in patch.rows { is_like(each, row) }
+    }
+  }
+
+  claim every patch in result {
+    every each in patch.rows {
+      any row in @rows { is_like(each, row) }
+    }
+  }
+
   frame = Frame(shape.angle)
   links = @gates.map(gate => link_through(gate, @rows, @survey, machine.thread_width))
   prove every link in links { link.is_sound(@rows, shape.spacing, machine.thread_width) }
@@ -114,12 +137,7 @@ fn Draft.patches(self, shape: Shape, machine: Machine) -> List<Patch> {
   var patches = List<Patch>()
   for at, piece in take found {
     invariant patches.size == at and every i, patch in patches {
-      patch.machine == machine
-        and patch.color == shape.color
-        and identical(patch.frame, frame)
-        and patch.spacing == shape.spacing
-        and patch.texture == shape.texture
-        and patch.stitch_length == stitch_length_for(shape, machine)
+      patch.has_settings(shape, frame, stitch_length_for(shape, machine), machine)
         and patch.rows == given[i].rows
     }
 
@@ -421,6 +439,21 @@ fn passes_a_row(side: Side, gate: Gate, rows: [Row]) -> Bool {
       and next.v == rows[row].v
       and next.drawn.overlap(chord) is not none
   })
+}
+
+pub spec fn Patch.has_settings(
+  self,
+  shape: Shape,
+  frame: Frame,
+  stitch_length: Int,
+  machine: Machine,
+) -> Bool {
+  @machine == machine
+    and @color == shape.color
+    and identical(@frame, frame)
+    and @spacing == shape.spacing
+    and @texture == shape.texture
+    and @stitch_length == stitch_length
 }
 
 pub spec fn Patch.point_at(self, spot: Spot) -> Point {

@@ -10,6 +10,29 @@ pub fn remains_of(
   machine: Machine,
   needed_by: pure fn(Row) -> List<Span>,
 ) -> List<Patch> {
+  spec rows = draft_of(shape, fabric, machine).rows
+  claim every patch in result {
+    patch.has_settings(shape, Frame(shape.angle), stitch_length_for(shape, machine), machine)
+  }
+
+  // There's no thread where the whole shape would have had none.
+  claim every patch in result {
+    every part in patch.rows {
+      any row in rows { part.is_part_of(row) }
+    }
+  }
+
+  // All the thread that's needed stays.
+  claim every row in rows {
+    every cell in row.sewn.start..row.sewn.end {
+      if covers(needed_by(row), cell) {
+        any patch in result {
+          any part in patch.rows { part.v == row.v and part.has_cell(cell) }
+        }
+      }
+    }
+  }
+
   whole = draft_of(shape, fabric, machine)
   margins = Margins {
     pull: fabric.pull,
@@ -18,15 +41,32 @@ pub fn remains_of(
   }
 
   parts = whole.rows.map(row => row.parts_for(needed_by(row), margins))
-  whole.split_into(parts).patches(shape, machine)
+  cut = whole.split_into(parts)
+  prove every i, row in rows {
+    every cell in row.sewn.start..row.sewn.end {
+      if covers(needed_by(row), cell) {
+        (any part in parts[i] { part.has_cell(cell) })
+          and any part in cut.rows { part.v == row.v and part.has_cell(cell) }
+      }
+    }
+  }
+
+  cut.patches(shape, machine)
 }
 
 // The lengths by which a row goes past what's needed. The radius is half the thread's width.
 type Margins { pull: design.Allowance, radius: Size, spacing: Spacing }
 
 fn Row.parts_for(self, needed: [Span], margins: Margins) -> List<Row> {
+  claim every part in result { part.is_part_of(self) and part.links.is_empty() }
+  claim every cell in @sewn.start..@sewn.end {
+    if covers(needed, cell) {
+      any part in result { part.has_cell(cell) }
+    }
+  }
+
   kept = spans.union(needed.map(span => @stretch_for(span, margins)))
-  kept.map(sewn => {
+  spans.within(kept, @sewn).map(sewn => {
     // A cut end is half a thread past the drawn part, so that rows which meet there have a lane.
     core = sewn.core(margins.radius)
     start = if sewn.start == @sewn.start { sewn.start } else { core.start }
@@ -37,6 +77,8 @@ fn Row.parts_for(self, needed: [Span], margins: Margins) -> List<Row> {
 
 // Returns the thread to keep for one span.
 fn Row.stretch_for(self, needed: Span, margins: Margins) -> Span {
+  claim result.holds(@sewn.nearest_part(needed.outset(margins.pull)))
+
   Margins { pull, radius, spacing } = margins
   drawn = @drawn.nearest_part(needed)
 
@@ -53,8 +95,32 @@ fn Row.stretch_for(self, needed: Span, margins: Margins) -> Span {
 
 // `parts` has a list for each row. Two parts get a gate if both reach their rows' door.
 fn Draft.split_into(self, parts: [List<Row>]) -> Draft {
+  proved require parts.size == @rows.size
+  proved require every i, its in parts {
+    every part in its { part.is_part_of(@rows[i]) }
+  }
+
+  claim every its in parts {
+    every part in its { result.rows.has(part) }
+  }
+
+  claim every part in result.rows {
+    any its in parts { its.has(part) }
+  }
+
+  claim every spacing: Int {
+    if every gate in @gates { gate.is_between(@rows, spacing) } {
+      every gate in result.gates { gate.is_between(result.rows, spacing) }
+    }
+  }
+
   var rows = List<Row>(), firsts = List<Size>()
-  for its in parts {
+  for at, its in parts {
+    invariant firsts.size == at and are_listed(parts, firsts, rows)
+    invariant every part in rows {
+      any each in parts { each.has(part) }
+    }
+
     firsts.push(rows.size)
     rows.extend(its)
   }
@@ -78,4 +144,17 @@ fn Draft.split_into(self, parts: [List<Row>]) -> Draft {
   }
 
   Draft { rows, gates, survey: @survey }
+}
+
+spec fn Row.is_part_of(self, whole: Row) -> Bool {
+  @v == whole.v and whole.sewn.holds(@sewn) and whole.drawn.holds(@drawn)
+}
+
+spec fn Row.has_cell(self, cell: Int) -> Bool { @sewn.start <= cell < @sewn.end }
+
+// Says that each list of parts is in `rows`, from its place in `firsts`.
+spec fn are_listed(parts: [List<Row>], firsts: [Size], rows: [Row]) -> Bool {
+  firsts.size <= parts.size and every i, first in firsts {
+    first + parts[i].size <= rows.size and every j, part in parts[i] { rows[first + j] == part }
+  }
 }

@@ -33,3 +33,17 @@ spec fn Gate.is_sound(self, slots: [Slot], spacing: Int) -> Bool {
     and slots[@lower].drawn.holds(@door)
     and slots[@upper].drawn.holds(@door)
 }
+
+spec fn Draft.is_sound(self, frame: Frame, spacing: Int, machine: Machine) -> Bool {
+  (every row in @rows {
+    row.links.is_empty() and frame.row_fits(row.v, row.sewn, machine)
+  }) and every gate in @gates { gate.is_between(@rows, spacing) }
+}
+
+spec fn Gate.is_between(self, rows: [Row], spacing: Int) -> Bool {
+  @lower < rows.size
+    and @upper < rows.size
+    and rows[@upper].v == rows[@lower].v + spacing
+    and rows[@lower].drawn.holds(@door)
+    and rows[@upper].drawn.holds(@door)
+}

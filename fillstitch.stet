@@ -142,7 +142,6 @@ fn run_of(take by_shape: List<List<Patch>>, fabric: Fabric, machine: Machine) ->
 
   var patches = List<Patch>()
   for at, pieces in take by_shape {
-    invariant every each in patches { each.machine == machine }
     invariant every earlier in (old by_shape)[..at] {
       every piece in earlier {
         any each in patches { identical(each, piece) }

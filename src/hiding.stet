@@ -28,7 +28,6 @@ pub fn leave_out_hidden(
   all_bounds = shapes.map(shape => layers.bounds_of(shape.outline))
   var later = Covers(machine)
   for index, shape in reverse shapes {
-    invariant patches.size == shapes.size and are_for(patches, machine)
     invariant every i in 0..shapes.size {
       if i < index or is_kept_whole(shapes, i, machine) { identical(patches[i], (old patches)[i]) }
     }

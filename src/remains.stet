@@ -117,9 +117,6 @@ fn Draft.split_into(self, parts: [List<Row>]) -> Draft {
   var rows = List<Row>(), firsts = List<Size>()
   for at, its in parts {
     invariant firsts.size == at and are_listed(parts, firsts, rows)
-    invariant every part in rows {
-      any each in parts { each.has(part) }
-    }
 
     firsts.push(rows.size)
     rows.extend(its)

@@ -3,7 +3,7 @@
 import ./cloth { Dot, Thread, rounding }
 import ./finish
 import /fillstitch { fabric_for, plan, plan_cut }
-import /src/design { Cutting, Shape }
+import /src/design { Cutting, Shape, Texture }
 import /src/drawing { box, ring, workshop }
 import /src/machine { Command, Point }
 
@@ -79,6 +79,30 @@ test "a lower shape runs on under each edge, and is left out beyond that" {
   run = cut([square(blue, 40_000, lower), square(red, 20_000, upper)])
   expect is_filled(run, centered(38_000, 38_000), spot => from_center(spot) < 9_000.0)
   expect is_clear(run, 0.0, 15_000.0, 15_000.0)
+}
+
+test "what remains has its needle holes where they were" {
+  base = Shape {
+    ..square(blue, 40_000, each(0, 30)),
+    spacing: each(330, 900),
+    stitch_length: 2_100,
+    texture: each(Texture.all),
+  }
+
+  shapes = [base, square(red, 20_000, 0)]
+  expect holes_that_show(cut(shapes)) == holes_that_show(plan(shapes, felt, workshop))
+}
+
+fn holes_that_show(run: [Command]) -> List<(Int, Int)> {
+  var holes = List<(Int, Int)>()
+  for command in run {
+    if command.action is :stitch(:fill)
+        and 11_000.0 < from_center(cloth.dot(command.at)) < 17_000.0 {
+      holes.push((command.at.x, command.at.y))
+    }
+  }
+
+  holes.sorted()
 }
 
 test "a narrow arm sits on whole stitching" {
@@ -246,6 +270,19 @@ test "the needle travels under a bar that cuts a shape in two" {
   ])
   expect is_filled(run, centered(38_000, 38_000), spot => spot.x.abs() < 4_000.0)
   expect is_clear(run, 0.0, 5_000.0, 45_000.0) and cloth.count_trims(run) == 2
+}
+
+test "travel keeps to what remains of a cover that's cut itself" {
+  (lower, upper) = each(directions)
+  bar = Shape { color: red, outline: centered(14_000, 50_000), angle: upper }
+  spot = Shape { color: white, outline: centered(8_000, 44_000) }
+  run = cut([square(blue, 40_000, lower), bar, spot])
+  expect cloth.count_trims(run) == 3
+
+  // It's hidden even before white is sewn.
+  last_change =
+    run.find_last_where(command => command.action is :change_color(_)) else panic("it has three")
+  expect cloth.find_showing(run[..last_change], 400) == none
 }
 
 test "a stack of discs takes little more than half the thread, and no more trims" {

@@ -4,8 +4,8 @@ import random { Rng }
 
 import ./cloth { Dot }
 import ./finish
-import /fillstitch { plan }
-import /src/design { Fabric, Shape, Underlay }
+import /fillstitch { plan, plan_cut }
+import /src/design { Cutting, Fabric, Shape, Underlay }
 import /src/drawing { ring }
 import /src/machine { Machine, Point }
 
@@ -80,6 +80,19 @@ test "a design that fits is sewn out to its tips, unless a shape has nothing to 
       limit = cloth.farthest_from_row(shape, spot, machine.thread_width)
       expect fill.any(thread => thread.is_near(spot, limit))
     }
+  }
+}
+
+test "a design that fits can be cut at any settings, and its travel stays hidden" (
+  seed: u32,
+  cutting: Cutting,
+) {
+  Job { shapes, fabric, machine } = random_job(seed)
+  _ = plan(shapes, fabric, machine) catch _ { return }
+  for settings in [cutting, Cutting { overlap: 0, least_width: 0 }] {
+    run = plan_cut(shapes, fabric, machine, settings)
+    expect cloth.find_showing(run, machine.thread_width) == none
+    expect finish.find_showing(run, shapes, fabric, machine) == none
   }
 }
 

@@ -1,8 +1,9 @@
 // Measures between the edges of two shapes, to the micrometer.
 
 import ./design { Shape }
-import ./layers
+import ./layers { Bounds }
 import ./machine { Point }
+import ./spans
 
 type Edge { from: Point, to: Point }
 
@@ -11,8 +12,7 @@ pub fn keeps_clear(shape: Shape, other: Shape, distance: Size) -> Bool {
   edges = edges_of(shape)
   area = layers.bounds_of(shape.outline).outset(distance)
   edges_of(other).all(its => {
-    not layers.bounds_of([its.from, its.to]).meets(area)
-      or edges.all(edge => edge.distance_to_edge(its) >= F64(distance))
+    not its.bounds().meets(area) or edges.all(edge => edge.distance_to_edge(its) >= F64(distance))
   })
 }
 
@@ -20,6 +20,10 @@ fn edges_of(shape: Shape) -> List<Edge> {
   ([shape.outline] + shape.holes).flat_map(ring => {
     List.filled_by(ring.size, i => Edge { from: ring[i], to: ring[(i + 1) % ring.size] })
   })
+}
+
+fn Edge.bounds(self) -> Bounds {
+  Bounds { x: spans.between(@from.x, @to.x), y: spans.between(@from.y, @to.y) }
 }
 
 fn Edge.distance_to_edge(self, other: Edge) -> F64 {

@@ -26,7 +26,7 @@ pub fn leave_out_hidden(
   }
 
   all_bounds = shapes.map(shape => layers.bounds_of(shape.outline))
-  var later = Covers(machine)
+  var later = Covers(machine), wide_parts = Map<Size, Mask>()
   for index, shape in reverse shapes {
     invariant every i in 0..shapes.size {
       if i < index or is_kept_whole(shapes, i, machine) { identical(patches[i], (old patches)[i]) }
@@ -45,16 +45,13 @@ pub fn leave_out_hidden(
     }
 
     left = exposure else continue
-    patches[index] = if left.is_sliver()
-        and shapes[index + 1..].any(cover => hides_all(cover, shape, machine, cutting)) {
-      []
+    if left.is_sliver()
+        and is_all_hidden(shapes, all_bounds, index, machine, cutting, edit wide_parts) {
+      patches[index] = []
     } else {
-      patch.remains_of(
-        shape,
-        fabric,
-        machine,
-        row => left.needs(row, shape.spacing, machine.thread_width),
-      )
+      patches[index] = patch.remains_of(shape, fabric, machine, row => {
+        left.needs(row, shape.spacing, machine.thread_width)
+      })
     }
   }
 
@@ -66,19 +63,38 @@ fn may_hide(shape: Shape, bounds: Bounds, machine: Machine, cutting: Cutting) ->
     and min(bounds.x.length(), bounds.y.length()) >= max(cutting.least_width, 2 * cutting.overlap)
 }
 
-// The masks' errors would leave slivers of a shape that's only just hidden, and those would cost a
-// color change. So this measures the overlap exactly.
-fn hides_all(cover: Shape, shape: Shape, machine: Machine, cutting: Cutting) -> Bool {
-  bounds = layers.bounds_of(cover.outline)
-  if not may_hide(cover, bounds, machine, cutting)
-      or not bounds.meets(layers.bounds_of(shape.outline))
-      or not clearance.keeps_clear(shape, cover, max(cutting.overlap - mask.rounding, 0)) {
-    return false
+// Says whether one later shape hides all of this one, by an exact measure of the overlap. The
+// masks' errors would leave slivers of a shape that's only just hidden, and those would cost a
+// color change. `wide_parts` has the masks that were made so far, by each cover's index.
+fn is_all_hidden(
+  shapes: [Shape],
+  bounds: [Bounds],
+  index: Size,
+  machine: Machine,
+  cutting: Cutting,
+  edit wide_parts: Map<Size, Mask>,
+) -> Bool {
+  for i in index + 1..shapes.size {
+    if not bounds[i].meets(bounds[index])
+        or not may_hide(shapes[i], bounds[i], machine, cutting)
+        or not clearance.keeps_clear(
+          shapes[index],
+          shapes[i],
+          max(cutting.overlap - mask.rounding, 0),
+        ) {
+      continue
+    }
+
+    var places = Mask.around(shapes[index])
+    edit wide = wide_parts.get_or_insert_by(
+      i,
+      () => Mask.inside(shapes[i]).wide_parts(cutting.least_radius()),
+    )
+    places.remove(wide)
+    if places.is_empty() { return true }
   }
 
-  var places = Mask.around(shape)
-  places.remove(Mask.inside(cover).wide_parts(cutting.least_radius()))
-  places.is_empty()
+  false
 }
 
 // The shapes that hide something. They share two masks, so that the time for each lower shape

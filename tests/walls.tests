@@ -27,6 +27,22 @@ test "the wall between a slit and the edge isn't cut away" {
   expect threads.any(thread => thread.is_near(Dot { x: 0.0, y: 2_160.0 }, 200.0))
 }
 
+test "a slit that's past the last row takes nothing from the rows beside it" {
+  shape = Shape {
+    color: 1,
+    outline: box(-76, -76, 2_228, 2_442),
+    holes: [box(0, 0, 635, 128)],
+    angle: 172,
+  }
+
+  (threads, slit) = (threads_on(shape), Dot { x: 317.0, y: 64.0 })
+  rows = threads_on(Shape { ..shape, holes: [] }).filter(thread => thread.is_along(shape.angle))
+  expect not rows.any(row => row.is_near(slit, 200.0))
+  for spot in rows.filter(row => row.is_near(slit, 300.0)).flat_map(row => row.dots()) {
+    expect threads.any(thread => thread.is_near(spot, rounding))
+  }
+}
+
 fn pick(edit rng: Rng, choices: [Int]) -> Int { choices[rng.below(choices.size)] }
 
 // A box or a diamond, from its lower left.
@@ -75,7 +91,8 @@ test "however many thin holes there are, every wall has a row beside it" (seed: 
 test "no straight way leads from a hole to the outside without meeting thread" (seed: u32) {
   var rng = random.new(seed)
   shape = random_grille(edit rng)
-  (threads, plate) = (threads_on(shape), threads_on(Shape { ..shape, holes: [] }))
+  threads = threads_on(shape)
+  plate = threads_on(Shape { ..shape, holes: [] }).filter(thread => thread.is_along(shape.angle))
   radius = F64(workshop.thread_width / 2) + rounding
   for hole in [shape.holes[0], shape.holes[shape.holes.size - 1]] {
     middle = Thread { from: cloth.dot(hole[0]), to: cloth.dot(hole[2]) }.at(0.5)

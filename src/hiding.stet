@@ -110,7 +110,7 @@ fn Covers.new(machine: Machine) -> Covers {
   // A thread's side can be outside the hoop.
   (x, y) = (machine.hoop_width / 2, machine.hoop_height / 2)
   margin = 2 * machine.thread_width
-  cloth = Mask.of_box(spans.between(-x, x).outset(margin), spans.between(-y, y).outset(margin))
+  cloth = Mask.around_box(spans.between(-x, x).outset(margin), spans.between(-y, y).outset(margin))
   Covers { exposed: cloth, bare: cloth }
 }
 

@@ -20,8 +20,11 @@ fn Mask.new(frame: Frame, bottom: Int, step: Size, take slices: List<List<Span>>
 // allowed for the finest thread and spacing.
 const grain = 35
 
-pub fn Mask.of_box(x: Span, y: Span) -> Mask {
-  Mask(Frame(0), y.start, grain, List.filled_by(y.length().ceil_div(grain), _ => [x]))
+// Returns no less than an upright box. Its slices fall in the same places whatever its size, so
+// that a design is cut alike in any hoop.
+pub fn Mask.around_box(x: Span, y: Span) -> Mask {
+  (first, end) = (y.start.floor_div(grain), y.end.ceil_div(grain))
+  Mask(Frame(0), first * grain, grain, List.filled_by(end - first, _ => [x]))
 }
 
 // Returns no more than the shape. It has an empty slice below it, and another above.

@@ -78,7 +78,7 @@ test "a mask in a cover's hole is left alone, and one that's beneath it is all t
 }
 
 test "the rim of another mask is kept by one way of cropping to it, and lost by the other" {
-  window = Mask.of_box(spans.between(0, 3_500), spans.between(0, 3_500))
+  window = Mask.around_box(spans.between(0, 3_500), spans.between(0, 3_500))
   shape = Shape { color: 0, outline: box(1_000, 1_000, 9_000, 9_000), angle: each(0, 30, 90) }
   var more = Mask.around(shape), less = Mask.around(shape)
   expect more.remove_outside(window) and not more.remove_outside(window)

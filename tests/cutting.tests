@@ -5,7 +5,7 @@ import ./finish
 import /fillstitch { fabric_for, plan, plan_cut }
 import /src/design { Cutting, Shape, Texture }
 import /src/drawing { box, ring, workshop }
-import /src/machine { Command, Point }
+import /src/machine { Command, Machine, Point }
 
 const blue: u32 = 1
 const red: u32 = 2
@@ -103,6 +103,12 @@ fn holes_that_show(run: [Command]) -> List<(Int, Int)> {
   }
 
   holes.sorted()
+}
+
+test "a design is cut alike in a larger hoop" {
+  shapes = [square(blue, 40_000, 30), Shape { color: red, outline: circle(10_000) }]
+  larger = Machine { ..workshop, hoop_height: each(100_030, 400_000) }
+  expect plan_cut(shapes, felt, larger, usual) == cut(shapes)
 }
 
 test "a narrow arm sits on whole stitching" {

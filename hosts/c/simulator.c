@@ -49,7 +49,8 @@ static void draw_thread(Simulator *s, fillstitch_Point from, fillstitch_Point to
     for (int x = left; x <= right; x++) {
       double px = x + 0.5 - x0, py = y + 0.5 - y0;
       double along = fmin(fmax((px * dx + py * dy) / length, 0), length);
-      double off = hypot(px - dx * along / length, py - dy * along / length) / radius;
+      double off_x = px - dx * along / length, off_y = py - dy * along / length;
+      double off = sqrt(off_x * off_x + off_y * off_y) / radius;
       if (off > 1) continue;
 
       double dip = fmax(1 - fmin(along, length - along) / (2 * radius), 0);

@@ -1,7 +1,9 @@
 # Notes
 
 ## Open questions about the spec
-- **What if a wholly hidden shape's thread sticks out from under its cover?** That takes an overlap that's hardly more than the pull and a thread's width. The ends that would show are still sewn, since the color that shows mustn't change.
+- **What if a wholly hidden shape's thread sticks out from under its cover?** That takes an overlap of less than about the pull and a thread's width together. The ends that would show are still sewn, since the color that shows mustn't change.
+- **Whose two spacings may a cut err by?** They're taken to be the lower shape's. They're counted from where the later shape's thread really covers, which can be half of its own spacing inside its edge.
+- **Should travel cross a cut that only a chain of shapes covers?** It doesn't, since the rule for travel wants one cover. So the thread is trimmed between islands in the holes of two different shapes, or where the cover is itself cut in two.
 
 ## Rules that must always hold
 1. The needle never leaves the hoop.
@@ -27,7 +29,7 @@
 - Where a hole and a wall beside it are both less than two threads wide, the wall is sewn, on the nearest row. The hole may then close, without warning.
 - A crack in the outline, or a thin arm of a wide hole, isn't enlarged, so one that's narrower than the thread may close.
 - The allowance for pull stops at the hoop. It takes at most half of a gap between two rows, and never leaves less than two threads' width of one. Where the spacing is half the thread's width or less, that goes too for the part of a gap that overlapping rows share.
-- Where there's room, a row is at least one thread's width long, even if there's no pull.
+- Where there's room, a row is at least one thread's width long, even if there's no pull. The stub that a cut leaves can be shorter, if the spacing is under half a thread's width.
 - A fill whose spacing is more than the thread's width is open. It gets no underlay, it's trimmed between strips, and nothing travels across it. Near its edges, part of a row may be doubled.
 - In an open fill, the thread turns before a hole or a gap, or else it's trimmed. It may cross one that's less than about half a thread wide across the rows, or one thread along them.
 - Underlay runs across the rows, or along the middle of a narrow stroke. A part that's too narrow for its inset gets none.
@@ -45,7 +47,8 @@
 - Nothing is left out of a shape that's marked "sew whole", but it still hides those beneath it.
 - Hidden places get no fill and no underlay. Rows err toward sewing more, by at most the pull, two spacings and a thread's width. A part that's less than two spacings over the least width may be left uncut.
 - Where the later shape's thread doesn't really cover a place, the lower shape stays there, whatever the overlap.
+- A row's cut end gets the allowance for pull, and at least half a thread's width.
 - What remains keeps its direction, spacing, stitch length and texture, and the rules for travel, trims, locks, real holes and tips.
-- A cut isn't a hole. A thin one is never enlarged, and travel may cross one under later stitching.
-- A shape that's wholly hidden isn't sewn, causes no color change, and isn't an error. Refusals are judged on the shapes as given.
+- A cut isn't a hole. A thin one is never enlarged, and travel may cross one under later stitching. With an overlap of less than a thread's width, the way may not be found, which costs a trim.
+- A shape that's wholly hidden isn't sewn, causes no color change, and isn't an error. If it takes several shapes to hide it, and they have less than about 0.15 mm to spare, slivers may stay. Refusals are judged on the shapes as given.
 - If nothing is hidden, the run is the same as without cutting.

@@ -28,6 +28,7 @@ pub fn leave_out_hidden(
   all_bounds = shapes.map(shape => layers.bounds_of(shape.outline))
   var later = Covers(machine), wide_parts = Map<Size, Mask>()
   for index, shape in reverse shapes {
+    // The shapes that are still to come haven't been touched, and nor have those that stay whole.
     invariant every i in 0..shapes.size {
       if i < index or is_kept_whole(shapes, i, machine) { identical(patches[i], (old patches)[i]) }
     }

@@ -1,9 +1,9 @@
 # Notes
 
 ## Open questions about the spec
-- **What if a wholly hidden shape's thread sticks out from under its cover?** That takes an overlap of less than about the pull and a thread's width together. The ends that would show are still sewn, since the color that shows mustn't change.
-- **Whose two spacings may a cut err by?** They're taken to be the lower shape's. They're counted from where the later shape's thread really covers, which can be half of its own spacing inside its edge.
-- **Should travel cross a cut that only a chain of shapes covers?** It doesn't, since the rule for travel wants one cover. So the thread is trimmed between islands in the holes of two different shapes, or where the cover is itself cut in two.
+- **When can the cloth take a shape's place?** It's taken to mean that the cloth would show there. So navy lettering on a white disc is still sewn on navy felt, as rule 7 requires. The white isn't opened to let the cloth through.
+- **Should a shape be left to the cloth if what it overlaps wouldn't be noticed?** It isn't. It's sewn even if the earlier shape is sewn in the cloth's color too, or a later one covers the overlap, or cutting leaves the earlier one out.
+- **How much of a shape may its neighbors' thread take?** Their rows end past their edges, and a shape that's left to the cloth no longer covers those ends. That's accepted along an edge and at a corner, but a fine line or a long tip that would close up is sewn. The measures, below, are the programmer's choice.
 
 ## Rules that must always hold
 1. The needle never leaves the hoop.
@@ -11,9 +11,11 @@
 3. Travel never shows. It lies under stitching that comes later, or else the thread is trimmed and the needle jumps. It can't count on stitching that was left out.
 4. No loose thread is dragged over the badge: it's trimmed before every jump and color change.
 5. Holes stay open.
-6. The whole shape is filled, out to its narrowest tips, apart from what's hidden if the caller asks for cutting.
+6. The whole shape is filled, out to its narrowest tips, unless it's left to the cloth, and apart from what's hidden if the caller asks for cutting.
 7. Where shapes overlap, the one that was given later is on top.
 8. Leaving out hidden stitching never bares cloth or changes the color that shows, at any settings. Only where the turns and locks fall may differ.
+9. A shape that's left to the cloth costs no stitch, trim or color change of its own.
+10. If no color is named as the cloth's, or no shape has it, every shape is sewn as if the cloth had none.
 
 ## Other rules that a user would notice
 - The hoop is a rectangle. For a round hoop, give a rectangle that fits inside it.
@@ -45,10 +47,20 @@
 - A place is hidden when one later shape with a dense fill, of any color, covers it and everything within the overlap of it, and it's in a circle of the least width that lies wholly inside that shape. Holes cover nothing.
 - Each later shape is judged alone, as it was given, even if it's hidden itself. Where two only meet edge to edge, a strip of the lower shape stays.
 - Nothing is left out of a shape that's marked "sew whole", but it still hides those beneath it.
-- Hidden places get no fill and no underlay. Rows err toward sewing more, by at most the pull, two spacings and a thread's width. A part that's less than two spacings over the least width may be left uncut.
+- Hidden places get no fill and no underlay. Rows err toward sewing more, by at most the pull, two spacings and a thread's width. Those are the lower shape's spacings, counted from where the later shape's thread really covers, which can be half of its own spacing inside its edge. A part that's less than two spacings over the least width may be left uncut.
 - Where the later shape's thread doesn't really cover a place, the lower shape stays there, whatever the overlap.
 - A row's cut end gets the allowance for pull, and at least half a thread's width.
 - What remains keeps its direction, spacing, stitch length and texture, and the rules for travel, trims, locks, real holes and tips.
 - A cut isn't a hole. A thin one is never enlarged, and travel may cross one under later stitching. With an overlap of less than a thread's width, the way may not be found, which costs a trim.
+- Travel doesn't cross a cut that only a chain of shapes covers. So the thread is trimmed between islands in the holes of two different shapes, or where the cover is itself cut in two.
 - A shape that's wholly hidden isn't sewn, causes no color change, and isn't an error. If it takes several shapes to hide it, and they have less than about 0.15 mm to spare, slivers may stay. Refusals are judged on the shapes as given.
+- A wholly hidden shape still keeps any ends of its rows that would show past its cover. That takes an overlap of less than about the pull and a thread's width together.
 - If nothing is hidden, the run is the same as without cutting.
+
+### The cloth's color
+- The caller may name one color as the cloth's. Any value will do, including 0.
+- A shape of that color, dense or open, is left to the cloth, unless it's marked "sew whole", it overlaps an earlier shape that's sewn, or earlier thread would close over part of it. Then all of it is sewn, and cut like any other shape.
+- Shapes overlap if they share any area, as they're drawn. Holes aren't area, and meeting at an edge or a corner isn't overlap. A slanted edge has about a micrometer of room for rounding.
+- Thread closes over a place if the shape has no clear cloth within four times the pull and a thread's width together, which is 2.4 mm on felt with 0.4 mm thread. Cloth is clear if it's a quarter of a thread's width from all earlier thread of other colors.
+- The same shapes are left to the cloth with and without cutting. The run is exactly the one for the other shapes alone, so a shape that's left hides no stitching and no travel.
+- Refusals are judged on all the shapes as given, with the same index. If every shape is left to the cloth, the run is empty, and that isn't an error.

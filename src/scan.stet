@@ -88,6 +88,42 @@ fn Scanner.slab(edit self, edit bottom: F64, limit: F64) -> Band {
   Band { base: spans.union(base), touched: spans.union(touched), solid: spans.union(solid) }
 }
 
+// Says whether two shapes share any area between two values of v. Those that only meet don't.
+pub fn share_area(take one: Scanner, take other: Scanner, across: Span) -> Bool {
+  var bottom = F64(across.start) + noise
+  while bottom < F64(across.end) {
+    one.advance_to(bottom)
+    other.advance_to(bottom)
+    top = other.next_change(bottom, one.next_change(bottom, F64(across.end)))
+    middle = (bottom + top) / 2.0
+    (these, those) = (one.trapezoids(middle), other.trapezoids(middle))
+
+    // Both lists run from left to right. If neither of a pair keeps to its side, they overlap.
+    var i = 0, j = 0
+    while i < these.size and j < those.size {
+      if these[i].1.stays_left_of(those[j].0, bottom, top) {
+        i += 1
+      } else if those[j].1.stays_left_of(these[i].0, bottom, top) {
+        j += 1
+      } else {
+        return true
+      }
+    }
+
+    bottom = top + noise
+  }
+
+  false
+}
+
+// A corner that's drawn on a slanted edge is rounded to one side of it, which isn't a crossing. The
+// room for that stops at the finest thread's width, so that a nearly level hairline is still found.
+fn Edge.stays_left_of(self, other: Edge, bottom: F64, top: F64) -> Bool {
+  slant = max(@slope.abs(), other.slope.abs())
+  room = if slant == 0.0 { noise } else { min(1.0 + slant, 100.0) }
+  [bottom, top].all(v => @u_at(v) - other.u_at(v) <= room)
+}
+
 fn add_span(edit list: List<Span>, start: Int, end: Int) {
   if start < end { list.push(Span { start, end }) }
 }

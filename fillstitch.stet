@@ -8,6 +8,7 @@ import ./src/layers
 import ./src/machine { Command, Machine, is_in_hoop, is_safe }
 import ./src/needle { Needle }
 import ./src/patch { Patch, Spot }
+import ./src/sparing
 import ./src/underlay
 
 // Why a design was refused. Each case holds the index of the shape that's at fault.
@@ -24,15 +25,17 @@ export fn fabric_for(cloth: Cloth) -> Fabric {
 }
 
 // Returns the commands that sew the shapes, starting from the middle of the hoop. Where shapes
-// overlap, the later one is on top.
+// overlap, the later one is on top. Those of the fabric's color are left to the cloth, if it can
+// take their place.
 export fn plan(shapes: [Shape], fabric: Fabric, machine: Machine) -> List<Command> fails Problem {
   claim if succeeds { is_safe(result, machine) }
   claim if succeeds and result.last() is some(command) { command.action is not :stitch(_) }
 
-  // Every row of every shape is sewn, in that shape's color.
+  // Every row of every shape is sewn, in that shape's color, unless it may be left to the cloth.
   claim if succeeds {
     every shape in shapes {
-      every piece in patch.patches_of(shape, fabric, machine) { piece.is_sewn_in(result) }
+      sparing.may_be_left(shape, fabric)
+        or every piece in patch.patches_of(shape, fabric, machine) { piece.is_sewn_in(result) }
     }
   }
 
@@ -52,7 +55,8 @@ export fn plan(shapes: [Shape], fabric: Fabric, machine: Machine) -> List<Comman
     every shape in shapes { not patch.patches_of(shape, fabric, machine).is_empty() }
   }
 
-  run_of(whole_patches(shapes, fabric, machine), fabric, machine)
+  whole = whole_patches(shapes, fabric, machine)
+  run_of(sparing.shapes_to_sew(shapes, fabric).map(index => whole[index]), fabric, machine)
 }
 
 // Like `plan`, but leaves out the stitching that later shapes hide. It refuses the same designs.
@@ -67,16 +71,18 @@ export fn plan_cut(
 
   // Every row that remains is sewn.
   claim if succeeds {
-    whole = shapes.map(shape => patch.patches_of(shape, fabric, machine))
-    every pieces in hiding.leave_out_hidden(shapes, whole, fabric, machine, cutting) {
+    sewn = sparing.shapes_to_sew(shapes, fabric).map(index => shapes[index])
+    whole = sewn.map(shape => patch.patches_of(shape, fabric, machine))
+    every pieces in hiding.leave_out_hidden(sewn, whole, fabric, machine, cutting) {
       every piece in pieces { piece.is_sewn_in(result) }
     }
   }
 
-  // That's all the rows of a shape that's marked to be sewn whole, or has no dense fill after it.
+  // That's all the rows of a shape that's marked to be sewn whole, or that has no dense fill after
+  // it and may not be left to the cloth.
   claim if succeeds {
     every i, shape in shapes {
-      if hiding.is_kept_whole(shapes, i, machine) {
+      if hiding.is_kept_whole(shapes, i, machine) and not sparing.may_be_left(shape, fabric) {
         every piece in patch.patches_of(shape, fabric, machine) { piece.is_sewn_in(result) }
       }
     }
@@ -99,7 +105,11 @@ export fn plan_cut(
   }
 
   whole = whole_patches(shapes, fabric, machine)
-  run_of(hiding.leave_out_hidden(shapes, whole, fabric, machine, cutting), fabric, machine)
+
+  // This comes before cutting, since a shape that's left to the cloth hides nothing.
+  indexes = sparing.shapes_to_sew(shapes, fabric)
+  (sewn, patches) = (indexes.map(index => shapes[index]), indexes.map(index => whole[index]))
+  run_of(hiding.leave_out_hidden(sewn, patches, fabric, machine, cutting), fabric, machine)
 }
 
 // Returns a list for each shape.

@@ -25,7 +25,8 @@ pub data Shape {
   // The distance between needle holes along a row.
   stitch_length: StitchLength = 3_500,
   texture: Texture = :twill,
-  // Keeps all of its stitching when the design is cut. It still hides the shapes beneath it.
+  // Keeps all of its stitching, even if the design is cut or the cloth has its color. It still
+  // hides the shapes beneath it.
   is_sewn_whole: Bool = false,
 }
 
@@ -52,6 +53,9 @@ pub data Fabric {
   // How far each end of a row goes past the outline, since the thread will pull it back in.
   pull: Allowance,
   underlay: Underlay? = none,
+  // The cloth's own color, given as a shape's is. A shape of this color isn't sewn if the cloth can
+  // take its place, which it can't over an earlier shape that's sewn.
+  color: u32? = none,
 }
 
 pub type Cloth = canvas | felt | pique | fleece

@@ -22,6 +22,10 @@ pub fn Dot.turned(self, degrees: Int) -> Dot {
   Dot { x: @x * cos - @y * sin, y: @x * sin + @y * cos }
 }
 
+pub fn circle(radius: Int) -> List<Point> {
+  List.filled_by(180, i => Dot { x: F64(radius), y: 0.0 }.turned(2 * i).point())
+}
+
 // Returns the thread that lies on the cloth, in the order that it was sewn.
 pub fn threads_of(run: [Command]) -> List<Thread> {
   var threads = List<Thread>(), color: u32 = 0
@@ -36,6 +40,8 @@ pub fn threads_of(run: [Command]) -> List<Thread> {
 }
 
 pub fn count_trims(run: [Command]) -> Int { run.count(command => command.action is :trim) }
+
+pub fn meters_of(run: [Command]) -> F64 { threads_of(run).sum(each => each.length()) / 1e6 }
 
 pub fn Thread.length(self) -> F64 { (@to.x - @from.x).hypot(@to.y - @from.y) }
 

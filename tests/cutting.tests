@@ -1,10 +1,10 @@
 // The owner's cases for leaving out hidden stitching.
 
-import ./cloth { Dot, Thread, rounding }
+import ./cloth { Dot, Thread, circle, meters_of, rounding }
 import ./finish
 import /fillstitch { fabric_for, plan, plan_cut }
 import /src/design { Cutting, Shape, Texture }
-import /src/drawing { box, ring, workshop }
+import /src/drawing { box, centered, ring, workshop }
 import /src/machine { Command, Machine, Point }
 
 const blue: u32 = 1
@@ -28,16 +28,8 @@ const directions: List<(Int, Int)> = [
   (133, 20),
 ]
 
-fn centered(width: Int, height: Int) -> List<Point> {
-  box(-width / 2, -height / 2, width / 2, height / 2)
-}
-
 fn square(color: u32, side: Int, angle: Int) -> Shape {
   Shape { color, outline: centered(side, side), angle }
-}
-
-fn circle(radius: Int) -> List<Point> {
-  List.filled_by(180, i => Dot { x: F64(radius), y: 0.0 }.turned(2 * i).point())
 }
 
 // Travel has to be hidden in every case.
@@ -303,5 +295,3 @@ test "a stack of discs takes little more than half the thread, and no more trims
   expect meters_of(before).to_fixed(1) == "40.7" and cloth.count_trims(before) == 4
   expect meters_of(now) < 22.0 and cloth.count_trims(now) == 4
 }
-
-fn meters_of(run: [Command]) -> F64 { cloth.threads_of(run).sum(each => each.length()) / 1e6 }

@@ -1,0 +1,118 @@
+// The owner's cases for leaving shapes to the cloth, and those where it can't take their place.
+
+import ./cloth { circle, meters_of }
+import /fillstitch { fabric_for, plan, plan_cut }
+import /src/design { Cutting, Fabric, Shape }
+import /src/drawing { box, centered, ring, workshop }
+import /src/machine { Command }
+
+const navy: u32 = 1
+const gold: u32 = 2
+const white: u32 = 3
+const red: u32 = 4
+
+const felt = fabric_for(:felt)
+const navy_felt = Fabric { ..felt, color: navy }
+const usual = Cutting { overlap: 1_000, least_width: 6_000 }
+
+fn square(color: u32, side: Int, x: Int = 0) -> Shape {
+  Shape { color, outline: box(x - side / 2, -side / 2, x + side / 2, side / 2) }
+}
+
+// Says that the run is the one for just these shapes with no color named, whether it's cut or not.
+fn sews_only(indexes: [Int], shapes: [Shape], fabric: Fabric = navy_felt) -> Bool {
+  (sewn, plain) = (indexes.map(index => shapes[index]), Fabric { ..fabric, color: none })
+  plan(shapes, fabric, workshop) == plan(sewn, plain, workshop)
+    and plan_cut(shapes, fabric, workshop, usual) == plan_cut(sewn, plain, workshop, usual)
+}
+
+fn count_colors(run: [Command]) -> Int { run.count(command => command.action is :change_color(_)) }
+
+test "a badge's ground is left to the cloth" {
+  shapes = [
+    Shape { color: navy, outline: circle(42_000), angle: 120 },
+    Shape { color: gold, outline: circle(42_000), holes: [circle(39_500)], angle: 30 },
+    Shape { color: white, outline: circle(20_000), angle: 45 },
+  ]
+
+  (before, now) = (plan(shapes, felt, workshop), plan(shapes, navy_felt, workshop))
+  expect meters_of(before).to_fixed(1) == "22.7" and count_colors(before) == 3
+  expect meters_of(now).to_fixed(1) == "6.2" and count_colors(now) == 2
+  expect sews_only([1, 2], shapes) and plan_cut(shapes, navy_felt, workshop, usual) == now
+}
+
+test "dense and open fills are both left" {
+  expect sews_only(
+    [0, 2],
+    [
+      square(red, 10_000, -30_000),
+      square(navy, 10_000, -10_000),
+      square(white, 10_000, 10_000),
+      Shape { ..square(navy, 10_000, 30_000), spacing: 900 },
+    ],
+  )
+}
+
+test "a shape that fills a hole exactly is left" {
+  hole = each(centered(30_000, 30_000), circle(15_000))
+  frame = Shape { ..square(gold, 40_000), holes: [hole, []], angle: each(0, 30, 90) }
+  expect sews_only([0], [frame, Shape { color: navy, outline: hole, angle: each(0, 45) }])
+}
+
+test "a shape alone gives an empty run, unless it's marked to be sewn whole" {
+  alone = square(navy, 20_000)
+  expect plan([alone], navy_felt, workshop).is_empty() and sews_only([], [alone])
+  expect sews_only([0], [Shape { ..alone, is_sewn_whole: true }])
+}
+
+test "refusals are judged on all the shapes, whatever the cloth's color" {
+  large = [square(navy, 102_000), square(red, 20_000)]
+  expect plan(large, navy_felt, workshop) fails :outside_hoop(0)
+  expect plan_cut(large, navy_felt, workshop, usual) fails :outside_hoop(0)
+
+  line = ring([(20_000, -1_000), (20_000, 0), (20_000, 1_000)])
+  flat = [square(navy, 10_000), Shape { color: each(red, navy), outline: line }]
+  expect plan(flat, navy_felt, workshop) fails :nothing_to_sew(1)
+  expect plan_cut(flat, navy_felt, workshop, usual) fails :nothing_to_sew(1)
+}
+
+test "0 is a color like any other" {
+  shapes = [square(0, 20_000)]
+  expect not plan(shapes, felt, workshop).is_empty() and sews_only([0], shapes)
+  expect sews_only([], shapes, Fabric { ..felt, color: 0 })
+}
+
+test "a shape is sewn if it lies on an earlier one, even in part, or if either is open" {
+  lower = Shape { ..square(white, 20_000), spacing: each(400, 900) }
+  upper = Shape { ..square(navy, 10_000, each(0, 10_000, 14_999)), spacing: each(400, 900) }
+  expect sews_only([1, 2], [square(navy, 50_000), lower, upper])
+}
+
+test "a shape is left if it only meets an earlier one, or lies in its bounds" {
+  expect sews_only([0], [square(white, 20_000), square(navy, 10_000, 15_000)])
+
+  corner = Shape { color: navy, outline: box(15_000, 15_000, 20_000, 20_000) }
+  expect sews_only([0], [Shape { color: white, outline: circle(20_000) }, corner])
+}
+
+test "a shape is left over one that's left, and sewn over one that's sewn in the cloth's color" {
+  (lower, upper) = (square(navy, 20_000), square(navy, 10_000, 10_000))
+  expect sews_only([], [lower, upper])
+  expect sews_only([0, 1], [Shape { ..lower, is_sewn_whole: true }, upper])
+  expect sews_only([0, 1, 2], [square(white, 10_000, -10_000), lower, upper])
+}
+
+test "a shape is sewn over one that it hides, so that cutting bares no cloth" {
+  expect sews_only([0, 1], [square(white, 10_000), square(navy, 30_000)])
+}
+
+test "no travel is hidden under a shape that's left" {
+  // Red's two squares only meet the navy between them, but this much pull takes them under it.
+  stretchy = Fabric { ..felt, pull: 1_000 }
+  shapes = [square(red, 10_000, -10_000), square(red, 10_000, 10_000), square(navy, 10_000)]
+  expect cloth.count_trims(plan(shapes, stretchy, workshop)) == 2
+
+  dyed = Fabric { ..stretchy, color: navy }
+  expect sews_only([0, 1], shapes, dyed)
+  expect cloth.find_showing(plan(shapes, dyed, workshop), 400) is none
+}

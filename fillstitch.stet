@@ -56,7 +56,8 @@ export fn plan(shapes: [Shape], fabric: Fabric, machine: Machine) -> List<Comman
   }
 
   whole = whole_patches(shapes, fabric, machine)
-  run_of(sparing.shapes_to_sew(shapes, fabric).map(index => whole[index]), fabric, machine)
+  indexes = sparing.shapes_to_sew(shapes, whole, fabric, machine)
+  run_of(indexes.map(index => whole[index]), fabric, machine)
 }
 
 // Like `plan`, but leaves out the stitching that later shapes hide. It refuses the same designs.
@@ -71,9 +72,10 @@ export fn plan_cut(
 
   // Every row that remains is sewn.
   claim if succeeds {
-    sewn = sparing.shapes_to_sew(shapes, fabric).map(index => shapes[index])
-    whole = sewn.map(shape => patch.patches_of(shape, fabric, machine))
-    every pieces in hiding.leave_out_hidden(sewn, whole, fabric, machine, cutting) {
+    whole = shapes.map(shape => patch.patches_of(shape, fabric, machine))
+    indexes = sparing.shapes_to_sew(shapes, whole, fabric, machine)
+    (sewn, patches) = (indexes.map(index => shapes[index]), indexes.map(index => whole[index]))
+    every pieces in hiding.leave_out_hidden(sewn, patches, fabric, machine, cutting) {
       every piece in pieces { piece.is_sewn_in(result) }
     }
   }
@@ -107,7 +109,7 @@ export fn plan_cut(
   whole = whole_patches(shapes, fabric, machine)
 
   // This comes before cutting, since a shape that's left to the cloth hides nothing.
-  indexes = sparing.shapes_to_sew(shapes, fabric)
+  indexes = sparing.shapes_to_sew(shapes, whole, fabric, machine)
   (sewn, patches) = (indexes.map(index => shapes[index]), indexes.map(index => whole[index]))
   run_of(hiding.leave_out_hidden(sewn, patches, fabric, machine, cutting), fabric, machine)
 }

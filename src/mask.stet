@@ -56,9 +56,9 @@ pub fn Mask.inside_thread(patches: [Patch]) -> Mask {
   Mask(patches[0].frame, across.start - spacing / 2, spacing, slices)
 }
 
-// Returns no less than what the rows of one shape cover.
-pub fn Mask.around_thread(patches: [Patch]) -> Mask {
-  radius = patches[0].machine.thread_width.ceil_div(2)
+// Returns no less than what the rows of one shape cover, with a margin all round.
+pub fn Mask.around_thread(patches: [Patch], margin: Size = 0) -> Mask {
+  radius = patches[0].machine.thread_width.ceil_div(2) + margin
   across = extent_of_rows(patches).outset(radius)
   var slices = List.filled(across.length().ceil_div(grain), List<Span>())
   for patch in patches {
@@ -99,9 +99,15 @@ pub fn Mask.shrunk(self, radius: Size) -> Mask {
 
 // Returns no more than the places that are in a circle of this radius that fits in the mask.
 pub fn Mask.wide_parts(self, radius: Size) -> Mask {
-  reaches = List.filled_by(radius / @step + 1, apart => half_chord(radius, apart * @step))
-  narrow = @clear_of(@shrunk(radius).slices, reaches)
+  narrow = @beyond(@shrunk(radius), radius)
   @combined(narrow, (all, thin) => spans.difference(all, thin))
+}
+
+// Returns no less than the places that are farther than `radius` from all of another mask. The two
+// have to be sliced alike.
+pub fn Mask.beyond(self, other: Mask, radius: Size) -> Mask {
+  reaches = List.filled_by(radius / @step + 1, apart => half_chord(radius, apart * @step))
+  @clear_of(other.slices, reaches)
 }
 
 // The two have to be sliced alike.

@@ -1,10 +1,10 @@
 // The owner's cases for leaving shapes to the cloth, and those where it can't take their place.
 
-import ./cloth { circle, meters_of }
+import ./cloth { Dot, circle, meters_of }
 import /fillstitch { fabric_for, plan, plan_cut }
 import /src/design { Cutting, Fabric, Shape }
 import /src/drawing { box, centered, ring, workshop }
-import /src/machine { Command }
+import /src/machine { Command, Point }
 
 const navy: u32 = 1
 const gold: u32 = 2
@@ -115,4 +115,59 @@ test "no travel is hidden under a shape that's left" {
   dyed = Fabric { ..stretchy, color: navy }
   expect sews_only([0, 1], shapes, dyed)
   expect cloth.find_showing(plan(shapes, dyed, workshop), 400) is none
+}
+
+fn turned(outline: [Point], degrees: Int) -> List<Point> {
+  outline.map(corner => cloth.dot(corner).turned(degrees).point())
+}
+
+// Two gold blocks, and a navy line that fills the gap between them.
+fn striped(width: Int, tilt: Int, angle: Int) -> List<Shape> {
+  [(gold, -5_000, 0), (gold, width, 5_000), (navy, 0, width)].map(((color, left, right)) => {
+    Shape { color, outline: turned(box(left, -5_000, right, 5_000), tilt), angle }
+  })
+}
+
+test "a line is sewn if its neighbors' thread would close it, and left if it's wide enough" {
+  (tilt, angle) = (each(0, 20, 90), each(0, 45))
+  expect sews_only([0, 1, 2], striped(each(20, 300), tilt, angle))
+  expect sews_only([0, 1], striped(1_500, tilt, angle))
+}
+
+test "the notches between the ends of rows don't count as a line of cloth" {
+  expect sews_only([0, 1, 2], striped(700, 0, 0))
+}
+
+test "a fine line is sewn even if the rest of its shape is in the open" {
+  flag = ring([(0, -5_000), (300, -5_000), (300, 5_000), (9_000, 9_000), (0, 9_000)])
+  expect sews_only([0, 1, 2], striped(300, 0, 0)[..2] + [Shape { color: navy, outline: flag }])
+}
+
+test "a fine line is left if only later thread, or that of the cloth's color, is beside it" {
+  [left, right, line] = striped(300, 0, 0) else panic("it has three")
+  expect sews_only([1, 2], [line, left, right])
+
+  toned = [left, right].map(block => Shape { ..block, color: navy, is_sewn_whole: true })
+  expect sews_only([0, 1], toned + [line])
+}
+
+test "a hairline is left if it only begins at an earlier shape" {
+  whisker = Shape { color: navy, outline: box(5_000, 0, 15_000, 20) }
+  expect sews_only([0], [square(gold, 10_000), whisker])
+}
+
+fn star(tips: Int, outer: F64, inner: F64) -> List<Point> {
+  List.filled_by(2 * tips, i => {
+    Dot { x: if i % 2 == 0 { outer } else { inner }, y: 0.0 }.turned(180 * i / tips).point()
+  })
+}
+
+test "a star that fills a hole is left, unless it would lose long tips" {
+  (blunt, sharp) = (star(5, 10_000.0, 3_820.0), star(12, 15_000.0, 3_000.0))
+  field = Shape { ..square(gold, 40_000), angle: each(0, 30, 45, 100) }
+  expect sews_only([0], [Shape { ..field, holes: [blunt] }, Shape { color: navy, outline: blunt }])
+  expect sews_only(
+    [0, 1],
+    [Shape { ..field, holes: [sharp] }, Shape { color: navy, outline: sharp }],
+  )
 }

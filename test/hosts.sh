@@ -25,3 +25,20 @@ meters() { sed -n 's/.* color changes, \([0-9]*\)\.[0-9] m of thread$/\1/p' "dis
 # Only the badge has anything hidden.
 test "$(meters badge-cut)" -lt "$(meters badge)"
 cmp dist/awkward.png dist/awkward-cut.png
+
+# On navy cloth, the badge's ground isn't sewn, whether it's cut or not.
+dist/sew --cloth-color 1F3A78 badge felt dist/badge-navy.png >dist/badge-navy.txt
+dist/sew --cloth-color 1f3a78 --cut badge felt dist/badge-navy-cut.png >dist/badge-navy-cut.txt
+test "$(meters badge-navy)" -lt "$(meters badge-cut)"
+test "$(meters badge-navy-cut)" -le "$(meters badge-navy)"
+
+# No shape is black, so that only changes the picture. Its pixels aren't compressed.
+dist/sew --cut --cloth-color 000000 badge felt dist/badge-black.png | cmp - dist/badge-cut.txt
+first_pixel() { od -An -tx1 -j49 -N3 "dist/$1.png" | tr -d ' '; }
+test "$(first_pixel badge) $(first_pixel badge-navy) $(first_pixel badge-black)" = "b0a898 1f3a78 000000"
+
+for color in navy 1F3A7 1F3A78x -F3A78; do
+  status=0
+  dist/sew --cloth-color $color badge felt dist/refused.png 2>/dev/null || status=$?
+  test $status -eq 2
+done

@@ -1,5 +1,6 @@
 // Sews a sample design on the simulated machine, and saves a picture of it.
 #include <stdio.h>
+#include <stdlib.h>
 #include <string.h>
 
 #include "samples.h"
@@ -19,8 +20,15 @@ static bool find_cloth(const char *name, fillstitch_Cloth *cloth) {
   return false;
 }
 
-static bool draw(fillstitch_CommandList commands, const char *path) {
+static bool read_color(const char *text, uint32_t *color) {
+  if (strlen(text) != 6 || strspn(text, "0123456789abcdefABCDEF") != 6) return false;
+  *color = (uint32_t)strtoul(text, NULL, 16);
+  return true;
+}
+
+static bool draw(fillstitch_CommandList commands, fillstitch_Fabric fabric, const char *path) {
   Simulator simulator = simulator_new(SAMPLE_MACHINE);
+  if (fabric.color.is_some) simulator_dye(&simulator, fabric.color.value);
   const char *fault = simulator_run(&simulator, commands);
   bool is_saved = !fault && simulator_save_png(&simulator, path);
   if (fault) {
@@ -47,7 +55,7 @@ static bool sew(Design design, fillstitch_Fabric fabric, bool is_cut, const char
   if (status != fillstitch_RETURNED) {
     fprintf(stderr, "The design can't be planned: %s\n", fillstitch_stopped());
   } else if (plan.kind == fillstitch_CommandListOrProblem_ok) {
-    is_sewn = draw(plan.ok, path);
+    is_sewn = draw(plan.ok, fabric, path);
   } else if (plan.failed.kind == fillstitch_Problem_outside_hoop) {
     fprintf(stderr, "Shape %ld doesn't fit the hoop.\n", (long)plan.failed.outside_hoop + 1);
   } else {
@@ -57,19 +65,35 @@ static bool sew(Design design, fillstitch_Fabric fabric, bool is_cut, const char
   return is_sewn;
 }
 
+static int usage(void) {
+  fputs("Usage: sew [--cut] [--cloth-color RRGGBB] badge|awkward canvas|felt|pique|fleece PICTURE.png\n", stderr);
+  return 2;
+}
+
 int main(int argc, char **argv) {
-  bool is_cut = argc > 1 && strcmp(argv[1], "--cut") == 0;
-  argc -= is_cut;
-  argv += is_cut;
+  bool is_cut = false;
+  fillstitch_U32OrNone color = {0};
+  for (; argc > 4; argc--, argv++) {
+    if (strcmp(argv[1], "--cut") == 0) {
+      is_cut = true;
+    } else if (strcmp(argv[1], "--cloth-color") == 0 && read_color(argv[2], &color.value)) {
+      color.is_some = true;
+      argc--;
+      argv++;
+    } else {
+      return usage();
+    }
+  }
 
   fillstitch_Cloth cloth;
   if (argc != 4 || (strcmp(argv[1], "badge") && strcmp(argv[1], "awkward")) || !find_cloth(argv[2], &cloth)) {
-    fputs("Usage: sew [--cut] badge|awkward canvas|felt|pique|fleece PICTURE.png\n", stderr);
-    return 2;
+    return usage();
   }
 
+  fillstitch_Fabric fabric = fillstitch_fabric_for(cloth);
+  fabric.color = color;
   Design design = strcmp(argv[1], "badge") == 0 ? sample_badge() : sample_awkward();
-  bool is_sewn = sew(design, fillstitch_fabric_for(cloth), is_cut, argv[3]);
+  bool is_sewn = sew(design, fabric, is_cut, argv[3]);
   design_free(&design);
   return is_sewn ? 0 : 1;
 }

@@ -7,6 +7,7 @@
 #include "png.h"
 
 enum { PIXEL_SIZE = 60 };  // In micrometers.
+enum { UNDYED = 0xB0A898 };
 
 static void *allocate(size_t count, size_t size) {
   void *memory = calloc(count, size);
@@ -20,11 +21,16 @@ Simulator simulator_new(fillstitch_Machine machine) {
   simulator.height = (int)(machine.hoop_height / PIXEL_SIZE) + 1;
   size_t count = (size_t)simulator.width * simulator.height;
   simulator.pixels = allocate(count, sizeof(Pixel));
-  for (size_t i = 0; i < count; i++) memcpy(simulator.pixels[i].rgb, (uint8_t[]){176, 168, 152}, 3);
+  simulator_dye(&simulator, UNDYED);
   return simulator;
 }
 
 void simulator_free(Simulator *simulator) { free(simulator->pixels); }
+
+void simulator_dye(Simulator *s, uint32_t color) {
+  uint8_t rgb[] = {color >> 16 & 255, color >> 8 & 255, color & 255};
+  for (size_t i = 0, count = (size_t)s->width * s->height; i < count; i++) memcpy(s->pixels[i].rgb, rgb, 3);
+}
 
 // The picture has y going up.
 static double column_of(const Simulator *s, int64_t x) { return (x + s->machine.hoop_width / 2.0) / PIXEL_SIZE; }

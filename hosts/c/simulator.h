@@ -25,6 +25,9 @@ typedef struct {
 Simulator simulator_new(fillstitch_Machine machine);
 void simulator_free(Simulator *simulator);
 
+// Gives the cloth a color, as 0xRRGGBB. Call it before anything is sewn.
+void simulator_dye(Simulator *simulator, uint32_t color);
+
 // Returns NULL, or the fault at which a real machine would have stopped or spoiled the cloth.
 const char *simulator_run(Simulator *simulator, fillstitch_CommandList commands);
 

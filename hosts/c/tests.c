@@ -286,6 +286,31 @@ static double seconds_for_stack(int depth) {
 // Ten times the layers take about ten times as long, and not a hundred.
 static void test_deep_stack(void) { EXPECT(seconds_for_stack(100) < 30 * seconds_for_stack(10)); }
 
+static fillstitch_CommandListOrProblem plan_on(Design design, uint32_t color, fillstitch_Machine machine) {
+  fillstitch_Fabric fabric = fillstitch_fabric_for(fillstitch_Cloth_felt);
+  fabric.color = (fillstitch_U32OrNone){.is_some = true, .value = color};
+  return fillstitch_plan((fillstitch_ShapeSlice){design.shapes, design.count}, &fabric, &machine);
+}
+
+// The ground is left to the cloth. Every other color lies on the ground, so it has to be sewn.
+static void test_badge_on_its_own_colors(void) {
+  Design design = sample_badge();
+  uint32_t ground = design.shapes[0].color, stars = design.shapes[4].color;
+  Simulator plain = sew(design, fillstitch_Cloth_felt, SAMPLE_MACHINE);
+  Simulator dyed = sew_run(plan_on(design, ground, SAMPLE_MACHINE), SAMPLE_MACHINE);
+  EXPECT(dyed.color_changes == plain.color_changes - 1 && dyed.thread_length < 0.5 * plain.thread_length);
+  for (size_t i = 0; i < (size_t)dyed.width * dyed.height; i++) {
+    EXPECT(!dyed.pixels[i].has_thread || dyed.pixels[i].color != ground);
+  }
+  simulator_free(&dyed);
+
+  dyed = sew_run(plan_on(design, stars, SAMPLE_MACHINE), SAMPLE_MACHINE);
+  EXPECT(dyed.thread_length == plain.thread_length && dyed.stitches == plain.stitches);
+  simulator_free(&dyed);
+  simulator_free(&plain);
+  design_free(&design);
+}
+
 int main(void) {
   for (fillstitch_Cloth cloth = fillstitch_Cloth_canvas; cloth <= fillstitch_Cloth_fleece; cloth++) {
     test_badge(cloth);
@@ -301,5 +326,6 @@ int main(void) {
   test_many_cuts(0);
   test_many_cuts(37);
   test_deep_stack();
+  test_badge_on_its_own_colors();
   puts("The C tests passed.");
 }

@@ -24,8 +24,7 @@ pub fn shapes_to_sew(
     return List.filled_by(shapes.size, i => i)
   }
 
-  footprints = shapes.map(shape => Footprint(shape))
-  thread_bounds = patches.map(pieces => bounds_of_thread(pieces, machine))
+  footprints = shapes.map(shape => Footprint(shape, fabric, machine))
   var sewn = List<Size>(), threads = Map<Size, Mask>()
   for index, shape in shapes {
     if not is_candidate(shape, fabric)
@@ -35,8 +34,7 @@ pub fn shapes_to_sew(
     }
 
     neighbors = sewn.filter(earlier => {
-      shapes[earlier].color != shape.color
-        and thread_bounds[earlier].meets(footprints[index].bounds)
+      shapes[earlier].color != shape.color and footprints[earlier].may_reach(footprints[index])
     })
 
     if is_closed_over(shape, neighbors, patches, fabric, machine, edit threads) { sewn.push(index) }
@@ -57,10 +55,14 @@ fn is_closed_over(
   edit threads: Map<Size, Mask>,
 ) -> Bool {
   if neighbors.is_empty() { return false }
+
+  // Cloth that's any nearer to a thread is too little to be seen, as it is between the ends of
+  // rows.
+  margin = machine.thread_width / 4
   places = Mask.around(shape)
   var clear = copy places
   for i in neighbors {
-    edit thread = threads.get_or_insert_by(i, () => Mask.around_thread(patches[i], margin(machine)))
+    edit thread = threads.get_or_insert_by(i, () => Mask.around_thread(patches[i], margin))
     clear.remove(thread)
   }
 
@@ -68,29 +70,66 @@ fn is_closed_over(
   not places.beyond(clear, 4 * (fabric.pull + machine.thread_width)).is_empty()
 }
 
-// Cloth that's any nearer to a thread is too little to be seen, as it is between the ends of rows.
-fn margin(machine: Machine) -> Size { machine.thread_width / 4 }
-
-fn bounds_of_thread(patches: [Patch], machine: Machine) -> Bounds {
-  boxes = patches.map(each => layers.layer_of(each, machine.thread_width).bounds)
-  layers.bounds_of(boxes.flat_map(box => box.corners())).outset(margin(machine))
-}
-
 fn is_candidate(shape: Shape, fabric: Fabric) -> Bool {
   fabric.color == shape.color and not shape.is_sewn_whole
 }
 
-// A shape's area, with bounds that save scanning what's far from another's.
-type Footprint { outline: [Point], bounds: Bounds, holes: List<Hole> }
+// A shape's area, with rough outlines of it that save looking at what's far from another's.
+type Footprint {
+  outline: [Point],
+  bounds: Bounds,
+  holes: List<Hole>,
+  // No thread, with its margin, goes farther than this past an edge.
+  reach: Size,
+  // The cells of a grid that are within that reach of an edge, and some others near them.
+  border: Set<(Int, Int)>,
+}
+
 type Hole { ring: [Point], bounds: Bounds }
 
-fn Footprint.new(shape: Shape) -> Footprint {
-  var holes = List<Hole>()
+fn Footprint.new(shape: Shape, fabric: Fabric, machine: Machine) -> Footprint {
+  reach = fabric.pull + shape.spacing + 2 * machine.thread_width
+  var holes = List<Hole>(), border = Set<(Int, Int)>()
+  add_cells(edit border, shape.outline, reach)
   for ring in shape.holes {
-    if not ring.is_empty() { holes.push(Hole { ring, bounds: layers.bounds_of(ring) }) }
+    if ring.is_empty() { continue }
+    holes.push(Hole { ring, bounds: layers.bounds_of(ring) })
+    add_cells(edit border, ring, reach)
   }
 
-  Footprint { outline: shape.outline, bounds: layers.bounds_of(shape.outline), holes }
+  Footprint {
+    outline: shape.outline,
+    bounds: layers.bounds_of(shape.outline),
+    holes,
+    reach,
+    border,
+  }
+}
+
+// This only affects the time and memory that are taken.
+const cell_size = 3_000
+
+fn add_cells(edit cells: Set<(Int, Int)>, ring: [Point], reach: Size) {
+  // Each point of an edge is within half a cell of a step, along both axes.
+  radius = reach + cell_size / 2 + 1
+  for i, from in ring {
+    to = ring[(i + 1) % ring.size]
+    steps = max((to.x - from.x).abs(), (to.y - from.y).abs()) / cell_size + 1
+    for step in 0..steps {
+      x = from.x + (to.x - from.x) * step / steps
+      y = from.y + (to.y - from.y) * step / steps
+      for column in (x - radius).floor_div(cell_size)..=(x + radius).floor_div(cell_size) {
+        for row in (y - radius).floor_div(cell_size)..=(y + radius).floor_div(cell_size) {
+          cells.add((column, row))
+        }
+      }
+    }
+  }
+}
+
+// Says whether its thread could be on a shape that it doesn't overlap.
+fn Footprint.may_reach(self, other: Footprint) -> Bool {
+  @bounds.outset(@reach).meets(other.bounds) and @border.has_any(other.border)
 }
 
 fn Footprint.overlaps(self, other: Footprint) -> Bool {

@@ -39,6 +39,10 @@ export fn plan(shapes: [Shape], fabric: Fabric, machine: Machine) -> List<Comman
     }
   }
 
+  claim if succeeds and every shape in shapes { sparing.may_be_left(shape, fabric) } {
+    result.is_empty()
+  }
+
   // A refusal names the first shape that leaves the hoop, or else the first that has no rows.
   claim (fails :outside_hoop(_)) == any shape in shapes { leaves_hoop(shape, machine) }
   claim if fails :outside_hoop(index) {
@@ -90,6 +94,10 @@ export fn plan_cut(
     }
   }
 
+  claim if succeeds and every shape in shapes { sparing.may_be_left(shape, fabric) } {
+    result.is_empty()
+  }
+
   // Refusals are judged on the shapes as they're given.
   claim (fails :outside_hoop(_)) == any shape in shapes { leaves_hoop(shape, machine) }
   claim if fails :outside_hoop(index) {
@@ -111,7 +119,18 @@ export fn plan_cut(
   // This comes before cutting, since a shape that's left to the cloth hides nothing.
   indexes = sparing.shapes_to_sew(shapes, whole, fabric, machine)
   (sewn, patches) = (indexes.map(index => shapes[index]), indexes.map(index => whole[index]))
-  run_of(hiding.leave_out_hidden(sewn, patches, fabric, machine, cutting), fabric, machine)
+  prove every at, index in indexes {
+    if hiding.is_kept_whole(shapes, index, machine) { hiding.is_kept_whole(sewn, at, machine) }
+  }
+
+  remains = hiding.leave_out_hidden(sewn, patches, fabric, machine, cutting)
+  prove every i, shape in shapes {
+    if hiding.is_kept_whole(shapes, i, machine) and not sparing.may_be_left(shape, fabric) {
+      any pieces in remains { identical(pieces, patch.patches_of(shape, fabric, machine)) }
+    }
+  }
+
+  run_of(remains, fabric, machine)
 }
 
 // Returns a list for each shape.
@@ -148,6 +167,7 @@ fn run_of(take by_shape: List<List<Patch>>, fabric: Fabric, machine: Machine) ->
   proved require hiding.are_for(by_shape, machine)
   claim is_safe(result, machine)
   claim if result.last() is some(command) { command.action is not :stitch(_) }
+  claim if (old by_shape).is_empty() { result.is_empty() }
   claim every pieces in old by_shape {
     every piece in pieces { piece.is_sewn_in(result) }
   }
@@ -171,6 +191,7 @@ fn run_of(take by_shape: List<List<Patch>>, fabric: Fabric, machine: Machine) ->
 fn sew_all(edit needle: Needle, given: [Patch], fabric: Fabric) {
   proved require every each in given { each.machine == needle.machine }
   claim needle.machine == old needle.machine
+  claim if given.is_empty() { identical(needle, old needle) }
   claim every each in given { each.is_sewn_in(needle.commands) }
 
   // Each patch gets its underlay before its fill.

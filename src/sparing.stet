@@ -18,7 +18,23 @@ pub fn shapes_to_sew(
   machine: Machine,
 ) -> List<Size> {
   claim every index in result { index < shapes.size }
+  claim every j in 0..result.size {
+    every i in 0..j { result[i] < result[j] }
+  }
+
   claim every i, shape in shapes { may_be_left(shape, fabric) or result.has(i) }
+
+  // A shape that's left would have covered none that's sewn.
+  claim every i, shape in shapes {
+    result.has(i) or every earlier in result {
+      earlier > i
+        or not Footprint(shapes[earlier], fabric, machine)
+          .overlaps(Footprint(shape, fabric, machine))
+    }
+  }
+
+  // Nothing is sewn before the first shape that has to be.
+  claim if result.first() is some(index) { not may_be_left(shapes[index], fabric) }
 
   if not shapes.any(shape => is_candidate(shape, fabric)) {
     return List.filled_by(shapes.size, i => i)
@@ -27,6 +43,10 @@ pub fn shapes_to_sew(
   footprints = shapes.map(shape => Footprint(shape, fabric, machine))
   var sewn = List<Size>(), threads = Map<Size, Mask>()
   for index, shape in shapes {
+    invariant if sewn.first() is some(first) {
+      first < index and not may_be_left(shapes[first], fabric)
+    }
+
     if not is_candidate(shape, fabric)
         or sewn.any(earlier => footprints[earlier].overlaps(footprints[index])) {
       sewn.push(index)
@@ -54,6 +74,8 @@ fn is_closed_over(
   machine: Machine,
   edit threads: Map<Size, Mask>,
 ) -> Bool {
+  claim if result { not neighbors.is_empty() }
+
   if neighbors.is_empty() { return false }
 
   // Cloth that's any nearer to a thread is too little to be seen, as it is between the ends of

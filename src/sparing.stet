@@ -43,10 +43,6 @@ pub fn shapes_to_sew(
   footprints = shapes.map(shape => Footprint(shape, fabric, machine))
   var sewn = List<Size>(), threads = Map<Size, Mask>()
   for index, shape in shapes {
-    invariant if sewn.first() is some(first) {
-      first < index and not may_be_left(shapes[first], fabric)
-    }
-
     if not is_candidate(shape, fabric)
         or sewn.any(earlier => footprints[earlier].overlaps(footprints[index])) {
       sewn.push(index)

@@ -39,6 +39,14 @@ export fn plan(shapes: [Shape], fabric: Fabric, machine: Machine) -> List<Comman
     }
   }
 
+  // So is every row of one that the cloth turns out not to stand in for.
+  claim if succeeds {
+    whole = shapes.map(shape => patch.patches_of(shape, fabric, machine))
+    every index in sparing.shapes_to_sew(shapes, whole, fabric, machine) {
+      every piece in whole[index] { piece.is_sewn_in(result) }
+    }
+  }
+
   claim if succeeds and every shape in shapes { sparing.may_be_left(shape, fabric) } {
     result.is_empty()
   }

@@ -2,12 +2,14 @@
 A library that turns outlined shapes into a run of embroidery stitches, for a machine's C program to
 call. It splits each shape into strips, lays underlay, widens the rows for fabric pull, and hides
 the needle's travel under stitching that comes later. Where there's no cover, it trims and jumps.
-If it's asked to, it also leaves out the stitching that later shapes hide.
+If it's asked to, it also leaves out the stitching that later shapes hide, and the shapes that
+have the cloth's own color.
 
 ## Try it
 This builds the library and a small caller, whose simulated machine sews a club badge into a PNG.
 Use `awkward` in place of `badge` for hairlines, small lettering, pinholes and slits. Put
-`--cut` first to leave out hidden stitching. It prints its counts, and the length of thread.
+`--cut` first to leave out hidden stitching, or `--cloth-color 1F3A78` to sew on cloth of the
+badge's navy, or both. It prints its counts, and the length of thread.
 ```sh
 stet release fillstitch.stet --lib c -o out
 cc -O2 -iquote out hosts/c/sew.c hosts/c/samples.c hosts/c/simulator.c hosts/c/png.c \
@@ -77,12 +79,36 @@ thread, and take 8% more stitches. Raise the least width to leave such shapes un
 The discs are planned and cut in under 0.1 s, and the 900 squares in about 3 s. Time and memory grow
 with the length of the edges that are cut: 22,500 such squares in a 2 m hoop take 100 s and 3 GB.
 
+## Let the cloth stand in for its own color
+Name the cloth's color in the fabric, as you give a shape's, and call `plan` or `plan_cut`. Any value
+will do, including 0. A fabric from `fabric_for` names none, and nor does one whose initializer leaves
+the field out.
+```c
+fabric.color = (fillstitch_U32OrNone){.is_some = true, .value = 0x1F3A78};
+```
+A shape of that color is then left to the cloth, and the run is the one for the other shapes alone.
+It's empty if there are no others. On navy felt, the sample badge goes from 24.0 m of thread to 9.2 m.
+
+**A shape of the cloth's color is still sewn, all of it, if:**
+- Its `is_sewn_whole` is set. That's how to ask for stitching in the cloth's own tone.
+- It overlaps an earlier shape that's sewn, as navy lettering does on a white disc. To let the cloth
+  show there, give the disc holes that the letters fill exactly. Meeting at an edge isn't overlap.
+- The thread of earlier shapes beside it would close over a fine line or a long tip of it. On felt,
+  that can happen to a line of less than about 1 mm between two of them.
+
+Refusals are still judged on all the shapes. NOTES.md has the exact rules.
+
+Deciding takes longer the more edge such shapes share with earlier ones. A checkerboard of 22,500
+squares of 2 mm is planned in about 6 s in place of 2 s, and one that fills a 2 m hoop in 30 s in
+place of 8 s.
+
 ## How it works
 | In src/ | Its job |
 |-|-|
 | scan, lines | Cut a shape into rows, and put back the tips and holes that fall between them |
 | patch, pieces | Widen the rows, find the lanes where a thread can cross and be covered, and group connected rows |
 | survey | Say whether a turn in an open fill would cross a hole or a gap |
+| sparing | Decide which shapes are left to the cloth |
 | hiding, mask, clearance | Find the places that later shapes hide, and those that their thread really covers |
 | remains | Cut a shape's rows down to what's still needed |
 | layers | Gather the colors |
@@ -98,8 +124,11 @@ For every design, cut or not:
 - The needle never leaves the hoop. It's never asked to either, so the check that keeps it there
   can't stop a call.
 - Each end of every row of every shape gets a stitch in that shape's color, unless the row is so
-  short that its ends are the same point. In a cut design, that goes for the rows that remain. Those
-  are all the rows of a shape that's marked "sew whole", or has no dense fill after it.
+  short that its ends are the same point, or the shape is left to the cloth. In a cut design, that
+  goes for the rows that remain. Those are all the rows of a shape that's marked "sew whole", or that
+  has no dense fill after it and isn't of the cloth's color.
+- A shape is only left to the cloth if it has the color that was named, and isn't marked "sew whole".
+  If all the shapes are like that, the run is empty.
 - A design is refused as outside the hoop exactly when a corner of an outline is. Otherwise it's
   refused exactly when a shape has no rows. The index is that of the first such shape. That a shape
   with some area has rows is only tested.
@@ -114,6 +143,7 @@ cloth and rounded, and they start from what the scan says is inside a shape.
 | Tips are filled | Before any hidden stitching is left out, all that the scan finds between two lines, however thin, is given to a row of one of them, wherever both are in the hoop. Only thin holes cut any of that away. However many there are, thread stays within a thread's width of each cut along the rows, and a spacing or a thread's width across them. | Which holes count as thin, that a wall stays in one piece, and parts where a line is out of the hoop |
 | Underlay is inset | Its route crosses from row to row at least the inset inside the shape's part of both. | The way between two crossings, and the inset at a line's ends |
 | Cutting changes nothing that shows | What remains of a row lies within it, and has its shape's color, direction, spacing, stitch length and texture. All of a row that's found to be needed stays. | Finding what's hidden and what's needed, and so that no cloth is bared, no color changes, and enough is left out |
+| The cloth stands in only where it shows | A shape that's left to the cloth isn't found to overlap any earlier one that's sewn. The others keep their order. | Finding overlaps and thread that would close over a shape, that every other shape of that color is left, and that the run is exactly the one for the rest |
 | The later shape is on top | Gathering colors lists each piece once, and never swaps two whose bounding boxes meet. A box holds the thread's width at each end of each row. | That the pieces are sewn in that order |
 
 ## What's only tested

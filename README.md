@@ -118,38 +118,41 @@ place of 8 s.
 | lemmas/ | Hold the terms and lemmas that only proofs use |
 
 ## What's proved
-For every design, cut or not:
+A shape is scanned along evenly spaced *lines*, and each stretch of a line that gets thread is a
+*row*. Connected rows make a *piece*.
+
+For every design, cut or not, if the call returns:
 - No stitch or jump is longer than the machine's limit.
 - The thread is trimmed before each jump and color change, and at the end.
-- The needle never leaves the hoop. It's never asked to either, so the check that keeps it there
-  can't stop a call.
-- Each end of every row of every shape gets a stitch in that shape's color, unless the row is so
-  short that its ends are the same point, or the shape is left to the cloth. In a cut design, that
-  goes for the rows that remain. Those are all the rows of a shape that's marked "sew whole", or that
-  has no dense fill after it and isn't of the cloth's color.
+- The needle never leaves the hoop.
+- Both ends of every row get a stitch in their shape's color, unless they're the same point, or the
+  shape is left to the cloth. In a cut design, that goes for the rows that remain.
+- Cutting takes nothing from a shape that's marked "sew whole", or that has no dense fill after it.
 - A shape is only left to the cloth if it has the color that was named, and isn't marked "sew whole".
   If all the shapes are like that, the run is empty.
 - A design is refused as outside the hoop exactly when a corner of an outline is. Otherwise it's
   refused exactly when a shape has no rows. The index is that of the first such shape. That a shape
   with some area has rows is only tested.
 
-The other rules are proved in part. These proofs are about rows, before they're turned onto the
-cloth and rounded, and they start from what the scan says is inside a shape.
+The rules below are only proved in part. Their proofs are about single steps of planning, and not
+about the finished run. They trust the scan to say what's inside a shape, and they leave out the
+rounding of slanted rows.
 
-| Rule | Proved | Where the proof stops |
+| Rule | Proved | Only tested |
 |-|-|-|
-| Travel is hidden | A route for travel or underlay runs along rows, and crosses between two only by a lane. A lane is between rows that touch, and at least half a thread's width inside both. A stitch that cuts a corner stays within a micrometer of the lanes. Within a fill, a route keeps off the rows that are marked as sewn, and the rest are all sewn later. The last pass over each part of a row is fill. A way between two shapes is under a piece that comes later. | The short step on and off that piece, the locks, where a turn lies between its two rows, and that each search is given the right marks and no travel bypasses it |
-| Holes stay open | Before it's widened, a row lies only where the scan finds some of the shape within one spacing across. Widening leaves at least half of each gap along a line, and two threads' width of it, or all of a narrower one. | Enlarging a thin hole, that a turn keeps out of holes, and whether cloth is left bare between the threads |
-| Tips are filled | Before any hidden stitching is left out, all that the scan finds between two lines, however thin, is given to a row of one of them, wherever both are in the hoop. Only thin holes cut any of that away. However many there are, thread stays within a thread's width of each cut along the rows, and a spacing or a thread's width across them. | Which holes count as thin, that a wall stays in one piece, and parts where a line is out of the hoop |
-| Underlay is inset | Its route crosses from row to row at least the inset inside the shape's part of both. | The way between two crossings, and the inset at a line's ends |
-| Cutting changes nothing that shows | What remains of a row lies within it, and has its shape's color, direction, spacing, stitch length and texture. All of a row that's found to be needed stays. | Finding what's hidden and what's needed, and so that no cloth is bared, no color changes, and enough is left out |
-| The cloth stands in only where it shows | A shape that's left to the cloth isn't found to overlap any earlier one that's sewn. The others keep their order. | Finding overlaps and thread that would close over a shape, that every other shape of that color is left, and that the run is exactly the one for the rest |
-| The later shape is on top | Gathering colors lists each piece once, and never swaps two whose bounding boxes meet. A box holds the thread's width at each end of each row. | That the pieces are sewn in that order |
+| Travel is hidden | A route for travel or underlay runs along rows. It crosses between two only where they touch, and half a thread's width inside both, to within a micrometer. In a fill, it keeps to rows that are marked as still to be sewn, and the last pass over each part of a row is fill. A route between two shapes is under a piece that comes later. | The short step on and off that piece, the locks, where a turn lies between its two rows, that each route is found from the right marks, and that no other travel is sewn |
+| Holes stay open | Before it's lengthened for pull, a row lies only where some of the shape is within one spacing to its side. Pull leaves at least half of each gap along a line, and at least two threads' width, or all of a narrower gap. | Enlarging a thin hole, that a turn keeps out of holes, and that any cloth shows between the threads |
+| Tips are filled | Before cutting, every part of a shape between two lines, however thin, gets a row on one of them. A shape that has a thin hole may then lose parts of rows. Each lost place still has a row within a thread's width along the lines, and a spacing or a thread's width across them. | Which holes count as thin, that rows are only lost beside them, that a hole's wall stays in one piece, and places where either line is out of the hoop |
+| Underlay is inset | Its route is planned to cross from row to row at least the inset inside the shape, measured along the rows. | That any is laid, the inset at its ends, and the inset of the stitches themselves, which may cut the route's corners |
+| Cutting changes nothing that shows | When a row is cut, what remains lies within it, and keeps its color, direction, spacing, stitch length and texture. Every part that was judged to be needed stays. | Judging what's needed, and dropping a shape as wholly hidden. So it's only tested that no cloth is bared, no color changes, and enough is left out |
+| The cloth stands in only where it shows | A shape is sewn if it's found to overlap an earlier one that's sewn. Leaving shapes to the cloth doesn't reorder the others. | Finding overlaps, that a shape is sewn if earlier thread would close over it, that the rest of that color are left, and that the run is exactly the one for the other shapes |
+| The later shape is on top | Grouping pieces by color lists each once, and never swaps two whose bounding boxes meet. A box takes in the thread's width at each end of each row. | That the pieces start in their shapes' order, and are sewn in the grouped one |
 
 ## What's only tested
-Everything in the last column above, the scan, and that a call finishes without a panic. So is what
-each shape's direction, spacing, stitch length and texture, and the fabric's pull and underlay, look
-like on the cloth.
+Everything in the last column above, the scan, and that a call finishes without a panic. So is the
+stitching between a row's two ends, and what each shape's direction, spacing, stitch length and
+texture, and the fabric's pull and underlay, look like on the cloth. REVIEWS.md has the cases in which
+a review found these parts to go wrong.
 
 tests/ tries all the rules on random designs, against a plain model of the cloth. One check judges
 what shows by where each thread lies, without the planner's labels. Another compares the color on top

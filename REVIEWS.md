@@ -7,7 +7,7 @@ judged by a separate model, with thread as a line of even width.
 ### What was tried
 - 14,000 random stacks, cut and uncut, with and without the cloth's color. They had shared edges,
   repeated and self-crossing outlines, and thread from 0.1 to 2 mm. None panicked, showed travel or
-  underlay, or left more of a shape bare than NOTES.md allows. Cutting changed more than a thread's
+  underlay, or was clearly barer than NOTES.md allows. Cutting changed more than a thread's
   width of the picture in four, all with open fills. In the two that were looked at, turns had moved.
 - 21,000 random pairs, half with a navy shape that fills a hole in a dense one, and half cut. None
   was clearly past the limits in NOTES.md for closing over a shape, or for keeping hidden rows.

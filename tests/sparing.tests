@@ -2,7 +2,7 @@
 
 import ./cloth { Dot, circle, meters_of }
 import /fillstitch { fabric_for, plan, plan_cut }
-import /src/design { Cutting, Fabric, Shape }
+import /src/design { Cutting, Fabric, Shape, Spacing }
 import /src/drawing { box, centered, ring, workshop }
 import /src/machine { Command, Point }
 
@@ -170,4 +170,19 @@ test "a star that fills a hole is left, unless it would lose long tips" {
     [0, 1],
     [Shape { ..field, holes: [sharp] }, Shape { color: navy, outline: sharp }],
   )
+}
+
+// Two open gold fills, and a navy line that fills the gap between them.
+fn between_open_fills(width: Int, spacing: Spacing) -> List<Shape> {
+  [
+    Shape { color: gold, outline: box(-10_000, -10_000, 0, 10_000), spacing },
+    Shape { color: gold, outline: box(width, -10_000, 10_000, 10_000), spacing },
+    Shape { color: navy, outline: box(0, -10_000, width, 10_000), angle: 90 },
+  ]
+}
+
+test "a line is sewn if the turns of open fills would close it, and left if it's wide enough" {
+  spacing = each(650, 900, 1_200)
+  expect sews_only([0, 1, 2], between_open_fills(400, spacing))
+  expect sews_only([0, 1], between_open_fills(3_000, spacing))
 }

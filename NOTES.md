@@ -61,6 +61,6 @@
 - The caller may name one color as the cloth's. Any value will do, including 0.
 - A shape of that color, dense or open, is left to the cloth, unless it's marked "sew whole", it overlaps an earlier shape that's sewn, or earlier thread would close over part of it. Then all of it is sewn, and cut like any other shape.
 - Shapes overlap if they share any area, as they're drawn. Holes aren't area, and meeting at an edge or a corner isn't overlap. A slanted edge has about a micrometer of room for rounding.
-- Thread closes over a place if the shape has no clear cloth within four times the pull and a thread's width together, which is 2.4 mm on felt with 0.4 mm thread. Cloth is clear if it's a quarter of a thread's width from all earlier thread of other colors.
+- Thread closes over a place if the shape has no clear cloth within four times the pull and a thread's width together, which is 2.4 mm on felt with 0.4 mm thread. Cloth is clear if it's a quarter of a thread's width from all earlier thread of other colors. That takes in a turn at both ends of each row, though only one is sewn.
 - The same shapes are left to the cloth with and without cutting. The run is exactly the one for the other shapes alone, so a shape that's left hides no stitching and no travel.
 - Refusals are judged on all the shapes as given, with the same index. If every shape is left to the cloth, the run is empty, and that isn't an error.

@@ -138,7 +138,7 @@ fn Covers.exposure_of(self, shape: Shape, bounds: Bounds, patches: [Patch]) -> E
   var places = Mask.around(shape)
   if not places.remove_outside(@exposed) { return none }
 
-  var thread = Mask.around_thread(patches)
+  var thread = Mask.around_rows(patches)
   _ = thread.remove_outside(@bare)
   Exposure { places, thread }
 }

@@ -4,7 +4,7 @@
 import ./design { Shape }
 import ./frame { Frame, Place, rounded }
 import ./lines
-import ./patch { Patch }
+import ./patch { Patch, Spot }
 import ./scan { Band, Scanner }
 import ./spans { Span }
 
@@ -57,7 +57,7 @@ pub fn Mask.inside_thread(patches: [Patch]) -> Mask {
 }
 
 // Returns no less than what the rows of one shape cover, with a margin all round.
-pub fn Mask.around_thread(patches: [Patch], margin: Size = 0) -> Mask {
+pub fn Mask.around_rows(patches: [Patch], margin: Size = 0) -> Mask {
   radius = patches[0].machine.thread_width.ceil_div(2) + margin
   across = extent_of_rows(patches).outset(radius)
   var slices = List.filled(across.length().ceil_div(grain), List<Span>())
@@ -73,6 +73,47 @@ pub fn Mask.around_thread(patches: [Patch], margin: Size = 0) -> Mask {
 
   for edit slice in slices { slice = spans.union(slice.take()) }
   Mask(patches[0].frame, across.start, grain, slices)
+}
+
+// Like `around_rows`, but with the turns too. Which end of a row gets its turn isn't known until
+// it's sewn, so both count.
+pub fn Mask.around_thread(patches: [Patch], margin: Size) -> Mask {
+  radius = patches[0].machine.thread_width.ceil_div(2) + margin
+  var mask = Mask.around_rows(patches, margin)
+  for patch in patches {
+    for link in patch.links {
+      for turn in [link.turn_at_start, link.turn_at_end] {
+        from = patch.place(Spot { row: link.lower, u: turn.on_lower })
+        mask.add_turn(from, patch.place(Spot { row: link.upper, u: turn.on_upper }), radius)
+      }
+    }
+  }
+
+  mask
+}
+
+// Adds what's within `radius` of a line that rises. What's that near to its ends has to be there
+// already.
+fn Mask.add_turn(edit self, from: Place, to: Place, radius: Size) {
+  (across, run) = (spans.between(from.v, to.v), to.u - from.u)
+
+  // Straight out from the line, its left side is this much higher, and its right this much lower.
+  lift = rounded(F64(radius * run) / F64(run).hypot(F64(across.length())))
+  over = @slices_over(across.outset(lift.abs()))
+  for i in over.start..over.end {
+    [left, right] = [-1, 1].map(way => {
+      ends = [@band(i).start, @band(i).end].map(v => {
+        level = across.nearest(v + way * lift)
+        u = from.u + run * (level - from.v) / across.length()
+        way * u + half_chord(radius, min((level - v).abs(), radius))
+      })
+
+      way * (max(ends[0], ends[1]) + rounding)
+    }) else panic("it has two sides")
+
+    spans.add(edit @slices[i], spans.between(left, right))
+    @along = @along.joined(spans.between(left, right))
+  }
 }
 
 fn extent_of_rows(patches: [Patch]) -> Span {

@@ -142,6 +142,20 @@ pub fn difference(spans: [Span], removed: [Span]) -> List<Span> {
   left
 }
 
+// This is `union` for one more span. It works in place, and only looks at the spans that it meets.
+pub fn add(edit spans: List<Span>, added: Span) {
+  first = spans.partition_point(each => each.end < added.start)
+  var last = first, whole = added
+  while last < spans.size and spans[last].start <= added.end {
+    whole = whole.joined(spans[last])
+    last += 1
+  }
+
+  if first == last { return spans.insert(first, whole) }
+  spans[first] = whole
+  spans.remove_range(first + 1, last)
+}
+
 // This is `difference` for one span. It works in place, and only looks at the spans that it meets.
 pub fn remove(edit spans: List<Span>, removed: Span) {
   first = spans.partition_point(each => each.end <= removed.start)

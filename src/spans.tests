@@ -36,6 +36,12 @@ test "removing a span in place gives the difference" (
   expect left == difference(from_pairs(pairs), from_pairs([(a, b)]))
 }
 
+test "adding a span in place gives the union" (pairs: List<(Place, Place)>, a: Place, b: Place) {
+  var more = from_pairs(pairs)
+  add(edit more, between(a, b))
+  expect more == union(from_pairs(pairs) + [between(a, b)])
+}
+
 test "an inset can leave a single point, but no less" {
   expect between(0, 10).inset(5) == between(5, 5)
   expect between(0, 10).inset(6) is none

@@ -186,3 +186,45 @@ test "a line is sewn if the turns of open fills would close it, and left if it's
   expect sews_only([0, 1, 2], between_open_fills(400, spacing))
   expect sews_only([0, 1], between_open_fills(3_000, spacing))
 }
+
+fn white_ground(hole: [Point], angle: Int = 90) -> Shape {
+  Shape { ..square(white, 30_000), holes: [hole], angle }
+}
+
+// Its stems are 2 mm wide, and its bar is 4 mm long.
+fn inlaid_h(bar_width: Int) -> List<Shape> {
+  half = ring([
+    (-2_000, bar_width / 2),
+    (-2_000, 4_000),
+    (-4_000, 4_000),
+    (-4_000, -4_000),
+    (-2_000, -4_000),
+    (-2_000, -bar_width / 2),
+  ])
+
+  outline = half + turned(half, 180)
+  [white_ground(outline), Shape { color: navy, outline }]
+}
+
+test "a letter is sewn if thread would close across a short stroke" {
+  expect sews_only([0, 1], inlaid_h(300)) and sews_only([0], inlaid_h(2_000))
+}
+
+// Three of its sides are 2 mm wide.
+fn inlaid_o(top_width: Int) -> List<Shape> {
+  (outline, counter) = (centered(8_000, 8_000), box(-2_000, -2_000, 2_000, 4_000 - top_width))
+  [
+    white_ground(outline),
+    Shape { color: white, outline: counter, angle: 90 },
+    Shape { color: navy, outline, holes: [counter] },
+  ]
+}
+
+test "a letter is sewn if thread would break its loop" {
+  expect sews_only([0, 1, 2], inlaid_o(300)) and sews_only([0, 1], inlaid_o(2_000))
+}
+
+test "specks of cloth at a star's tips don't have it sewn" {
+  outline = turned(star(5, 10_000.0, 5_000.0), each(0, 90))
+  expect sews_only([0], [white_ground(outline, each(0, 45, 90)), Shape { color: navy, outline }])
+}

@@ -5,7 +5,7 @@ import random { Rng }
 import ./cloth { Dot, Thread }
 import /fillstitch { fabric_for, plan }
 import /src/design { Cloth, Fabric, Shape }
-import /src/drawing { box, workshop }
+import /src/drawing { box, centered, ring, workshop }
 import /src/machine { Point }
 
 const navy: u32 = 1
@@ -57,5 +57,67 @@ test "a line that's left shows all along it, whatever fills are beside it" (seed
 
     tip = 4 * (fabric.pull + workshop.thread_width)
     for y in -6_000..=6_000 by 50 { expect bare.any(other => (other - y).abs() <= tip + 50) }
+  }
+}
+
+// Says whether bare cloth leads from one place to another, in steps of 50 within a window.
+fn is_joined(from: (Int, Int), to: (Int, Int), window: [Point], threads: [Thread]) -> Bool {
+  var seen = Set.of([from]), waiting: List<(Int, Int)> = [from]
+  while waiting.pop() is some((x, y)) {
+    spot = cloth.dot(Point { x, y })
+    if not cloth.winds_around(window, spot) or not is_bare(spot, threads) { continue }
+    if (x, y) == to { return true }
+    for next in [(x - 50, y), (x, y - 50), (x, y + 50), (x + 50, y)] {
+      if not seen.has(next) { waiting.push(next) }
+      seen.add(next)
+    }
+  }
+
+  false
+}
+
+// Two blocks that a short stroke joins, along the x axis. If it's a loop, a wide one joins them
+// too.
+fn random_letter(edit rng: Rng, length: Int, width: Int) -> Shape {
+  (low, high) = (-width / 2, width - width / 2)
+  if rng.below(2) == 0 {
+    half = ring([(0, high), (0, 1_500), (-3_000, 1_500), (-3_000, -1_500), (0, -1_500), (0, low)])
+    other = half.reversed().map(corner => Point { ..corner, x: length - corner.x })
+    return Shape { color: navy, outline: half + other }
+  }
+
+  notch = ring([(length, 1_500), (length, high), (0, high), (0, 1_500)])
+  corners =
+    ring([(-3_000, 1_500), (-3_000, -6_000), (length + 3_000, -6_000), (length + 3_000, 1_500)])
+  Shape { color: navy, outline: notch + corners, holes: [box(0, -3_000, length, low)] }
+}
+
+fn random_gold(edit rng: Rng, outline: [Point], holes: [List<Point>]) -> Shape {
+  (angle, spacing) = (rng.below(180), pick(edit rng, [300, 400, 400, 900]))
+  Shape { color: gold, outline, holes, angle, spacing }
+}
+
+test "a stroke that's left is never broken, and a wide one is left" (seed: u32) {
+  var rng = random.new(seed)
+  for _ in 0..5 {
+    (fabric, tilt) = (navy_cloth(edit rng), rng.below(2) * rng.below(360))
+    (length, width) =
+      (50 * (2 + rng.below(80)), 20 + rng.below(pick(edit rng, [600, 1_200, 2_900])))
+    letter = random_letter(edit rng, length, width)
+    (outline, holes) = (turned(letter.outline, tilt), letter.holes.map(hole => turned(hole, tilt)))
+
+    var shapes: List<Shape> = [random_gold(edit rng, centered(20_000, 20_000), [outline])]
+    for hole in holes { shapes.push(random_gold(edit rng, hole, [])) }
+    shapes.push(Shape { color: navy, outline, holes, angle: rng.below(180) })
+
+    threads = threads_if_left(shapes, fabric) else {
+      expect width < 2_500
+      continue
+    }
+
+    upright = threads.map(thread => thread.turned(-tilt))
+    near = upright.filter(thread => thread.meets_box(Dot { x: 2_000.0, y: 0.0 }, 4_000.0, 2_000.0))
+    window = box(-1_501, -width / 2 - 1, length + 1_501, width / 2 + 1)
+    expect is_joined((-1_500, 0), (length + 1_500, 0), window, near)
   }
 }

@@ -1,9 +1,7 @@
 # Notes
 
 ## Open questions about the spec
-- **When can the cloth take a shape's place?** It's taken to mean that the cloth would show there. So navy lettering on a white disc is still sewn on navy felt, as rule 7 requires. The white isn't opened to let the cloth through.
-- **Should a shape be left to the cloth if what it overlaps wouldn't be noticed?** It isn't. It's sewn even if the earlier shape is sewn in the cloth's color too, or a later one covers the overlap, or cutting leaves the earlier one out.
-- **How much of a shape may its neighbors' thread take?** Their rows end past their edges, and a shape that's left to the cloth no longer covers those ends. That's accepted along an edge and at a corner, but a fine line or a long tip that would close up is sewn. The measures, below, are the programmer's choice.
+None.
 
 ## Rules that must always hold
 1. The needle never leaves the hoop.
@@ -16,6 +14,7 @@
 8. Leaving out hidden stitching never bares cloth or changes the color that shows, at any settings. Only where the turns and locks fall may differ.
 9. A shape that's left to the cloth costs no stitch, trim or color change of its own.
 10. If no color is named as the cloth's, or no shape has it, every shape is sewn as if the cloth had none.
+11. Leaving a shape to the cloth never breaks one of its strokes or loses a line.
 
 ## Other rules that a user would notice
 - The hoop is a rectangle. For a round hoop, give a rectangle that fits inside it.
@@ -59,8 +58,13 @@
 
 ### The cloth's color
 - The caller may name one color as the cloth's. Any value will do, including 0.
-- A shape of that color, dense or open, is left to the cloth, unless it's marked "sew whole", it overlaps an earlier shape that's sewn, or earlier thread would close over part of it. Then all of it is sewn, and cut like any other shape.
+- A shape of that color, dense or open, is left to the cloth, unless it's marked "sew whole", it overlaps an earlier shape that's sewn, or earlier thread would close over part of it. Then all of it is sewn, and cut like any other shape. So one small overlap or slim tip can cost a whole ground.
+- An earlier shape isn't opened to let the cloth through. An overlap counts even if the earlier shape is sewn in the cloth's color too, or a later one covers the overlap, or cutting leaves the earlier one out.
+- Neighbors' rows end past their edges, and a shape that's left no longer covers those ends. That's accepted along an edge and at a corner.
 - Shapes overlap if they share any area, as they're drawn. Holes aren't area, and meeting at an edge or a corner isn't overlap. A slanted edge has about a micrometer of room for rounding.
-- Thread closes over a place if the shape has no clear cloth within four times the pull and a thread's width together, which is 2.4 mm on felt with 0.4 mm thread. Cloth is clear if it's a quarter of a thread's width from all earlier thread of other colors. That takes in a turn at both ends of each row, though only one is sewn.
+- Thread closes over a place if the shape has no clear cloth within four times the pull and a thread's width together, which is 2.4 mm on felt with 0.4 mm thread. Cloth is clear if it's a quarter of a thread's width from all earlier thread of other colors. That takes in a turn at both ends of each row, though only one is sewn, and what's fenced in between them.
+- Thread breaks a stroke if it parts a shape's clear cloth, or opens a loop of it. Specks, as README.md measures them, are ignored in that. A hole of less than about 0.02 square millimeters makes no loop.
+- Each shape is judged alone, so a stroke that only meets another shape ends in a tip.
+- An open fill's row that ends outside its outline can fence off a bit of a ground, which is then sewn as if a stroke were broken. That's seen at spacings of about 3 mm and more.
 - The same shapes are left to the cloth with and without cutting. The run is exactly the one for the other shapes alone, so a shape that's left hides no stitching and no travel.
 - Refusals are judged on all the shapes as given, with the same index. If every shape is left to the cloth, the run is empty, and that isn't an error.

@@ -95,6 +95,13 @@ It's empty if there are no others. On navy felt, the sample badge goes from 24.0
   show there, give the disc holes that the letters fill exactly. Meeting at an edge isn't overlap.
 - The thread of earlier shapes beside it would close over a fine line or a long tip of it. On felt,
   that can happen to a line of less than about 1 mm between two of them.
+- That thread would close right across one of its strokes, however short, with cloth showing on both
+  sides, or would break a loop. Specks at a tip don't count. **A speck is a patch of clear cloth of
+  less than half the thread's width squared,** which is 0.08 square millimeters for 0.4 mm thread. It
+  has to be within a tip's length of a larger patch, which is 2.4 mm on felt.
+
+**Mark small lettering "sew whole".** Each letter is judged alone, so some would be sewn and others
+left. Those that are left come out thinner, and can lose their serifs.
 
 Refusals are still judged on all the shapes. NOTES.md has the exact rules.
 
@@ -108,7 +115,7 @@ place of 8 s.
 | scan, lines | Cut a shape into rows, and put back the tips and holes that fall between them |
 | patch, pieces | Widen the rows, find the lanes where a thread can cross and be covered, and group connected rows |
 | survey | Say whether a turn in an open fill would cross a hole or a gap |
-| sparing | Decide which shapes are left to the cloth |
+| sparing, regions | Decide which shapes are left to the cloth, and find the strokes that thread would break |
 | hiding, mask, clearance | Find the places that later shapes hide, and those that their thread really covers |
 | remains | Cut a shape's rows down to what's still needed |
 | layers | Gather the colors |
@@ -145,7 +152,7 @@ rounding of slanted rows.
 | Tips are filled | Before cutting, every part of a shape between two lines, however thin, gets a row on one of them. A shape that has a thin hole may then lose parts of rows. Each lost place still has a row within a thread's width along the lines, and a spacing or a thread's width across them. | Which holes count as thin, that rows are only lost beside them, that a hole's wall stays in one piece, and places where either line is out of the hoop |
 | Underlay is inset | Its route is planned to cross from row to row at least the inset inside the shape, measured along the rows. | That any is laid, the inset at its ends, and the inset of the stitches themselves, which may cut the route's corners |
 | Cutting changes nothing that shows | When a row is cut, what remains lies within it, and keeps its color, direction, spacing, stitch length and texture. Every part that was judged to be needed stays. | Judging what's needed, and dropping a shape as wholly hidden. So it's only tested that no cloth is bared, no color changes, and enough is left out |
-| The cloth stands in only where it shows | A shape is sewn if it's found to overlap an earlier one that's sewn. Leaving shapes to the cloth doesn't reorder the others. | Finding overlaps, that a shape is sewn if earlier thread would close over it, that the rest of that color are left, and that the run is exactly the one for the other shapes |
+| The cloth stands in only where it shows | A shape is sewn if it's found to overlap an earlier one that's sewn. Leaving shapes to the cloth doesn't reorder the others. | Finding overlaps, that a shape is sewn if earlier thread would close over it or break a stroke, that the rest of that color are left, and that the run is exactly the one for the other shapes |
 | The later shape is on top | Grouping pieces by color lists each once, and never swaps two whose bounding boxes meet. A box takes in the thread's width at each end of each row. | That the pieces start in their shapes' order, and are sewn in the grouped one |
 
 ## What's only tested

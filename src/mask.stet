@@ -1,10 +1,14 @@
 // A mask is an area of the cloth, held as thin slices along a frame's rows. An edge seldom falls
 // between two slices, so each function says which way it errs.
 
+part regions
+
+import graph { UnionFind }
+
 import ./design { Shape }
 import ./frame { Frame, Place, rounded }
 import ./lines
-import ./patch { Patch, Spot }
+import ./patch { Patch, Turn }
 import ./scan { Band, Scanner }
 import ./spans { Span }
 
@@ -19,6 +23,7 @@ fn Mask.new(frame: Frame, bottom: Int, step: Size, take slices: List<List<Span>>
 // How thick a shape's slices are. The errors of four of them, added up, are still within what's
 // allowed for the finest thread and spacing.
 const grain = 35
+const slice_errors = 4 * grain
 
 // Returns no less than an upright box. Its slices fall in the same places whatever its size, so
 // that a design is cut alike in any hoop.
@@ -75,16 +80,20 @@ pub fn Mask.around_rows(patches: [Patch], margin: Size = 0) -> Mask {
   Mask(patches[0].frame, across.start, grain, slices)
 }
 
-// Like `around_rows`, but with the turns too. Which end of a row gets its turn isn't known until
-// it's sewn, so both count.
+// Like `around_rows`, but with the turns too, and all that's fenced in between them. Which end of a
+// row gets its turn isn't known until it's sewn, so both count.
 pub fn Mask.around_thread(patches: [Patch], margin: Size) -> Mask {
   radius = patches[0].machine.thread_width.ceil_div(2) + margin
   var mask = Mask.around_rows(patches, margin)
   for patch in patches {
     for link in patch.links {
-      for turn in [link.turn_at_start, link.turn_at_end] {
-        from = patch.place(Spot { row: link.lower, u: turn.on_lower })
-        mask.add_turn(from, patch.place(Spot { row: link.upper, u: turn.on_upper }), radius)
+      across = spans.between(patch.rows[link.lower].v, patch.rows[link.upper].v)
+      over = mask.slices_over(across.outset(radius))
+      for i in over.start..over.end {
+        start = side_of(link.turn_at_start, across, radius, -1, mask.band(i))
+        span = spans.between(start, side_of(link.turn_at_end, across, radius, 1, mask.band(i)))
+        spans.add(edit mask.slices[i], span)
+        mask.along = mask.along.joined(span)
       }
     }
   }
@@ -92,28 +101,20 @@ pub fn Mask.around_thread(patches: [Patch], margin: Size) -> Mask {
   mask
 }
 
-// Adds what's within `radius` of a line that rises. What's that near to its ends has to be there
-// already.
-fn Mask.add_turn(edit self, from: Place, to: Place, radius: Size) {
-  (across, run) = (spans.between(from.v, to.v), to.u - from.u)
+// Returns how far the places within `radius` of a turn go in a band, to the left if `way` is -1 or
+// to the right if it's 1. It may fall short at the turn's ends, which are on rows.
+fn side_of(turn: Turn, across: Span, radius: Size, way: Int, band: Span) -> Int {
+  (run, rise) = (turn.on_upper - turn.on_lower, across.length())
 
-  // Straight out from the line, its left side is this much higher, and its right this much lower.
-  lift = rounded(F64(radius * run) / F64(run).hypot(F64(across.length())))
-  over = @slices_over(across.outset(lift.abs()))
-  for i in over.start..over.end {
-    [left, right] = [-1, 1].map(way => {
-      ends = [@band(i).start, @band(i).end].map(v => {
-        level = across.nearest(v + way * lift)
-        u = from.u + run * (level - from.v) / across.length()
-        way * u + half_chord(radius, min((level - v).abs(), radius))
-      })
+  // The point of the turn that gets farthest at some level is this much above it.
+  lift = way * rounded(F64(radius * run) / F64(run * run + rise * rise).sqrt())
+  reaches = [band.start, band.end].map(v => {
+    level = across.nearest(v + lift)
+    u = turn.on_lower + run * (level - across.start) / rise
+    way * u + half_chord(radius, min((level - v).abs(), radius))
+  })
 
-      way * (max(ends[0], ends[1]) + rounding)
-    }) else panic("it has two sides")
-
-    spans.add(edit @slices[i], spans.between(left, right))
-    @along = @along.joined(spans.between(left, right))
-  }
+  way * (max(reaches[0], reaches[1]) + rounding)
 }
 
 fn extent_of_rows(patches: [Patch]) -> Span {
@@ -123,7 +124,7 @@ fn extent_of_rows(patches: [Patch]) -> Span {
 pub fn Mask.is_empty(self) -> Bool { @slices.all(slice => slice.is_empty()) }
 
 // Says whether it's so thin that it could be nothing but the errors of its slices.
-pub fn Mask.is_sliver(self) -> Bool { @shrunk(4 * grain).is_empty() }
+pub fn Mask.is_sliver(self) -> Bool { @shrunk(slice_errors).is_empty() }
 
 // Returns no more than the places that have the mask all round them, out to `radius`.
 pub fn Mask.shrunk(self, radius: Size) -> Mask {

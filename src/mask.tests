@@ -120,3 +120,26 @@ test "a turn is in the mask around a shape's thread, with its margin and little 
 
   expect thread.has_point(-299, 2_000) and not rows.has_point(0, 2_000)
 }
+
+test "a region is a speck if it's small and not alone" {
+  outline = box(0, 0, 3_500, 700)
+  (specks, others) =
+    inside(outline, [box(3_000, -9, 3_400, 709)]).split_off_specks(each(70_001, 2_100_000))
+  expect specks.has_point(3_450, 300) and not specks.has_point(100, 300)
+  expect others.has_point(100, 300) and not others.has_point(3_450, 300)
+  expect inside(outline, [box(3_000, -9, 3_400, 709)]).split_off_specks(70_000).0.is_empty()
+  expect inside(outline).split_off_specks(9_000_000).0.is_empty()
+}
+
+test "a mask is broken by a cut that parts it or opens a loop, but not by a nick or a new hole" {
+  (outline, eye) = (box(0, 0, 9_000, 3_500), box(1_000, 1_000, 3_000, 2_500))
+  (gap, nick) = (box(7_000, -9, 7_500, 3_509), box(5_000, 100, 5_100, 3_509))
+  whole = inside(outline, [eye, gap])
+  for cut in [nick, box(4_000, 1_000, 5_000, 2_000), box(7_000, -9, 9_009, 3_509)] {
+    expect not whole.is_broken_in(inside(outline, [eye, gap, cut]))
+  }
+
+  for cut in [box(5_000, -9, 5_001, 3_509), box(-9, 2_000, 1_009, 2_001)] {
+    expect whole.is_broken_in(inside(outline, [eye, gap, cut]))
+  }
+}

@@ -60,8 +60,8 @@ pub fn shapes_to_sew(
 }
 
 // Rows end past their own shape's edge. This says whether those of the neighbors would take a fine
-// line or a long tip from this one, and not just a border. `threads` has the masks that were made
-// so far, by each neighbor's index.
+// line or a long tip from this one, or break a stroke, and not just take a border. `threads` has
+// the masks that were made so far, by each neighbor's index.
 fn is_closed_over(
   shape: Shape,
   neighbors: [Size],
@@ -85,7 +85,12 @@ fn is_closed_over(
   }
 
   // This lets a corner be about as sharp as a five-pointed star's.
-  not places.beyond(clear, 4 * (fabric.pull + machine.thread_width)).is_empty()
+  tip = 4 * (fabric.pull + machine.thread_width)
+  if not places.beyond(clear, tip).is_empty() { return true }
+
+  // Row ends pinch off specks at a tip. A longer trail of them is what's left of a line.
+  (specks, body) = clear.split_off_specks(machine.thread_width * machine.thread_width / 2)
+  places.is_broken_in(body) or not specks.beyond(body, tip).is_empty()
 }
 
 fn is_candidate(shape: Shape, fabric: Fabric) -> Bool {

@@ -228,3 +228,16 @@ test "specks of cloth at a star's tips don't have it sewn" {
   outline = turned(star(5, 10_000.0, 5_000.0), each(0, 90))
   expect sews_only([0], [white_ground(outline, each(0, 45, 90)), Shape { color: navy, outline }])
 }
+
+test "a line is sewn if all that would show of it is a trail of specks" {
+  flag = ring([(0, -8_000), (700, -8_000), (700, 0), (5_000, 0), (5_000, 5_000), (0, 5_000)])
+  outline = turned(flag, each(20, 45, 60))
+  expect sews_only([0, 1], [white_ground(outline, 0), Shape { color: navy, outline }])
+}
+
+test "a ground is left round a star, whose tips and turns break nothing" {
+  outline = turned(star(5, 9_000.0, 3_400.0), each(0, 7, 50))
+  earlier = Shape { color: gold, outline, angle: each(0, 40), spacing: each(400, 1_500) }
+  ground = Shape { ..square(navy, 30_000), holes: [outline] }
+  expect sews_only([0], [earlier, ground], Fabric { ..fabric_for(:fleece), color: navy })
+}

@@ -60,13 +60,15 @@ test "a line that's left shows all along it, whatever fills are beside it" (seed
   }
 }
 
-// Says whether bare cloth leads from one place to another, in steps of 50 within a window.
-fn is_joined(from: (Int, Int), to: (Int, Int), window: [Point], threads: [Thread]) -> Bool {
+// Says whether bare cloth leads along a letter's stroke, from the middle of one block to the
+// other's.
+fn is_joined(letter: Shape, length: Int, threads: [Thread]) -> Bool {
+  from = (-1_500, 0)
   var seen = Set.of([from]), waiting: List<(Int, Int)> = [from]
   while waiting.pop() is some((x, y)) {
     spot = cloth.dot(Point { x, y })
-    if not cloth.winds_around(window, spot) or not is_bare(spot, threads) { continue }
-    if (x, y) == to { return true }
+    if y < -1_500 or not cloth.is_inside(letter, spot) or not is_bare(spot, threads) { continue }
+    if x == length + 1_500 { return true }
     for next in [(x - 50, y), (x, y - 50), (x, y + 50), (x + 50, y)] {
       if not seen.has(next) { waiting.push(next) }
       seen.add(next)
@@ -116,8 +118,7 @@ test "a stroke that's left is never broken, and a wide one is left" (seed: u32) 
     }
 
     upright = threads.map(thread => thread.turned(-tilt))
-    near = upright.filter(thread => thread.meets_box(Dot { x: 2_000.0, y: 0.0 }, 4_000.0, 2_000.0))
-    window = box(-1_501, -width / 2 - 1, length + 1_501, width / 2 + 1)
-    expect is_joined((-1_500, 0), (length + 1_500, 0), window, near)
+    near = upright.filter(thread => thread.meets_box(Dot { x: 2_000.0, y: 0.0 }, 5_300.0, 1_700.0))
+    expect is_joined(letter, length, near)
   }
 }

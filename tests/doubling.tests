@@ -1,10 +1,12 @@
 // Looks for rows of an open fill that are sewn twice, which makes a heavier line.
 
+import random { Rng }
+
 import ./cloth { Dot, Thread, circle, rounding }
-import /fillstitch { fabric_for, plan }
-import /src/design { Shape }
+import /fillstitch { fabric_for, plan, plan_cut }
+import /src/design { Cutting, Fabric, Shape }
 import /src/drawing { centered, workshop }
-import /src/machine { Command }
+import /src/machine { Command, Machine, Point }
 
 // Returns the stretches along the shape's rows that two stitches share, apart from locks.
 fn doubled_in(run: [Command], shape: Shape) -> List<Thread> {
@@ -55,4 +57,49 @@ test "an open plate has no doubled row on the way to a dense disc" {
   shapes = [plate, Shape { color: 1, outline: circle(3_000) }]
   run = plan(shapes, felt, workshop)
   expect find_doubled(run, shapes) == none and cloth.count_trims(run) <= 2
+}
+
+fn pick(edit rng: Rng, choices: [Int]) -> Int { choices[rng.below(choices.size)] }
+
+// The corners are on an ellipse, whose middle is no farther than `spread` from the hoop's.
+fn random_ring(edit rng: Rng, spread: Int, sizes: [Int]) -> List<Point> {
+  (length, width) = (F64(pick(edit rng, sizes)), F64(pick(edit rng, sizes)))
+  (count, tilt) = (pick(edit rng, [3, 4, 4, 12]), rng.below(2) * rng.below(360))
+  center = Dot { x: F64(rng.below(spread + 1)), y: 0.0 }.turned(rng.below(360))
+  List.filled_by(count, i => {
+    unit = Dot { x: 1.0, y: 0.0 }.turned(360 * i / count + 45)
+    corner = Dot { x: length * unit.x, y: width * unit.y }.turned(tilt)
+    Dot { x: center.x + corner.x, y: center.y + corner.y }.point()
+  })
+}
+
+test "an open fill's row is only doubled near an edge or under a dense fill" (seed: u32) {
+  var rng = random.new(seed)
+  machine = Machine { ..workshop, thread_width: pick(edit rng, [100, 400, 400, 2_000]) }
+  var open = Shape {
+    color: 1,
+    outline: random_ring(edit rng, 0, [20_000, 30_000]),
+    angle: rng.below(2) * rng.below(180),
+    spacing: machine.thread_width + pick(edit rng, [1, 500, 1_100, 2_600]),
+  }
+
+  for _ in 0..rng.below(4) {
+    open.holes.push(random_ring(edit rng, 20_000, [30, 400, 3_000, 9_000]))
+  }
+
+  // The needle may pass to those of the same color, and any of them may make a cut.
+  var shapes: List<Shape> = [open]
+  for _ in 0..rng.below(3) {
+    shapes.push(Shape {
+      color: u32(pick(edit rng, [1, 1, 2])),
+      outline: random_ring(edit rng, 20_000, [2_000, 6_000, 12_000]),
+      angle: open.angle + 90,
+      spacing: machine.thread_width,
+    })
+  }
+
+  fabric = Fabric { pull: pick(edit rng, [0, 200, 450, 5_000]) }
+  cutting = Cutting { overlap: pick(edit rng, [0, 1_000]), least_width: 0 }
+  expect find_doubled(plan(shapes, fabric, machine), shapes) == none
+  expect find_doubled(plan_cut(shapes, fabric, machine, cutting), shapes) == none
 }

@@ -6,7 +6,7 @@ None.
 ## Rules that must always hold
 1. The needle never leaves the hoop.
 2. No stitch is longer than the machine's limit.
-3. Travel never shows. It lies under stitching that comes later, or else the thread is trimmed and the needle jumps. It can't count on stitching that was left out.
+3. Travel never shows, in open fills too. It lies under stitching that comes later, or else the thread is trimmed and the needle jumps. It can't count on stitching that was left out.
 4. No loose thread is dragged over the badge: it's trimmed before every jump and color change.
 5. Holes stay open.
 6. The whole shape is filled, out to its narrowest tips, unless it's left to the cloth, and apart from what's hidden if the caller asks for cutting.
@@ -31,12 +31,13 @@ None.
 - A crack in the outline, or a thin arm of a wide hole, isn't enlarged, so one that's narrower than the thread may close.
 - The allowance for pull stops at the hoop. It takes at most half of a gap between two rows, and never leaves less than two threads' width of one. Where the spacing is half the thread's width or less, that goes too for the part of a gap that overlapping rows share.
 - Where there's room, a row is at least one thread's width long, even if there's no pull. The stub that a cut leaves can be shorter, if the spacing is under half a thread's width.
-- A fill whose spacing is more than the thread's width is open. It gets no underlay, it's trimmed between strips, and nothing travels across it. Near its edges, part of a row may be doubled.
+- A fill whose spacing is more than the thread's width is open. It gets no underlay, it's trimmed between strips, and nothing travels across it.
+- Apart from locks, an open fill's row may be sewn twice only within 1 mm and two spacings of an edge, a hole or a cut, or under later dense stitching. Otherwise it's trimmed. The planner doesn't count on later stitching for that, so it trims there too.
 - In an open fill, the thread turns before a hole or a gap, or else it's trimmed. It may cross one that's less than about half a thread wide across the rows, or one thread along them.
 - Underlay runs across the rows, or along the middle of a narrow stroke. A part that's too narrow for its inset gets none.
 - The underlay's inset is measured along the rows, and from the ends of each line of underlay. Beside a slanted or curved edge, a line can come nearer than that, though the fill still covers it.
 - Travel may lie under another color. Dark thread could show through a real pale fill, which the library doesn't model.
-- Between two shapes of one color, the needle travels if they overlap or if one later shape covers the whole way. A way under a chain of several shapes isn't looked for.
+- Between two shapes of one color, the needle travels if they overlap or if one later shape covers the whole way. A way under a chain of several shapes isn't looked for. An open fill is only left that way from a row that's near an edge all along it.
 - A stitch at the end of a row can be up to 1.4 times the shape's stitch length, to avoid a very short one. The machine's limit still holds.
 - A stitch length over the machine's limit is shortened to it, or on slanted rows to 2 micrometers under it, which leaves room for rounding.
 - Each thread begins and ends with a lock of up to 1 mm, out and back along its own line.

@@ -115,6 +115,7 @@ place of 8 s.
 | scan, lines | Cut a shape into rows, and put back the tips and holes that fall between them |
 | patch, pieces | Widen the rows, find the lanes where a thread can cross and be covered, and group connected rows |
 | survey | Say whether a turn in an open fill would cross a hole or a gap |
+| interior | Find the parts of rows that are far from every edge |
 | sparing, regions | Decide which shapes are left to the cloth, and find the strokes that thread would break |
 | hiding, mask, clearance | Find the places that later shapes hide, and those that their thread really covers |
 | remains | Cut a shape's rows down to what's still needed |
@@ -147,7 +148,7 @@ rounding of slanted rows.
 
 | Rule | Proved | Only tested |
 |-|-|-|
-| Travel is hidden | A route for travel or underlay runs along rows. It crosses between two only where they touch, and half a thread's width inside both, to within a micrometer. In a fill, it keeps to rows that are marked as still to be sewn, and the last pass over each part of a row is fill. A route between two shapes is under a piece that comes later. | The short step on and off that piece, the locks, where a turn lies between its two rows, that each route is found from the right marks, and that no other travel is sewn |
+| Travel is hidden | A route for travel or underlay runs along rows. It crosses between two only where they touch, and half a thread's width inside both, to within a micrometer. In a fill, it keeps to rows that are marked as still to be sewn, and the last pass over each part of a row is fill. A route between two shapes is under a piece that comes later. | The short step on and off that piece, the locks, where a turn lies between its two rows, that each route is found from the right marks, that an open fill is only doubled near its edges, and that no other travel is sewn |
 | Holes stay open | Before it's lengthened for pull, a row lies only where some of the shape is within one spacing to its side. Pull leaves at least half of each gap along a line, and at least two threads' width, or all of a narrower gap. | Enlarging a thin hole, that a turn keeps out of holes, and that any cloth shows between the threads |
 | Tips are filled | Before cutting, every part of a shape between two lines, however thin, gets a row on one of them. A shape that has a thin hole may then lose parts of rows. Each lost place still has a row within a thread's width along the lines, and a spacing or a thread's width across them. | Which holes count as thin, that rows are only lost beside them, that a hole's wall stays in one piece, and places where either line is out of the hoop |
 | Underlay is inset | Its route is planned to cross from row to row at least the inset inside the shape, measured along the rows. | That any is laid, the inset at its ends, and the inset of the stitches themselves, which may cut the route's corners |

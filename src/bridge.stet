@@ -75,7 +75,8 @@ fn best_meeting(
   (along, across) = extents_in(patch, area)
   var best: Meeting? = none, best_score = (false, 0)
   for index, row in patch.rows {
-    if not across.has(row.v) { continue }
+    // To end partway along a row, a fill goes back over the rest of it.
+    if not across.has(row.v) or not patch.may_double(index, row.sewn) { continue }
     stretch = row.sewn.overlap(along) else continue
     var u = stretch.start
     while u <= stretch.end {

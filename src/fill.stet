@@ -29,14 +29,14 @@ pub fn sew(edit needle: Needle, patch: Patch, start: Spot?, end: Spot?) {
     // So any row that the needle may travel beneath is in a strip that's still to come.
     invariant every row, is_done in is_sewn { is_done == strips.is_in_any(row, order[..index]) }
 
-    var at = go_to_row(edit needle, patch, is_sewn, landing, strip.rows[0])
-
     // If the last turn can't lead on to hidden travel, the strip ends without it.
     is_final = index == order.size - 1
     leads_on =
       not is_final and strip.exits.last() is some(link) and patch.links[link].lane is not none
     turns = if is_final or leads_on { strip.exits.size } else { strip.exits.size - 1 }
-    for i, link in strip.exits[..turns] {
+    exits = strip.exits[..turns]
+    var at = go_to_row(edit needle, patch, is_sewn, landing, strip.rows[0], exits)
+    for i, link in exits {
       // Each turn leaves the needle on the next row of the strip.
       invariant patch.has_needle(needle, at) and is_sewn.size == patch.rows.size
       invariant i == strip.rows.size or at.row == strip.rows[i]
@@ -46,7 +46,14 @@ pub fn sew(edit needle: Needle, patch: Patch, start: Spot?, end: Spot?) {
       }
 
       is_sewn[at.row] = true
-      at = sew_and_turn(edit needle, patch, at, link)
+      if turn_from(patch, at, link) is some((exit, next)) {
+        sew_row(edit needle, patch, at, exit)
+        needle.sew_to(patch.point(next), :fill)
+        at = next
+      } else {
+        sew_row(edit needle, patch, at, ends_from(patch.rows[at.row].sewn, at.u).1)
+        at = jump_to_row(edit needle, patch, patch.links[link].other(at.row), exits[i + 1..])
+      }
     }
 
     landing = if leads_on { at } else { none }
@@ -58,8 +65,16 @@ pub fn sew(edit needle: Needle, patch: Patch, start: Spot?, end: Spot?) {
   }
 }
 
-// Takes the needle to an end of the row, by hidden travel if it can.
-fn go_to_row(edit needle: Needle, patch: Patch, is_sewn: [Bool], from: Spot?, row: Size) -> Spot {
+// Takes the needle to an end of the row, by hidden travel if it can. `exits` has the links that
+// it's to turn by from there.
+fn go_to_row(
+  edit needle: Needle,
+  patch: Patch,
+  is_sewn: [Bool],
+  from: Spot?,
+  row: Size,
+  exits: [Size],
+) -> Spot {
   proved require patch.may_have_needle(needle, from)
   claim result.row == row and patch.has_needle(needle, result)
   claim needle.continues(old needle)
@@ -74,8 +89,26 @@ fn go_to_row(edit needle: Needle, patch: Patch, is_sewn: [Bool], from: Spot?, ro
     return route.to
   }
 
-  needle.jump_to(patch.point(Spot { row, u: sewn.start }))
-  Spot { row, u: sewn.start }
+  jump_to_row(edit needle, patch, row, exits)
+}
+
+// Picks the end of the row from which the needle gets farther without another trim.
+fn jump_to_row(edit needle: Needle, patch: Patch, row: Size, exits: [Size]) -> Spot {
+  proved require needle.machine == patch.machine
+  claim result.row == row and patch.has_needle(needle, result)
+  claim needle.continues(old needle)
+
+  sewn = patch.rows[row].sewn
+  (start, end) = (Spot { row, u: sewn.start }, Spot { row, u: sewn.end })
+  spot = if count_turns(patch, end, exits) > count_turns(patch, start, exits) { end } else { start }
+  needle.jump_to(patch.point(spot))
+  spot
+}
+
+fn count_turns(patch: Patch, entry: Spot, exits: [Size]) -> Size {
+  var at = entry
+  for i, link in exits { at = (turn_from(patch, at, link) else return i).1 }
+  exits.size
 }
 
 // Returns a row's nearer end, and then its farther one.
@@ -83,12 +116,14 @@ fn ends_from(row: Span, u: Int) -> (Int, Int) {
   if u <= row.middle() { (row.start, row.end) } else { (row.end, row.start) }
 }
 
-// Sews the row that the needle is on, and returns where it lands on the next.
-fn sew_and_turn(edit needle: Needle, patch: Patch, entry: Spot, exit: Size) -> Spot {
-  proved require patch.has_needle(needle, entry) and patch.touches(exit, entry.row)
-  proved require needle.color == patch.color
-  claim result.row == patch.links[exit].other(entry.row) and patch.has_needle(needle, result)
-  claim needle.continues(old needle) and patch.has_row_in(needle.commands, entry.row)
+// Returns where the needle leaves the row that it has entered, and where it lands on the next. It
+// goes twice over what's beyond the turn on each, so there's no turn if that would show.
+fn turn_from(patch: Patch, entry: Spot, exit: Size) -> (Int, Spot)? {
+  claim if patch.touches(exit, entry.row) and result is some((u, landing)) {
+    patch.has(Spot { ..entry, u })
+      and patch.has(landing)
+      and landing.row == patch.links[exit].other(entry.row)
+  }
 
   link = patch.links[exit]
   (near, far) = ends_from(patch.rows[entry.row].sewn, entry.u)
@@ -99,10 +134,10 @@ fn sew_and_turn(edit needle: Needle, patch: Patch, entry: Spot, exit: Size) -> S
     (turn.on_upper, turn.on_lower)
   }
 
-  sew_row(edit needle, patch, entry, from)
-  landing = Spot { row: link.other(entry.row), u: to }
-  needle.sew_to(patch.point(landing), :fill)
-  landing
+  next = link.other(entry.row)
+  is_unseen = patch.may_double(entry.row, spans.between(from, far))
+    and patch.may_double(next, spans.between(to, ends_from(patch.rows[next].sewn, to).0))
+  if is_unseen { (from, Spot { row: next, u: to }) } else { none }
 }
 
 // Sews a whole row, starting and ending anywhere on it.

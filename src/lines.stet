@@ -189,7 +189,7 @@ fn Line.add(edit self, more: [Span]) {
 
 // Says whether the thread on a hole's edges would close it. Twice the area over the perimeter is
 // the width of a slit, and the radius of a round hole.
-fn is_thin(hole: [Point], machine: Machine) -> Bool {
+pub fn is_thin(hole: [Point], machine: Machine) -> Bool {
   var double_area = 0.0, perimeter = 0.0
   for i, from in hole {
     to = hole[(i + 1) % hole.size]

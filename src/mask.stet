@@ -179,7 +179,7 @@ fn Mask.clear_of(self, others: [List<Span>], reaches: [Int]) -> Mask {
 }
 
 // Returns half of a circle's width at this distance from its middle, rounded down.
-fn half_chord(radius: Size, distance: Size) -> Size {
+pub fn half_chord(radius: Size, distance: Size) -> Size {
   (radius * radius - distance * distance).isqrt()
 }
 

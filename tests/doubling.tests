@@ -5,7 +5,7 @@ import random { Rng }
 import ./cloth { Dot, Thread, circle, rounding }
 import /fillstitch { fabric_for, plan, plan_cut }
 import /src/design { Cutting, Fabric, Shape }
-import /src/drawing { centered, workshop }
+import /src/drawing { box, centered, workshop }
 import /src/machine { Command, Machine, Point }
 
 // Returns the stretches along the shape's rows that two stitches share, apart from locks.
@@ -32,14 +32,22 @@ fn doubled_in(run: [Command], shape: Shape) -> List<Thread> {
   doubled
 }
 
+// A fill's rows go past its edges by the pull.
+fn is_under(cover: Shape, spot: Dot, fabric: Fabric) -> Bool {
+  reach = F64(fabric.pull + cover.spacing)
+  cloth.is_inside(cover, spot) or cloth.edges_of(cover.outline).any(edge => {
+    edge.turned(-cover.angle).meets_box(spot.turned(-cover.angle), reach, F64(cover.spacing))
+  })
+}
+
 // The first shape is open, and the others are dense. Returns a point where its row is doubled, far
 // from all their edges and under none of the others.
-fn find_doubled(run: [Command], shapes: [Shape]) -> Dot? {
+fn find_doubled(run: [Command], shapes: [Shape], fabric: Fabric = felt) -> Dot? {
   rings = shapes.flat_map(shape => [shape.outline] + shape.holes)
   (edges, limit) = (rings.flat_map(ring => cloth.edges_of(ring)), 1_000 + 2 * shapes[0].spacing)
   doubled_in(run, shapes[0]).flat_map(thread => thread.dots()).first_where(spot => {
     not edges.any(edge => edge.is_near(spot, F64(limit) + rounding))
-      and not shapes[1..].any(cover => cloth.is_inside(cover, spot))
+      and not shapes[1..].any(cover => is_under(cover, spot, fabric))
   })
 }
 
@@ -57,6 +65,12 @@ test "an open plate has no doubled row on the way to a dense disc" {
   shapes = [plate, Shape { color: 1, outline: circle(3_000) }]
   run = plan(shapes, felt, workshop)
   expect find_doubled(run, shapes) == none and cloth.count_trims(run) <= 2
+}
+
+test "the needle still passes to a dense shape from a row that's by the edge" {
+  shapes = [plate, Shape { color: 1, outline: box(-3_000, 37_000, 3_000, 45_000) }]
+  run = plan(shapes, felt, workshop)
+  expect find_doubled(run, shapes) == none and cloth.count_trims(run) == 1
 }
 
 fn pick(edit rng: Rng, choices: [Int]) -> Int { choices[rng.below(choices.size)] }
@@ -100,6 +114,6 @@ test "an open fill's row is only doubled near an edge or under a dense fill" (se
 
   fabric = Fabric { pull: pick(edit rng, [0, 200, 450, 5_000]) }
   cutting = Cutting { overlap: pick(edit rng, [0, 1_000]), least_width: 0 }
-  expect find_doubled(plan(shapes, fabric, machine), shapes) == none
-  expect find_doubled(plan_cut(shapes, fabric, machine, cutting), shapes) == none
+  expect find_doubled(plan(shapes, fabric, machine), shapes, fabric) == none
+  expect find_doubled(plan_cut(shapes, fabric, machine, cutting), shapes, fabric) == none
 }

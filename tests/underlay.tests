@@ -1,10 +1,12 @@
 // Asks that strokes have underlay all along them, however they lie across their rows.
 
-import ./cloth { Dot, Thread, circle }
+import random { Rng }
+
+import ./cloth { Dot, Thread, circle, rounding }
 import /fillstitch { fabric_for, plan }
 import /src/design { Cloth, Shape }
 import /src/drawing { centered, workshop }
-import /src/machine { Command }
+import /src/machine { Command, Machine }
 
 fn underlay_in(run: [Command]) -> List<Thread> {
   cloth.threads_of(run).filter(thread => thread.purpose is :underlay)
@@ -34,4 +36,56 @@ test "a badge's border has underlay all round" {
   run = plan([border], fabric_for(each(:pique, :fleece, :felt, :canvas)), workshop)
   expect find_unbacked(run, cloth.edges_of(circle(40_750))) == none
   expect cloth.find_showing(run, 400) == none and cloth.count_trims(run) == 1
+}
+
+fn pick(edit rng: Rng, choices: [Int]) -> Int { choices[rng.below(choices.size)] }
+
+// Returns a line that's `offset` to one side of a stroke's middle. That's an arc of this radius,
+// which starts at the hoop's middle and has a corner every 3 degrees.
+fn arc(radius: Int, steps: Int, tilt: Int, offset: F64) -> List<Dot> {
+  List.filled_by(steps + 1, i => {
+    spot = Dot { x: F64(radius) + offset, y: 0.0 }.turned(3 * i)
+    Dot { ..spot, x: spot.x - F64(radius) }.turned(tilt)
+  })
+}
+
+test "any stroke that's wide enough has underlay all along it, inset and hidden" (seed: u32) {
+  var rng = random.new(seed)
+  fabric = fabric_for(Cloth.all[rng.below(Cloth.all.size)])
+  machine = Machine { ..workshop, thread_width: pick(edit rng, [400, 400, 400, 100, 250, 600]) }
+  inset = fabric.underlay?.inset else panic("each cloth has underlay")
+
+  // It has a little to spare for the corners of the arc, and for rounding.
+  width = 2 * inset + 3 * machine.thread_width + 4 + rng.below(pick(edit rng, [1, 600, 3_000]))
+  (radius, steps) = [(800_000, 1), (40_000, 20), (15_000, 70), (5_000, 90)][rng.below(4)]
+  tilt = rng.below(360)
+  [inner, middle, outer] = [-0.5, 0.0, 0.5].map(side => arc(radius, steps, tilt, side * F64(width)))
+    else panic("there are three")
+
+  shape = Shape {
+    color: 1,
+    outline: (inner + outer.reversed()).map(corner => corner.point()),
+    angle: if rng.below(2) == 0 { tilt + 85 + rng.below(12) } else { rng.below(180) },
+    spacing: max(machine.thread_width * pick(edit rng, [100, 100, 90, 63]) / 100, 100),
+  }
+
+  run = plan([shape], fabric, machine)
+  lines = List.filled_by(steps, i => Thread { from: middle[i], to: middle[i + 1] })
+  length = lines.sum(line => line.length())
+  trimmed = if steps == 1 {
+    [Thread { from: lines[0].at(2_000.0 / length), to: lines[0].at(1.0 - 2_000.0 / length) }]
+  } else {
+    spare = (2_000.0 / lines[0].length()).ceil().to_int_clamped()
+    copy lines[spare..steps - spare]
+  }
+
+  expect find_unbacked(run, trimmed) == none
+  expect cloth.find_showing(run, machine.thread_width) == none
+
+  // Along the rows, the whole width of the thread is inset at each needle hole.
+  edges = cloth.edges_of(shape.outline).map(edge => edge.turned(-shape.angle))
+  least = F64(inset + machine.thread_width / 2) - rounding
+  for thread in underlay_in(run) {
+    expect not edges.any(edge => edge.meets_box(thread.to.turned(-shape.angle), least, 0.0))
+  }
 }

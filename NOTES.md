@@ -15,6 +15,7 @@ None.
 9. A shape that's left to the cloth costs no stitch, trim or color change of its own.
 10. If no color is named as the cloth's, or no shape has it, every shape is sewn as if the cloth had none.
 11. Leaving a shape to the cloth never breaks one of its strokes or loses a line.
+12. Underlay keeps its inset, and never shows.
 
 ## Other rules that a user would notice
 - The hoop is a rectangle. For a round hoop, give a rectangle that fits inside it.
@@ -34,8 +35,9 @@ None.
 - A fill whose spacing is more than the thread's width is open. It gets no underlay, it's trimmed between strips, and nothing travels across it.
 - Apart from locks, an open fill's row may be sewn twice only within 1 mm and two spacings of an edge, a hole or a cut, or under later dense stitching. Otherwise it's trimmed. The planner doesn't count on later stitching for that, so it trims there too.
 - In an open fill, the thread turns before a hole or a gap, or else it's trimmed. It may cross one that's less than about half a thread wide across the rows, or one thread along them.
-- Underlay runs across the rows, or along the middle of a narrow stroke. A part that's too narrow for its inset gets none.
-- The underlay's inset is measured along the rows, and from the ends of each line of underlay. Beside a slanted or curved edge, a line can come nearer than that, though the fill still covers it.
+- Underlay runs across the rows, or along a narrow stroke. A part that's too narrow for its inset gets none.
+- On the four cloths, with rows at any angle, a dense stroke has underlay all along it if it's at least as wide as twice the inset and three threads. Its middle is then within 3 mm of underlay, apart from the last 2 mm at each end. A dot that's no longer than that width may get none.
+- The underlay's inset is measured along the rows, and from the ends of each line of underlay. Beside a slanted or curved edge, or a sharp notch, a line can come nearer than that, though the fill still covers it.
 - Travel may lie under another color. Dark thread could show through a real pale fill, which the library doesn't model.
 - Between two shapes of one color, the needle travels if they overlap or if one later shape covers the whole way. A way under a chain of several shapes isn't looked for. An open fill is only left that way from a row that's near an edge all along it.
 - A stitch at the end of a row can be up to 1.4 times the shape's stitch length, to avoid a very short one. The machine's limit still holds.

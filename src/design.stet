@@ -43,7 +43,8 @@ pub fn Cutting.least_radius(self) -> Size { @least_width.ceil_div(2) }
 
 // Sparse stitching that holds the cloth still beneath a fill.
 pub data Underlay {
-  // The distance between its lines, which run across the fill's rows.
+  // The distance between its lines, which run across the fill's rows. A stroke that's too thin for
+  // those gets one line along it.
   spacing: UnderlaySpacing,
   // How far it stays from the shape's edges, measured along the fill's rows and at its own ends.
   inset: Allowance,

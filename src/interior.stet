@@ -1,16 +1,16 @@
 // Finds the parts of rows that are far from every edge, hole and cut, by the rows around them.
 
 import ./design { Spacing }
-import ./mask { half_chord }
 import ./patch { Row }
 import ./spans { Span }
 
 // Line n is `n * spacing` above the bottom.
 pub type Interior { bottom: Int, spacing: Spacing, lines: List<List<Span>> }
 
-// A place is in it if `depth` lines on each side have a row beside it, and those rows run right
-// across a circle of this radius. The rows have to be in order.
-pub fn Interior.new(rows: [Row], spacing: Spacing, depth: Size, radius: Size) -> Interior {
+// A place is in it if, on each line that's n away, a row runs `margins[n]` past it both ways. The
+// rows have to be in order.
+pub fn Interior.new(rows: [Row], spacing: Spacing, margins: [Size]) -> Interior {
+  depth = margins.size - 1
   (bottom, top) = (rows.first()?.v else 0, rows.last()?.v else 0)
   var drawn = List.filled((top - bottom) / spacing + 1, List<Span>())
   for row in rows { spans.add(edit drawn[(row.v - bottom) / spacing], row.drawn) }
@@ -19,7 +19,7 @@ pub fn Interior.new(rows: [Row], spacing: Spacing, depth: Size, radius: Size) ->
     if i < depth or i + depth >= drawn.size { return [] }
     var line = drawn[i]
     for apart in -depth..=depth {
-      margin = half_chord(radius, min(apart.abs() * spacing, radius))
+      margin = margins[apart.abs()]
       line = spans.intersection(line, drawn[i + apart].filter_map(span => span.inset(margin)))
     }
 

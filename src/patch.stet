@@ -7,6 +7,7 @@ import ./frame { Frame, Place }
 import ./interior { Interior }
 import ./lines { Line }
 import ./machine { Command, Machine, Point, ThreadWidth, has_ends, is_in_hoop }
+import ./mask { half_chord }
 import ./needle { Needle }
 import ./pieces { is_connected, is_like, lists_links }
 import ./spans { Side, Span, are_in_order, covers }
@@ -178,7 +179,8 @@ fn open_interior(rows: [Row], shape: Shape, machine: Machine) -> Interior? {
   has_thin_hole = shape.holes.any(hole => lines.is_thin(hole, machine))
   radius = doubling_limit(shape.spacing)
     - if has_thin_hole { 3 * machine.thread_width / 2 } else { 0 }
-  Interior(rows, shape.spacing, radius / shape.spacing, radius)
+  margins = List.filled_by(radius / shape.spacing + 1, n => half_chord(radius, n * shape.spacing))
+  Interior(rows, shape.spacing, margins)
 }
 
 // A great allowance for pull can pass the limit on the outside, from a row that's up to a spacing

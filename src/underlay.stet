@@ -1,7 +1,11 @@
-// Tacks a patch to the cloth before it's filled, with sparse lines that cross beneath its rows.
+// Tacks a patch to the cloth before it's filled, with sparse lines beneath its rows.
 // They keep to the same lanes as travel, so they're hidden too, and an open fill gets none.
 
+part spines
+
 import ./design { Underlay }
+import ./interior { Interior }
+import ./mask { half_chord }
 import ./needle { Needle }
 import ./patch { Link, Patch, Spot }
 import ./spans { Span }
@@ -12,7 +16,8 @@ pub fn sew(edit needle: Needle, patch: Patch, underlay: Underlay, start: Spot?) 
   proved require patch.may_have_needle(needle, start)
   claim patch.may_have_needle(needle, result) and needle.continues(old needle)
 
-  runs = runs_of(patch, underlay)
+  var runs = runs_of(patch, underlay)
+  runs.append(spines_for(patch, underlay, runs))
   is_sewn = List.filled(patch.rows.size, false)
 
   // The runs that are left, by each row that one of them ends on.
@@ -34,10 +39,10 @@ pub fn sew(edit needle: Needle, patch: Patch, underlay: Underlay, start: Spot?) 
     run = if spot == runs[index].from { runs[index] } else { runs[index].reversed() }
     travel.follow(edit needle, patch, run, :underlay)
     at = run.to
-    for end in [run.from, run.to] {
-      edit ends = waiting.get(end.row) else panic("the run was waiting")
+    for row in Set.of([run.from.row, run.to.row]) {
+      edit ends = waiting.get(row) else panic("the run was waiting")
       ends.retain(each => each.run != index)
-      if ends.is_empty() { _ = waiting.swap_remove(end.row) }
+      if ends.is_empty() { _ = waiting.swap_remove(row) }
     }
   }
 

@@ -241,3 +241,41 @@ test "a ground is left round a star, whose tips and turns break nothing" {
   ground = Shape { ..square(navy, 30_000), holes: [outline] }
   expect sews_only([0], [earlier, ground], Fabric { ..fabric_for(:fleece), color: navy })
 }
+
+// Navy's lower corners are this high, where gold's top edge is at 33.3 and 66.7.
+fn on_slope(left: Int, right: Int) -> List<Shape> {
+  [
+    Shape {
+      color: gold,
+      outline: ring([(-30_000, -10_000), (30_000, -10_000), (30_000, 100), (-30_000, 0)]),
+    },
+    Shape {
+      color: navy,
+      outline: ring([(-10_000, left), (10_000, right), (10_000, 20_000), (-10_000, 20_000)]),
+    },
+  ]
+}
+
+test "a shape is left if its corners are only rounded onto a nearly level edge" {
+  expect sews_only([0], on_slope(33, 67)) and sews_only([0, 1], on_slope(23, 57))
+  expect meters_of(plan(on_slope(33, 67), navy_felt, workshop)).to_fixed(1) == "1.9"
+}
+
+test "a ground is left if it only has more corners on the circle that it shares with a border" {
+  hole = List.filled_by(1_000, i => {
+    angle = F64(360 * i).to_radians() / 1_000.0
+    Dot { x: 39_500.0 * angle.cos(), y: 39_500.0 * angle.sin() }.point()
+  })
+
+  var outline = List<Point>()
+  for i, from in hole {
+    to = hole[(i + 1) % hole.size]
+    outline.append([
+      from,
+      Point { x: (from.x + to.x).floor_div(2), y: (from.y + to.y).floor_div(2) },
+    ])
+  }
+
+  border = Shape { color: gold, outline: circle(42_000), holes: [hole] }
+  expect sews_only([0], [border, Shape { color: navy, outline }])
+}

@@ -1,4 +1,4 @@
-// Leaves random lines and strokes to the cloth, and looks at where the cloth then shows.
+// Asks which random lines, strokes and neighbors are left to the cloth, and where it then shows.
 
 import random { Rng }
 
@@ -121,4 +121,49 @@ test "a stroke that's left is never broken, and a wide one is left" (seed: u32) 
     near = upright.filter(thread => thread.meets_box(Dot { x: 2_000.0, y: 0.0 }, 5_300.0, 1_700.0))
     expect is_joined(letter, length, near)
   }
+}
+
+// Returns the corner that's nearest to a place beside an edge. The edge is 40 mm long, and its end
+// is `rise` higher than its start. The whole is then turned by some right angles.
+fn by_edge(x: Int, above: Int, rise: Int, quarters: Int) -> Point {
+  Dot { x: F64(x), y: F64(rise * (x + 20_000)) / 40_000.0 + F64(above) }.turned(90 * quarters)
+    .point()
+}
+
+test "rounding a corner onto an edge is never overlap, and going past it always is" (seed: u32) {
+  var rng = random.new(seed)
+  for _ in 0..5 {
+    most = pick(edit rng, [3, 30, 300, 20_000])
+    (rise, quarters) = (rng.below(2 * most + 1) - most, rng.below(4))
+    below = [(-20_000, 0), (-20_000, -2_000), (20_000, -2_000), (20_000, 0)]
+    earlier = Shape { color: gold, outline: below.map(((x, y)) => by_edge(x, y, rise, quarters)) }
+
+    // It stands on the edge with one corner or with several.
+    var feet: List<Int> = [rng.below(10_000) - 15_000]
+    for _ in 0..rng.below(4) { feet.push(feet[feet.size - 1] + 1 + rng.below(7_000)) }
+    depth = pick(edit rng, [0, 0, 3, 30])
+    top = [(feet[feet.size - 1] + 4_000, 5_000), (feet[0] - 4_000, 5_000)]
+    outline = (feet.map(x => (x, -depth)) + top).map(((x, y)) => by_edge(x, y, rise, quarters))
+
+    threads = threads_if_left([earlier, Shape { color: navy, outline }], navy_cloth(edit rng))
+    expect (threads is none) == (depth > 0)
+  }
+}
+
+test "a hairline that lies on an earlier shape is sewn, however little it tilts" (seed: u32) {
+  var rng = random.new(seed)
+  (rise, quarters, width) = (rng.below(pick(edit rng, [3, 300])), rng.below(4), 1 + rng.below(3))
+  corners = [(-20_000, 0), (20_000, 0), (20_000, width), (-20_000, width)]
+  hairline = Shape { color: navy, outline: corners.map(((x, y)) => by_edge(x, y, rise, quarters)) }
+
+  // The earlier shape has the cloth's color, so that only the overlap can have the hairline sewn.
+  reach = pick(edit rng, [-19_800, -10_000, 0, 20_000, 30_000])
+  earlier = Shape {
+    color: navy,
+    outline: turned(box(-30_000, -9_000, reach, 9_000), 90 * quarters),
+    is_sewn_whole: true,
+  }
+
+  fabric = navy_cloth(edit rng)
+  expect plan([earlier, hairline], fabric, workshop) != plan([earlier], fabric, workshop)
 }

@@ -64,7 +64,7 @@ None.
 - A shape of that color, dense or open, is left to the cloth, unless it's marked "sew whole", it overlaps an earlier shape that's sewn, or earlier thread would close over part of it. Then all of it is sewn, and cut like any other shape. So one small overlap or slim tip can cost a whole ground.
 - An earlier shape isn't opened to let the cloth through. An overlap counts even if the earlier shape is sewn in the cloth's color too, or a later one covers the overlap, or cutting leaves the earlier one out.
 - Neighbors' rows end past their edges, and a shape that's left no longer covers those ends. That's accepted along an edge and at a corner.
-- Shapes overlap if they share any area, as they're drawn. Holes aren't area, and meeting at an edge or a corner isn't overlap. A slanted edge has about a micrometer of room for rounding.
+- Shapes overlap if they share any area, as they're drawn. Holes aren't area, and meeting at an edge or a corner isn't overlap. A slanted edge has about a micrometer of room for rounding, at any tilt.
 - Thread closes over a place if the shape has no clear cloth within four times the pull and a thread's width together, which is 2.4 mm on felt with 0.4 mm thread. Cloth is clear if it's a quarter of a thread's width from all earlier thread of other colors. That takes in a turn at both ends of each row, though only one is sewn, and what's fenced in between them.
 - Thread breaks a stroke if it parts a shape's clear cloth, or opens a loop of it. Specks, as README.md measures them, are ignored in that. A hole of less than about 0.02 square millimeters makes no loop.
 - Each shape is judged alone, so a stroke that only meets another shape ends in a tip.

@@ -44,10 +44,11 @@ test "a hole that shares the outline's edges leaves no sliver, at any angle" {
 
 // The answer mustn't depend on which is first.
 fn overlap(a: [Point], b: [Point], holes_in_a: [List<Point>] = []) -> Bool {
-  (one, other) = (Scanner(Frame(0), a, holes_in_a), Scanner(Frame(0), b, []))
-  across = spans.between(-100_000, 100_000)
-  expect share_area(one, other, across) == share_area(other, one, across)
-  share_area(one, other, across)
+  all = spans.between(-100_000, 100_000)
+  answer = share_area(all, all, frame => (Scanner(frame, a, holes_in_a), Scanner(frame, b, [])))
+  expect answer
+    == share_area(all, all, frame => (Scanner(frame, b, []), Scanner(frame, a, holes_in_a)))
+  answer
 }
 
 test "shapes that only meet don't overlap, but a micrometer more does" {

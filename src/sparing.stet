@@ -157,14 +157,18 @@ fn Footprint.may_reach(self, other: Footprint) -> Bool {
 
 fn Footprint.overlaps(self, other: Footprint) -> Bool {
   if not @bounds.meets(other.bounds) { return false }
-  across = @bounds.y.nearest_part(other.bounds.y)
-  scan.share_area(@scanner_in(other.bounds), other.scanner_in(@bounds), across)
+  (x, y) = (@bounds.x.nearest_part(other.bounds.x), @bounds.y.nearest_part(other.bounds.y))
+  scan.share_area(
+    x,
+    y,
+    frame => (@scanner_in(frame, other.bounds), other.scanner_in(frame, @bounds)),
+  )
 }
 
 // It's only right within the window.
-fn Footprint.scanner_in(self, window: Bounds) -> Scanner {
+fn Footprint.scanner_in(self, frame: Frame, window: Bounds) -> Scanner {
   holes = @holes.filter(hole => hole.bounds.meets(window)).map(hole => copy hole.ring)
-  Scanner(Frame(0), @outline, holes)
+  Scanner(frame, @outline, holes)
 }
 
 pub spec fn may_be_left(shape: Shape, fabric: Fabric) -> Bool {

@@ -158,6 +158,12 @@ pub fn add(edit spans: List<Span>, added: Span) {
 
 // This is `difference` for one span. It works in place, and only looks at the spans that it meets.
 pub fn remove(edit spans: List<Span>, removed: Span) {
+  claim every window: Span {
+    if every span in old spans { window.holds(span) } {
+      every span in spans { window.holds(span) }
+    }
+  }
+
   first = spans.partition_point(each => each.end <= removed.start)
   var last = first
   while last < spans.size and spans[last].start < removed.end { last += 1 }

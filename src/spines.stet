@@ -16,7 +16,11 @@ fn spines_for(patch: Patch, underlay: Underlay, runs: [Route]) -> List<Route> {
 
   if patch.spacing > patch.machine.thread_width { return [] }
   var bare = Bare(patch, underlay)
-  for run in runs { bare.back_with(patch, run) }
+  for run in runs {
+    invariant bare.is_on(patch)
+
+    bare.back_with(patch, run)
+  }
 
   var starts = List<(Int, Size, Span)>()
   for row, parts in bare.rows {
@@ -26,7 +30,11 @@ fn spines_for(patch: Patch, underlay: Underlay, runs: [Route]) -> List<Route> {
   starts.sort_by(start => start.0)
   var spines = List<Route>()
   for (_, row, whole) in starts {
+    invariant bare.is_on(patch) and are_spines(spines, patch, underlay.inset)
+
     while spans.intersection([whole], bare.rows[row]).first() is some(part) {
+      invariant bare.is_on(patch) and are_spines(spines, patch, underlay.inset)
+
       spine = bare.spine_from(patch, row, part, underlay.inset)
       spans.remove(edit bare.rows[row], part)
       if spine.to.u - spine.from.u < min_run { continue }
@@ -42,6 +50,8 @@ fn spines_for(patch: Patch, underlay: Underlay, runs: [Route]) -> List<Route> {
 type Bare { rows: List<List<Span>>, reach: Size }
 
 fn Bare.new(patch: Patch, underlay: Underlay) -> Bare {
+  claim result.is_on(patch)
+
   depth = max(underlay.inset.ceil_div(patch.spacing), 1)
   radius = underlay.inset + patch.machine.thread_width.ceil_div(2)
 
@@ -57,8 +67,13 @@ fn Bare.new(patch: Patch, underlay: Underlay) -> Bare {
 }
 
 fn Bare.back_with(edit self, patch: Patch, run: Route) {
+  proved require @is_on(patch)
+  claim @is_on(patch)
+
   var at = run.from
   for i, crossing in run.crossings {
+    invariant @is_on(patch)
+
     stretch = spans.between(at.u, crossing.u)
 
     // Partway up a column, each of the rows around has a crossing of its own.
@@ -76,11 +91,20 @@ fn Bare.back_with(edit self, patch: Patch, run: Route) {
 
 // It spreads by the lanes, so that one stroke's underlay doesn't count for another beside it.
 fn Bare.back_around(edit self, patch: Patch, start: Size, stretch: Span) {
+  proved require @is_on(patch)
+  claim @is_on(patch)
+
   for is_upward in [false, true] {
+    invariant @is_on(patch)
+
     // Each row comes with the part of the stretch from which it was reached.
     var reached: List<(Size, Span)> = [(start, stretch)]
     for distance in 0..=@reach by patch.spacing {
+      invariant @is_on(patch)
+
       for (row, source) in replace(edit reached, []) {
+        invariant @is_on(patch)
+
         window = source.outset(half_chord(@reach, distance))
         spans.remove(edit @rows[row], window)
         for index in patch.rows[row].links {
@@ -97,8 +121,23 @@ fn Bare.back_around(edit self, patch: Patch, start: Size, stretch: Span) {
 
 // Goes from the start of a bare part as far to the right as bare parts lead.
 fn Bare.spine_from(self, patch: Patch, first_row: Size, first: Span, inset: Int) -> Route {
+  proved require @is_on(patch)
+    and first_row < patch.rows.size
+    and patch.rows[first_row].drawn.holds(first)
+  claim result.is_on(patch)
+  claim every crossing in result.crossings { is_inset(crossing, patch, inset) }
+
   var crossings = List<Crossing>(), row = first_row, ahead = first
   while @step_from(patch, row, ahead, inset) is some((crossing, next)) {
+    invariant row < patch.rows.size and patch.rows[row].drawn.holds(ahead)
+    invariant Route {
+      from: Spot { row: first_row, u: first.start },
+      crossings,
+      to: Spot { row, u: ahead.end },
+    }.is_unbroken(patch)
+
+    invariant every each in crossings { is_inset(each, patch, inset) }
+
     crossings.push(crossing)
     (row, ahead) = (crossing.to, next)
   }
@@ -108,6 +147,14 @@ fn Bare.spine_from(self, patch: Patch, first_row: Size, first: Span, inset: Int)
 
 // Returns a way onto a row whose bare part goes farther than this one, and what's ahead on it.
 fn Bare.step_from(self, patch: Patch, row: Size, ahead: Span, inset: Int) -> (Crossing, Span)? {
+  proved require @is_on(patch)
+  claim if result is some((crossing, next)) {
+    crossing.from == row
+      and crossing.is_in_lane(patch)
+      and is_inset(crossing, patch, inset)
+      and patch.rows[crossing.to].drawn.holds(next)
+  }
+
   for index in patch.rows[row].links {
     link = patch.links[index]
     lane = inner_lane(patch, link, inset)?.overlap(ahead) else continue
@@ -118,4 +165,16 @@ fn Bare.step_from(self, patch: Patch, row: Size, ahead: Span, inset: Int) -> (Cr
   }
 
   none
+}
+
+spec fn Bare.is_on(self, patch: Patch) -> Bool {
+  @rows.size == patch.rows.size and every i, parts in @rows {
+    every part in parts { patch.rows[i].drawn.holds(part) }
+  }
+}
+
+spec fn are_spines(spines: [Route], patch: Patch, inset: Int) -> Bool {
+  every spine in spines {
+    spine.is_on(patch) and every crossing in spine.crossings { is_inset(crossing, patch, inset) }
+  }
 }

@@ -5,18 +5,18 @@ part of mask
 // Returns the mask's regions of less than some area, and then the others. One that's alone is never
 // among the first.
 pub fn Mask.split_off_specks(self, least_area: Size) -> (Mask, Mask) {
-  labels = @regions()
+  regions = @regions()
   var areas = Map<Size, Int>()
   for i, slice in @slices {
     for j, span in slice {
-      areas.get_or_insert(labels[i][j], 0) += span.length() * @step
+      areas.get_or_insert(regions.label(i, j), 0) += span.length() * @step
     }
   }
 
   var specks = List.filled(@slices.size, List<Span>()), others = specks
   for i, slice in @slices {
     for j, span in slice {
-      is_speck = areas.size > 1 and areas[labels[i][j]] < least_area
+      is_speck = areas.size > 1 and areas[regions.label(i, j)] < least_area
       if is_speck { specks[i].push(span) } else { others[i].push(span) }
     }
   }
@@ -27,10 +27,15 @@ pub fn Mask.split_off_specks(self, least_area: Size) -> (Mask, Mask) {
 // Says whether keeping only a part of the mask would cut a region in two, or open a loop. The two
 // have to be sliced alike.
 pub fn Mask.is_broken_in(self, part: Mask) -> Bool {
+  if @joins_regions_of(part) { return true }
+
+  // A loop has two spans in some slice.
+  if @slices.all(slice => slice.size < 2) { return false }
+
   // The slices can leave a crumb of a sharp notch, which isn't a hole.
   window = @along.outset(1)
   (_, gaps) = @outside(window).split_off_specks(slice_errors * slice_errors)
-  @joins_regions_of(part) or part.outside(window).joins_regions_of(gaps)
+  part.outside(window).joins_regions_of(gaps)
 }
 
 // It has a slice more on each side, so that it runs all round the mask.
@@ -44,20 +49,26 @@ fn Mask.outside(self, window: Span) -> Mask {
 
 // Says whether one of its regions holds two regions of a part of it.
 fn Mask.joins_regions_of(self, part: Mask) -> Bool {
-  (labels, part_labels) = (@regions(), part.regions())
+  (regions, part_regions) = (@regions(), part.regions())
   var held = Map<Size, Size>()
   for i, slice in part.slices {
     for j, span in slice {
-      holder = labels[i][@slices[i].partition_point(each => each.end < span.end)]
-      if held.get_or_insert(holder, part_labels[i][j]) != part_labels[i][j] { return true }
+      holder = regions.label(i, @slices[i].partition_point(each => each.end < span.end))
+      label = part_regions.label(i, j)
+      if held.get_or_insert(holder, label) != label { return true }
     }
   }
 
   false
 }
 
-// Returns a label for each span of each slice. Those of one region have the same.
-fn Mask.regions(self) -> List<List<Size>> {
+// Each span has a label, and those of one region have the same. `firsts` says where each slice's
+// labels start.
+type Regions { firsts: List<Size>, labels: List<Size> }
+
+fn Regions.label(self, slice: Size, span: Size) -> Size { @labels[@firsts[slice] + span] }
+
+fn Mask.regions(self) -> Regions {
   var sets = UnionFind(), firsts: List<Size> = [0]
   for i, slice in @slices {
     firsts.push(firsts[i] + slice.size)
@@ -70,6 +81,5 @@ fn Mask.regions(self) -> List<List<Size>> {
     }
   }
 
-  labels = sets.labels(firsts[@slices.size])
-  List.filled_by(@slices.size, i => copy labels[firsts[i]..firsts[i + 1]])
+  Regions { labels: sets.labels(firsts[@slices.size]), firsts }
 }

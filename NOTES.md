@@ -1,7 +1,7 @@
 # Notes
 
 ## Open questions about the spec
-None.
+- **Is a stroke broken if it's drawn as part of one shape and only meets another?** It's taken not to be. Each shape is judged alone, so such a stroke ends in a tip, and up to 2.4 mm of it may close on felt. Draw a letter as one shape, or mark it "sew whole".
 
 ## Rules that must always hold
 1. The needle never leaves the hoop.
@@ -27,6 +27,8 @@ None.
 - A refusal names the first shape that leaves the hoop, or else the first that has nothing to sew.
 - Shapes of one color are sewn together, unless that would pass an earlier shape whose bounding box meets theirs.
 - Every part of a shape that a row can reach has one within one spacing of it, or about two and a thread's width beside a hole that was enlarged. A tip between two rows goes to the nearer one that's in the hoop.
+- Cloth can show where two dense shapes meet exactly, if the seam runs along the rows of both. Each one's thread can stop up to half a spacing short of its edge.
+- An open fill's row can cross a hole, within one spacing of its rim. It can also end outside its outline, by up to half a spacing besides the pull and about a thread's width, or a whole spacing beside the hoop.
 - A hole that's thinner on average than one and a half threads is enlarged, so that it can be seen.
 - Where a hole and a wall beside it are both less than two threads wide, the wall is sewn, on the nearest row. The hole may then close, without warning.
 - A crack in the outline, or a thin arm of a wide hole, isn't enlarged, so one that's narrower than the thread may close.
@@ -39,10 +41,11 @@ None.
 - On the four cloths, with rows at any angle, a dense stroke has underlay all along it if it's at least as wide as twice the inset and three threads. Its middle is then within 3 mm of underlay, apart from the last 2 mm at each end. A dot that's no longer than that width may get none.
 - The underlay's inset is measured along the rows, and from the ends of each line of underlay. Beside a slanted or curved edge, or a sharp notch, a line can come nearer than that, though the fill still covers it.
 - Travel may lie under another color. Dark thread could show through a real pale fill, which the library doesn't model.
+- Hidden travel has no greatest length. It follows the order of the shapes, so giving neighbors in turn saves thread.
 - Between two shapes of one color, the needle travels if they overlap or if one later shape covers the whole way. A way under a chain of several shapes isn't looked for. An open fill is only left that way from a row that's near an edge all along it.
 - A stitch at the end of a row can be up to 1.4 times the shape's stitch length, to avoid a very short one. The machine's limit still holds.
 - A stitch length over the machine's limit is shortened to it, or on slanted rows to 2 micrometers under it, which leaves room for rounding.
-- Each thread begins and ends with a lock of up to 1 mm, out and back along its own line.
+- Each thread begins and ends with a lock of up to 1 mm, out and back along its own line. A lock has no least length, so a very short one may not hold.
 
 ### Cutting
 - Hidden stitching is left out only if the caller asks, with an overlap from 0 to 5 mm and a least width from 0 to 100 mm.
@@ -55,8 +58,8 @@ None.
 - What remains keeps its direction, spacing, stitch length and texture, and the rules for travel, trims, locks, real holes and tips.
 - A cut isn't a hole. A thin one is never enlarged, and travel may cross one under later stitching. With an overlap of less than a thread's width, the way may not be found, which costs a trim.
 - Travel doesn't cross a cut that only a chain of shapes covers. So the thread is trimmed between islands in the holes of two different shapes, or where the cover is itself cut in two.
-- A shape that's wholly hidden isn't sewn, causes no color change, and isn't an error. If it takes several shapes to hide it, and they have less than about 0.15 mm to spare, slivers may stay. Refusals are judged on the shapes as given.
-- A wholly hidden shape still keeps any ends of its rows that would show past its cover. That takes an overlap of less than about the pull and a thread's width together.
+- A shape that's wholly hidden isn't sewn, causes no color change, and isn't an error. If it takes several shapes to hide it, and they have less than about 0.15 mm to spare, slivers may stay. One that's only just hidden may be sewn if one of its holes sticks out past the cover. Refusals are judged on the shapes as given.
+- A wholly hidden shape still keeps any ends of its rows that would show past its cover. For a dense fill, that takes an overlap of less than about the pull and a thread's width together. An open fill's rows can end farther outside its outline, so their ends may stay at a larger overlap too.
 - If nothing is hidden, the run is the same as without cutting.
 
 ### The cloth's color
@@ -67,7 +70,6 @@ None.
 - Shapes overlap if they share any area, as they're drawn. Holes aren't area, and meeting at an edge or a corner isn't overlap. A slanted edge has about a micrometer of room for rounding, at any tilt.
 - Thread closes over a place if the shape has no clear cloth within four times the pull and a thread's width together, which is 2.4 mm on felt with 0.4 mm thread. Cloth is clear if it's a quarter of a thread's width from all earlier thread of other colors. That takes in a turn at both ends of each row, though only one is sewn, and what's fenced in between them.
 - Thread breaks a stroke if it parts a shape's clear cloth, or opens a loop of it. Specks, as README.md measures them, are ignored in that. A hole of less than about 0.02 square millimeters makes no loop.
-- Each shape is judged alone, so a stroke that only meets another shape ends in a tip.
 - An open fill's row that ends outside its outline can fence off a bit of a ground, which is then sewn as if a stroke were broken. That's seen at spacings of about 3 mm and more.
 - The same shapes are left to the cloth with and without cutting. The run is exactly the one for the other shapes alone, so a shape that's left hides no stitching and no travel.
 - Refusals are judged on all the shapes as given, with the same index. If every shape is left to the cloth, the run is empty, and that isn't an error.

@@ -53,6 +53,9 @@ A design is refused, with the shape's index, if an outline leaves the hoop or ha
 setting that's out of range stops the call, and `fillstitch_stopped()` says why. hosts/c/sew.c
 handles each of those.
 
+**Where two dense shapes meet, overlap them by a thread's width, or give them different directions.**
+Cloth can show in an exact seam that runs along the rows of both.
+
 The sample badge is planned in about 4 ms, and a 40 cm design with 2,500 holes in about 2 s. With
 tens of thousands of shapes, the time grows as the square of their number: 40,000 take about 4 s.
 
@@ -151,7 +154,7 @@ rounding of slanted rows.
 | Travel is hidden | A route for travel or underlay runs along rows. It crosses between two only where they touch, and half a thread's width inside both, to within a micrometer. In a fill, it keeps to rows that are marked as still to be sewn, and the last pass over each part of a row is fill. A route between two shapes is under a piece that comes later. | The short step on and off that piece, the locks, where a turn lies between its two rows, that each route is found from the right marks, that an open fill is only doubled near its edges, and that no other travel is sewn |
 | Holes stay open | Before it's lengthened for pull, a row lies only where some of the shape is within one spacing to its side. Pull leaves at least half of each gap along a line, and at least two threads' width, or all of a narrower gap. | Enlarging a thin hole, that a turn keeps out of holes, and that any cloth shows between the threads |
 | Tips are filled | Before cutting, every part of a shape between two lines, however thin, gets a row on one of them. A shape that has a thin hole may then lose parts of rows. Each lost place still has a row within a thread's width along the lines, and a spacing or a thread's width across them. | Which holes count as thin, that rows are only lost beside them, that a hole's wall stays in one piece, and places where either line is out of the hoop |
-| Underlay is inset | Its route is planned to cross from row to row at least the inset inside the shape, measured along the rows. | That any is laid, that a stroke has it all along, the inset at its ends, and the inset of the stitches themselves, which may cut the route's corners |
+| Underlay is inset | Its route is planned to cross from row to row at least the inset inside the shape, measured along the rows. | That any is laid, that a stroke has it all along, the inset at its ends and where it runs along a row, and the inset of the stitches themselves, which may cut the route's corners |
 | Cutting changes nothing that shows | When a row is cut, what remains lies within it, and keeps its color, direction, spacing, stitch length and texture. Every part that was judged to be needed stays. | Judging what's needed, and dropping a shape as wholly hidden. So it's only tested that no cloth is bared, no color changes, and enough is left out |
 | The cloth stands in only where it shows | A shape is sewn if it's found to overlap an earlier one that's sewn. Leaving shapes to the cloth doesn't reorder the others. | Finding overlaps, that a shape is sewn if earlier thread would close over it or break a stroke, that the rest of that color are left, and that the run is exactly the one for the other shapes |
 | The later shape is on top | Grouping pieces by color lists each once, and never swaps two whose bounding boxes meet. A box takes in the thread's width at each end of each row. | That the pieces start in their shapes' order, and are sewn in the grouped one |
@@ -160,7 +163,7 @@ rounding of slanted rows.
 Everything in the last column above, the scan, and that a call finishes without a panic. So is the
 stitching between a row's two ends, and what each shape's direction, spacing, stitch length and
 texture, and the fabric's pull and underlay, look like on the cloth. REVIEWS.md has the cases in which
-a review found these parts to go wrong.
+a review found these parts to go wrong. Each has been fixed, or is in NOTES.md as a limit.
 
 tests/ tries all the rules on random designs, against a plain model of the cloth. One check judges
 what shows by where each thread lies, without the planner's labels. Another compares the color on top

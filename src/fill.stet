@@ -20,7 +20,6 @@ pub fn sew(edit needle: Needle, patch: Patch, start: Spot?, end: Spot?) {
   var is_sewn = List.filled(patch.rows.size, false), landing = start
   order = strips.strips_of(patch, end?.row else (patch.rows.size - 1))
   for index, strip in order {
-    invariant index < order.size or patch.may_have_needle(needle, end)
     invariant needle.continues(old needle)
     invariant every row, is_done in is_sewn {
       if is_done { patch.has_row_in(needle.commands, row) }

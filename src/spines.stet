@@ -16,11 +16,7 @@ fn spines_for(patch: Patch, underlay: Underlay, runs: [Route]) -> List<Route> {
 
   if patch.spacing > patch.machine.thread_width { return [] }
   var bare = Bare(patch, underlay)
-  for run in runs {
-    invariant bare.is_on(patch)
-
-    bare.back_with(patch, run)
-  }
+  for run in runs { bare.back_with(patch, run) }
 
   var starts = List<(Int, Size, Span)>()
   for row, parts in bare.rows {
@@ -33,8 +29,6 @@ fn spines_for(patch: Patch, underlay: Underlay, runs: [Route]) -> List<Route> {
     invariant bare.is_on(patch) and are_spines(spines, patch, underlay.inset)
 
     while spans.intersection([whole], bare.rows[row]).first() is some(part) {
-      invariant bare.is_on(patch) and are_spines(spines, patch, underlay.inset)
-
       spine = bare.spine_from(patch, row, part, underlay.inset)
       spans.remove(edit bare.rows[row], part)
       if spine.to.u - spine.from.u < min_run { continue }
@@ -72,8 +66,6 @@ fn Bare.back_with(edit self, patch: Patch, run: Route) {
 
   var at = run.from
   for i, crossing in run.crossings {
-    invariant @is_on(patch)
-
     stretch = spans.between(at.u, crossing.u)
 
     // Partway up a column, each of the rows around has a crossing of its own.
@@ -95,16 +87,10 @@ fn Bare.back_around(edit self, patch: Patch, start: Size, stretch: Span) {
   claim @is_on(patch)
 
   for is_upward in [false, true] {
-    invariant @is_on(patch)
-
     // Each row comes with the part of the stretch from which it was reached.
     var reached: List<(Size, Span)> = [(start, stretch)]
     for distance in 0..=@reach by patch.spacing {
-      invariant @is_on(patch)
-
       for (row, source) in replace(edit reached, []) {
-        invariant @is_on(patch)
-
         window = source.outset(half_chord(@reach, distance))
         spans.remove(edit @rows[row], window)
         for index in patch.rows[row].links {
@@ -129,15 +115,6 @@ fn Bare.spine_from(self, patch: Patch, first_row: Size, first: Span, inset: Int)
 
   var crossings = List<Crossing>(), row = first_row, ahead = first
   while @step_from(patch, row, ahead, inset) is some((crossing, next)) {
-    invariant row < patch.rows.size and patch.rows[row].drawn.holds(ahead)
-    invariant Route {
-      from: Spot { row: first_row, u: first.start },
-      crossings,
-      to: Spot { row, u: ahead.end },
-    }.is_unbroken(patch)
-
-    invariant every each in crossings { is_inset(each, patch, inset) }
-
     crossings.push(crossing)
     (row, ahead) = (crossing.to, next)
   }

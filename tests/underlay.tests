@@ -81,11 +81,19 @@ test "any stroke that's wide enough has underlay all along it, inset and hidden"
 
   expect find_unbacked(run, trimmed) == none
   expect cloth.find_showing(run, machine.thread_width) == none
+  expect is_inset(run, shape, inset + machine.thread_width / 2)
+}
 
-  // Along the rows, the whole width of the thread is inset at each needle hole.
+// Says whether each of the underlay's needle holes is this far from the outline, along the rows.
+fn is_inset(run: [Command], shape: Shape, least: Int) -> Bool {
   edges = cloth.edges_of(shape.outline).map(edge => edge.turned(-shape.angle))
-  least = F64(inset + machine.thread_width / 2) - rounding
-  for thread in underlay_in(run) {
-    expect not edges.any(edge => edge.meets_box(thread.to.turned(-shape.angle), least, 0.0))
-  }
+  underlay_in(run).flat_map(thread => [thread.from, thread.to]).all(hole => {
+    not edges.any(edge => edge.meets_box(hole.turned(-shape.angle), F64(least) - rounding, 0.0))
+  })
+}
+
+test "underlay is inset from a stroke's end, though its row runs on for a corner" {
+  sides = arc(40_000, 20, 226, -1_002.0) + arc(40_000, 20, 226, 1_002.0).reversed()
+  shape = Shape { color: 1, outline: sides.map(corner => corner.point()), angle: 155 }
+  expect is_inset(plan([shape], fabric_for(:felt), workshop), shape, 600)
 }

@@ -1,7 +1,7 @@
 import ./src/design
 import ./src/machine { Point }
-import ./tests/cloth
-import ./tests/finish
+import ./tests/models/cloth
+import ./tests/models/finish
 import ./src/drawing { box, ring, workshop }
 
 const firm = Fabric { pull: 200 }

@@ -1,7 +1,7 @@
 // The owner's cases for leaving out hidden stitching.
 
-import ./cloth { Dot, Thread, circle, meters_of, rounding }
-import ./finish
+import ./models/cloth { Dot, Thread, circle, meters_of, rounding }
+import ./models/finish
 import /fillstitch { fabric_for, plan, plan_cut }
 import /src/design { Cutting, Shape, Texture }
 import /src/drawing { box, centered, ring, workshop }

@@ -2,7 +2,7 @@
 
 import random { Rng }
 
-import ./cloth { Dot, Thread, circle, rounding }
+import ./models/cloth { Dot, Thread, circle, rounding }
 import /fillstitch { fabric_for, plan, plan_cut }
 import /src/design { Cutting, Fabric, Shape }
 import /src/drawing { box, centered, workshop }

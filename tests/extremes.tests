@@ -2,8 +2,8 @@
 
 import random { Rng }
 
-import ./cloth { Dot }
-import ./finish
+import ./models/cloth { Dot }
+import ./models/finish
 import /fillstitch { plan, plan_cut }
 import /src/design { Cutting, Fabric, Shape, Underlay }
 import /src/drawing { ring }

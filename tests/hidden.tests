@@ -2,8 +2,8 @@
 
 import random { Rng }
 
-import ./cloth { Dot, Thread, rounding }
-import ./finish
+import ./models/cloth { Dot, Thread, rounding }
+import ./models/finish
 import /fillstitch { plan, plan_cut }
 import /src/design { Cutting, Fabric, Shape, Texture, Underlay }
 import /src/machine { Command, Machine, Point }

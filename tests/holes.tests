@@ -2,7 +2,7 @@
 
 import random { Rng }
 
-import ./cloth { Dot, Thread }
+import ./models/cloth { Dot, Thread }
 import /fillstitch { plan }
 import /src/design { Fabric, Shape, Underlay }
 import /src/drawing { box, ring, workshop }

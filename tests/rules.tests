@@ -2,8 +2,8 @@
 
 import random { Rng }
 
-import ./cloth { Dot, rounding }
-import ./finish { Area }
+import ./models/cloth { Dot, rounding }
+import ./models/finish { Area }
 import /fillstitch { plan, plan_cut }
 import /src/design { Cutting, Fabric, Shape, Texture, Underlay }
 import /src/drawing { box, ring, workshop }

@@ -3,7 +3,7 @@
 
 import random { Rng }
 
-import ./cloth { Dot, Thread, rounding }
+import ./models/cloth { Dot, Thread, rounding }
 import /fillstitch { plan }
 import /src/design { Fabric, Shape, Texture, Underlay }
 import /src/drawing { box, workshop }

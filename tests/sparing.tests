@@ -1,6 +1,6 @@
 // The owner's cases for leaving shapes to the cloth, and those where it can't take their place.
 
-import ./cloth { Dot, circle, meters_of }
+import ./models/cloth { Dot, circle, meters_of }
 import /fillstitch { fabric_for, plan, plan_cut }
 import /src/design { Cutting, Fabric, Shape, Spacing }
 import /src/drawing { box, centered, ring, workshop }

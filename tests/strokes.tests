@@ -2,7 +2,7 @@
 
 import random { Rng }
 
-import ./cloth { Dot, Thread }
+import ./models/cloth { Dot, Thread }
 import /fillstitch { fabric_for, plan }
 import /src/design { Cloth, Fabric, Shape }
 import /src/drawing { box, centered, ring, workshop }

@@ -2,7 +2,7 @@
 
 import random { Rng }
 
-import ./cloth { Dot, Thread, rounding }
+import ./models/cloth { Dot, Thread, rounding }
 import /fillstitch { plan }
 import /src/design { Fabric, Shape }
 import /src/drawing { box, ring, workshop }

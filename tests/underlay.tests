@@ -2,7 +2,7 @@
 
 import random { Rng }
 
-import ./cloth { Dot, Thread, circle, rounding }
+import ./models/cloth { Dot, Thread, circle, rounding }
 import /fillstitch { fabric_for, plan }
 import /src/design { Cloth, Shape }
 import /src/drawing { centered, workshop }

@@ -43,8 +43,8 @@ fn is_under(cover: Shape, spot: Dot, fabric: Fabric) -> Bool {
 // The first shape is open, and the others are dense. Returns a point where its row is doubled, far
 // from all their edges and under none of the others.
 fn find_doubled(run: [Command], shapes: [Shape], fabric: Fabric = felt) -> Dot? {
-  rings = shapes.flat_map(shape => [shape.outline] + shape.holes)
-  (edges, limit) = (rings.flat_map(ring => cloth.edges_of(ring)), 1_000 + 2 * shapes[0].spacing)
+  edges = shapes.flat_map(shape => cloth.all_edges(shape))
+  limit = 1_000 + 2 * shapes[0].spacing
   doubled_in(run, shapes[0]).flat_map(thread => thread.dots()).first_where(spot => {
     not edges.any(edge => edge.is_near(spot, F64(limit) + rounding))
       and not shapes[1..].any(cover => is_under(cover, spot, fabric))

@@ -147,9 +147,7 @@ test "cutting never bares cloth, covers it, or changes the color that shows" (se
 
 // Returns points that are just outside a shape's edges.
 fn outside_dots(shape: Shape) -> List<Dot> {
-  edges = ([shape.outline] + shape.holes).flat_map(ring => cloth.edges_of(ring))
-  beside = edges.flat_map(edge => edge.dots(-0.37) + edge.dots(0.37))
-  beside.filter(spot => not cloth.is_inside(shape, spot))
+  cloth.dots_beside(cloth.all_edges(shape)).filter(spot => not cloth.is_inside(shape, spot))
 }
 
 fn distance(a: Dot, b: Dot) -> F64 { (a.x - b.x).hypot(a.y - b.y) }

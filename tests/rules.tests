@@ -87,8 +87,7 @@ test "no stretch of a row is filled twice" (seed: u32) {
   var rng = random.new(seed)
   job = random_job(edit rng, 1)
   rows = cloth.threads_of(job.run())
-    .map(thread => thread.turned(-job.shapes[0].angle))
-    .filter(thread => thread.purpose is :fill and (thread.to.y - thread.from.y).abs() <= rounding)
+    .filter(thread => thread.purpose is :fill and thread.is_along(job.shapes[0].angle))
   for i, thread in rows {
     // The middle of a tiny stitch can't be told from the end of the one before.
     if thread.length() <= 3.0 * rounding { continue }
@@ -115,8 +114,7 @@ test "a dense fill leaves no bare cloth, and the later shape is on top" (seed: u
   var rng = random.new(seed)
   job = random_job(edit rng, 1 + rng.below(4))
   threads = cloth.threads_of(job.run())
-  rings = job.shapes.flat_map(shape => [shape.outline] + shape.holes)
-  edges = rings.flat_map(each_ring => cloth.edges_of(each_ring))
+  edges = job.shapes.flat_map(shape => cloth.all_edges(shape))
   width = F64(job.machine.thread_width)
   for _ in 0..500 {
     spot = Dot { x: 12_000.0 * (rng.float() - 0.5), y: 12_000.0 * (rng.float() - 0.5) }
@@ -195,13 +193,9 @@ fn random_job_on_cloth(edit rng: Rng) -> Job {
   job
 }
 
-fn all_edges(shape: Shape) -> List<cloth.Thread> {
-  ([shape.outline] + shape.holes).flat_map(each_ring => cloth.edges_of(each_ring))
-}
-
 // Says whether some of one shape's edge is inside another, by more than rounding.
 fn enters(shape: Shape, other: Shape) -> Bool {
-  edges = all_edges(other)
+  edges = cloth.all_edges(other)
   cloth.edge_dots(shape).any(spot => {
     cloth.is_inside(other, spot) and not edges.any(edge => edge.is_near(spot, rounding))
   })
@@ -209,7 +203,7 @@ fn enters(shape: Shape, other: Shape) -> Bool {
 
 fn Job.could_reach(self, earlier: Shape, shape: Shape) -> Bool {
   reach = F64(@fabric.pull + earlier.spacing + 2 * @machine.thread_width)
-  (edges, spots) = (all_edges(earlier), all_edges(shape).flat_map(edge => edge.dots()))
+  (edges, spots) = (cloth.all_edges(earlier), cloth.all_edges(shape).flat_map(edge => edge.dots()))
   spots.any(spot => edges.any(edge => edge.is_near(spot, reach)))
 }
 
@@ -255,7 +249,7 @@ test "no part of a shape is lost by naming the cloth's color" (seed: u32) {
 
   // Where the last shape has no row of its own, the cloth's color shows nearby, in or on its edge.
   shape = job.shapes[job.shapes.size - 1]
-  (threads, edges, spots) = (cloth.threads_of(run), all_edges(shape), cloth.edge_dots(shape))
+  (threads, edges, spots) = (cloth.threads_of(run), cloth.all_edges(shape), cloth.edge_dots(shape))
   reach = 4 * (job.fabric.pull + job.machine.thread_width) + 200
   for _ in 0..10 {
     spot = spots[rng.below(spots.size)]

@@ -1,6 +1,6 @@
 // The owner's cases for leaving shapes to the cloth, and those where it can't take their place.
 
-import ./models/cloth { Dot, circle, meters_of }
+import ./models/cloth { Dot, circle, meters_of, turned }
 import /fillstitch { fabric_for, plan, plan_cut }
 import /src/design { Cutting, Fabric, Shape, Spacing }
 import /src/drawing { box, centered, ring, workshop }
@@ -115,10 +115,6 @@ test "no travel is hidden under a shape that's left" {
   dyed = Fabric { ..stretchy, color: navy }
   expect sews_only([0, 1], shapes, dyed)
   expect cloth.find_showing(plan(shapes, dyed, workshop), 400) is none
-}
-
-fn turned(outline: [Point], degrees: Int) -> List<Point> {
-  outline.map(corner => cloth.dot(corner).turned(degrees).point())
 }
 
 // Two gold blocks, and a navy line that fills the gap between them.

@@ -2,7 +2,7 @@
 
 import random { Rng }
 
-import ./models/cloth { Dot, Thread }
+import ./models/cloth { Dot, Thread, turned }
 import /fillstitch { fabric_for, plan }
 import /src/design { Cloth, Fabric, Shape }
 import /src/drawing { box, centered, ring, workshop }
@@ -15,10 +15,6 @@ fn pick(edit rng: Rng, choices: [Int]) -> Int { choices[rng.below(choices.size)]
 
 fn navy_cloth(edit rng: Rng) -> Fabric {
   Fabric { ..fabric_for(Cloth.all[rng.below(Cloth.all.size)]), color: navy }
-}
-
-fn turned(outline: [Point], degrees: Int) -> List<Point> {
-  outline.map(corner => cloth.dot(corner).turned(degrees).point())
 }
 
 // Returns the thread on the cloth, or none if navy is sewn.

@@ -2,7 +2,7 @@
 
 import random { Rng }
 
-import ./models/cloth { Dot, Thread, rounding }
+import ./models/cloth { Dot, Thread }
 import /fillstitch { plan }
 import /src/design { Fabric, Shape }
 import /src/drawing { box, ring, workshop }
@@ -63,10 +63,9 @@ test "a turn that goes well off the shape never comes back onto it" (seed: u32) 
   // With this limit, each turn is one stitch.
   machine = Machine { ..workshop, max_stitch: 100_000, thread_width: width }
   run = plan([shape], Fabric { pull: pick(edit rng, [0, 0, 200, 450]) }, machine)
-  edges = ([shape.outline] + shape.holes).flat_map(each_ring => cloth.edges_of(each_ring))
+  edges = cloth.all_edges(shape)
   for thread in cloth.threads_of(run) {
-    upright = thread.turned(-shape.angle)
-    if (upright.to.y - upright.from.y).abs() <= rounding { continue }
+    if thread.is_along(shape.angle) { continue }
     dots = thread.dots()
     first = dots.find_where(spot => cloth.is_inside(shape, spot)) else continue
     last = dots.find_last_where(spot => cloth.is_inside(shape, spot)) else first

@@ -26,6 +26,10 @@ pub fn circle(radius: Int) -> List<Point> {
   List.filled_by(180, i => Dot { x: F64(radius), y: 0.0 }.turned(2 * i).point())
 }
 
+pub fn turned(outline: [Point], degrees: Int) -> List<Point> {
+  outline.map(corner => dot(corner).turned(degrees).point())
+}
+
 // Returns the thread that lies on the cloth, in the order that it was sewn.
 pub fn threads_of(run: [Command]) -> List<Thread> {
   var threads = List<Thread>(), color: u32 = 0
@@ -64,7 +68,8 @@ fn Thread.squared_distance_to(self, spot: Dot) -> F64 {
 }
 
 pub fn Thread.is_along(self, degrees: Int) -> Bool {
-  upright = @turned(-degrees)
+  // A shape's angle can be the least Int, which has no negative.
+  upright = @turned(-(degrees % 360))
   (upright.to.y - upright.from.y).abs() <= rounding
 }
 
@@ -104,6 +109,11 @@ pub fn edges_of(ring: [Point]) -> List<Thread> {
   })
 }
 
+// Returns the edges of the outline and of every hole.
+pub fn all_edges(shape: Shape) -> List<Thread> {
+  ([shape.outline] + shape.holes).flat_map(ring => edges_of(ring))
+}
+
 pub fn winds_around(ring: [Point], spot: Dot) -> Bool {
   var turns = 0
   for i in 0..ring.size {
@@ -120,10 +130,15 @@ pub fn is_inside(shape: Shape, spot: Dot) -> Bool {
   winds_around(shape.outline, spot) and not shape.holes.any(hole => winds_around(hole, spot))
 }
 
+// Returns points that are less than a micrometer to each side of the edges.
+pub fn dots_beside(edges: [Thread]) -> List<Dot> {
+  edges.flat_map(edge => edge.dots(-0.37) + edge.dots(0.37))
+}
+
 // Returns points that are just inside the shape's edges, where a fill is likeliest to fall short.
 pub fn edge_dots(shape: Shape) -> List<Dot> {
-  edges = ([shape.outline] + shape.holes).flat_map(ring => edges_of(ring))
-  beside = edges.flat_map(edge => edge.dots(-0.37) + edge.dots(0.37))
+  edges = all_edges(shape)
+  beside = dots_beside(edges)
 
   // Right on another edge, it's a toss-up what's inside.
   beside.filter(spot => is_inside(shape, spot) and not edges.any(edge => edge.is_near(spot, 0.01)))

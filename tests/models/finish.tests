@@ -17,13 +17,12 @@ pub type Area {
 }
 
 pub fn Area.new(shape: Shape, fabric: Fabric, machine: Machine) -> Area {
-  edges = ([shape.outline] + shape.holes).flat_map(ring => cloth.edges_of(ring))
   back = -(shape.angle % 360)
   Area {
     shape,
     machine,
     back,
-    edges: edges.map(edge => edge.turned(back)),
+    edges: cloth.all_edges(shape).map(edge => edge.turned(back)),
     overshoot: F64(fabric.pull + machine.thread_width),
   }
 }
@@ -32,11 +31,6 @@ pub fn Area.new(shape: Shape, fabric: Fabric, machine: Machine) -> Area {
 fn Area.has_edge_near(self, spot: Dot, along: F64, across: F64) -> Bool {
   upright = spot.turned(@back)
   @edges.any(edge => edge.meets_box(upright, along + rounding, across + rounding))
-}
-
-fn Area.is_along_rows(self, thread: Thread) -> Bool {
-  upright = thread.turned(@back)
-  (upright.to.y - upright.from.y).abs() <= rounding
 }
 
 // Says whether this spot of a thread is on the shape, or no farther off it than it may be.
@@ -50,7 +44,7 @@ pub fn Area.allows(self, thread: Thread, spot: Dot) -> Bool {
   to_row = if is_by_hoop { spacing } else { spacing / 2.0 }
 
   // A thread that crosses between two rows can be half a spacing from both.
-  across = if @is_along_rows(thread) { to_row } else { to_row + spacing / 2.0 }
+  across = if thread.is_along(@shape.angle) { to_row } else { to_row + spacing / 2.0 }
 
   // A corner that passes a row's end by half a thread or less goes to that row, and not the nearer.
   along = @overshoot + F64(@machine.thread_width) / 2.0
@@ -65,7 +59,7 @@ fn Area.top_stitching(self, threads: [Thread]) -> List<Bool> {
   (spacing, width) = (F64(@shape.spacing), F64(@machine.thread_width))
   var found = List<Bool>(), last_row: F64? = none
   for i, thread in threads {
-    (upright, is_row) = (thread.turned(@back), @is_along_rows(thread))
+    (upright, is_row) = (thread.turned(@back), thread.is_along(@shape.angle))
 
     // A thread can begin with a turn, from a row that the hoop has cut down to a point.
     if i == 0 or threads[i - 1].to != thread.from { last_row = upright.from.y }

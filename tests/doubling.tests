@@ -2,6 +2,7 @@
 
 import random { Rng }
 
+import ./helpers/draw { Ellipse, pick, ring_on }
 import ./models/cloth { Dot, Thread, circle, rounding }
 import /fillstitch { fabric_for, plan, plan_cut }
 import /src/design { Cutting, Fabric, Shape }
@@ -73,18 +74,11 @@ test "the needle still passes to a dense shape from a row that's by the edge" {
   expect find_doubled(run, shapes) == none and cloth.count_trims(run) == 1
 }
 
-fn pick(edit rng: Rng, choices: [Int]) -> Int { choices[rng.below(choices.size)] }
-
 // The corners are on an ellipse, whose middle is no farther than `spread` from the hoop's.
-fn random_ring(edit rng: Rng, spread: Int, sizes: [Int]) -> List<Point> {
-  (length, width) = (F64(pick(edit rng, sizes)), F64(pick(edit rng, sizes)))
-  (count, tilt) = (pick(edit rng, [3, 4, 4, 12]), rng.below(2) * rng.below(360))
+fn ring_near_middle(edit rng: Rng, spread: Int, sizes: [Int]) -> List<Point> {
+  (length, width) = (pick(edit rng, sizes), pick(edit rng, sizes))
   center = Dot { x: F64(rng.below(spread + 1)), y: 0.0 }.turned(rng.below(360))
-  List.filled_by(count, i => {
-    unit = Dot { x: 1.0, y: 0.0 }.turned(360 * i / count + 45)
-    corner = Dot { x: length * unit.x, y: width * unit.y }.turned(tilt)
-    Dot { x: center.x + corner.x, y: center.y + corner.y }.point()
-  })
+  ring_on(edit rng, Ellipse { center, length, width }, [3, 4, 4, 12])
 }
 
 test "an open fill's row is only doubled near an edge or under a dense fill" (seed: u32) {
@@ -92,13 +86,13 @@ test "an open fill's row is only doubled near an edge or under a dense fill" (se
   machine = Machine { ..workshop, thread_width: pick(edit rng, [100, 400, 400, 2_000]) }
   var open = Shape {
     color: 1,
-    outline: random_ring(edit rng, 0, [20_000, 30_000]),
+    outline: ring_near_middle(edit rng, 0, [20_000, 30_000]),
     angle: rng.below(2) * rng.below(180),
     spacing: machine.thread_width + pick(edit rng, [1, 500, 1_100, 2_600]),
   }
 
   for _ in 0..rng.below(4) {
-    open.holes.push(random_ring(edit rng, 20_000, [30, 400, 3_000, 9_000]))
+    open.holes.push(ring_near_middle(edit rng, 20_000, [30, 400, 3_000, 9_000]))
   }
 
   // The needle may pass to those of the same color, and any of them may make a cut.
@@ -106,7 +100,7 @@ test "an open fill's row is only doubled near an edge or under a dense fill" (se
   for _ in 0..rng.below(3) {
     shapes.push(Shape {
       color: u32(pick(edit rng, [1, 1, 2])),
-      outline: random_ring(edit rng, 20_000, [2_000, 6_000, 12_000]),
+      outline: ring_near_middle(edit rng, 20_000, [2_000, 6_000, 12_000]),
       angle: open.angle + 90,
       spacing: machine.thread_width,
     })

@@ -2,14 +2,13 @@
 
 import random { Rng }
 
+import ./helpers/draw { pick }
 import ./models/cloth { Dot }
 import ./models/finish
 import /fillstitch { plan, plan_cut }
 import /src/design { Cutting, Fabric, Shape, Underlay }
 import /src/drawing { ring }
 import /src/machine { Machine, Point }
-
-fn pick(edit rng: Rng, choices: [Int]) -> Int { choices[rng.below(choices.size)] }
 
 // Half of the values are on the hoop's edge, or within a few micrometers of it.
 fn random_coordinate(edit rng: Rng, hoop_size: Int) -> Int {

@@ -2,6 +2,7 @@
 
 import random { Rng }
 
+import ./helpers/draw { Ellipse, pick, random_dot, ring_on }
 import ./models/cloth { Dot, Thread, rounding }
 import ./models/finish
 import /fillstitch { plan, plan_cut }
@@ -14,24 +15,14 @@ fn Job.cut(self) -> List<Command> { plan_cut(@shapes, @fabric, @machine, @cuttin
 
 fn Job.whole(self) -> List<Command> { plan(@shapes, @fabric, @machine) }
 
-fn pick(edit rng: Rng, choices: [Int]) -> Int { choices[rng.below(choices.size)] }
-
 const half_hoop = 8_000
 
-fn random_dot(edit rng: Rng, reach: Int) -> Dot {
-  Dot { x: F64(reach) * (2.0 * rng.float() - 1.0), y: F64(reach) * (2.0 * rng.float() - 1.0) }
-}
-
 // The corners are on an ellipse that's squeezed into the hoop. Some rings cross themselves.
-fn random_ring(edit rng: Rng, sizes: [Int]) -> List<Point> {
+fn ring_in_hoop(edit rng: Rng, sizes: [Int]) -> List<Point> {
   (length, width) = (pick(edit rng, sizes), pick(edit rng, sizes))
-  (count, stride) = (pick(edit rng, [3, 4, 4, 7, 12]), pick(edit rng, [1, 1, 1, -1, 2]))
-  (tilt, center) = (rng.below(2) * rng.below(360), random_dot(edit rng, 4_000))
-  List.filled_by(count, i => {
-    unit = Dot { x: 1.0, y: 0.0 }.turned(360 * i * stride / count + 45)
-    corner = Dot { x: F64(length) * unit.x, y: F64(width) * unit.y }.turned(tilt)
-    in_hoop(Dot { x: center.x + corner.x, y: center.y + corner.y })
-  })
+  ellipse = Ellipse { center: random_dot(edit rng, 4_000), length, width }
+  stride = pick(edit rng, [1, 1, 1, -1, 2])
+  ring_on(edit rng, ellipse, [3, 4, 4, 7, 12], stride).map(corner => in_hoop(cloth.dot(corner)))
 }
 
 fn in_hoop(spot: Dot) -> Point {
@@ -41,7 +32,7 @@ fn in_hoop(spot: Dot) -> Point {
 
 // Some shapes have the outline of the one before, or nearly.
 fn random_shape(edit rng: Rng, before: [Shape], thread_width: Int) -> Shape {
-  var outline = random_ring(edit rng, [1_500, 4_000, 7_000, 12_000])
+  var outline = ring_in_hoop(edit rng, [1_500, 4_000, 7_000, 12_000])
   if rng.below(4) == 0 and before.last() is some(last) {
     shift = random_dot(edit rng, pick(edit rng, [0, 100, 600]))
     outline =
@@ -49,7 +40,7 @@ fn random_shape(edit rng: Rng, before: [Shape], thread_width: Int) -> Shape {
   }
 
   var holes = List<List<Point>>()
-  for _ in 0..pick(edit rng, [0, 0, 1, 3]) { holes.push(random_ring(edit rng, [30, 200, 2_500])) }
+  for _ in 0..pick(edit rng, [0, 0, 1, 3]) { holes.push(ring_in_hoop(edit rng, [30, 200, 2_500])) }
   Shape {
     color: u32(before.size),
     outline,
@@ -57,7 +48,7 @@ fn random_shape(edit rng: Rng, before: [Shape], thread_width: Int) -> Shape {
     angle: if rng.below(3) == 0 { 45 * rng.below(4) } else { rng.below(180) },
     spacing: max(thread_width * pick(edit rng, [20, 63, 100, 100, 100, 101, 300]) / 100, 100),
     stitch_length: pick(edit rng, [1_000, 3_500]),
-    texture: Texture.all[rng.below(Texture.all.size)],
+    texture: pick(edit rng, Texture.all),
     is_sewn_whole: rng.below(10) == 0,
   }
 }

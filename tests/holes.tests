@@ -2,6 +2,7 @@
 
 import random { Rng }
 
+import ./helpers/draw { pick }
 import ./models/cloth { Dot, Thread }
 import /fillstitch { plan }
 import /src/design { Fabric, Shape, Underlay }
@@ -48,7 +49,9 @@ test "the allowance for pull doesn't close a shallow slit in a very dense fill" 
 fn random_hole(edit rng: Rng, thread_width: Int) -> List<Point> {
   var radii = List<F64>(), corners = List<Point>()
   for _ in 0..2 {
-    radii.push(F64(thread_width) * [0.25, 1.0, 2.0, 6.0][rng.below(4)] * (0.2 + 0.8 * rng.float()))
+    radii.push(
+      F64(thread_width) * pick(edit rng, [0.25, 1.0, 2.0, 6.0]) * (0.2 + 0.8 * rng.float())
+    )
   }
 
   (count, tilt, center) =
@@ -65,9 +68,9 @@ fn random_hole(edit rng: Rng, thread_width: Int) -> List<Point> {
 test "every hole leaves bare cloth, whatever its corners and the settings" (seed: u32) {
   var rng = random.new(seed)
   for _ in 0..5 {
-    width = [100, 400, 451, 1_500][rng.below(4)]
+    width = pick(edit rng, [100, 400, 451, 1_500])
     hole = random_hole(edit rng, width)
-    spacing = max(width * [10, 25, 34, 50, 60, 100, 101, 150, 300][rng.below(9)] / 100, 100)
+    spacing = max(width * pick(edit rng, [10, 25, 34, 50, 60, 100, 101, 150, 300]) / 100, 100)
     half = 500 + 9 * width + 2 * spacing
     shape = Shape {
       color: 1,
@@ -78,7 +81,7 @@ test "every hole leaves bare cloth, whatever its corners and the settings" (seed
     }
 
     fabric = Fabric {
-      pull: [0, 150, 450, 5_000][rng.below(4)],
+      pull: pick(edit rng, [0, 150, 450, 5_000]),
       underlay: Underlay { spacing: 700, inset: 0 },
     }
 

@@ -2,6 +2,7 @@
 
 import random { Rng }
 
+import ./helpers/draw { pick }
 import ./models/cloth { Dot, rounding }
 import ./models/finish { Area }
 import /fillstitch { plan, plan_cut }
@@ -10,8 +11,6 @@ import /src/drawing { box, ring, workshop }
 import /src/machine { Command, Machine, Point }
 
 type Job { shapes: List<Shape>, fabric: Fabric, machine: Machine }
-
-fn pick(edit rng: Rng, choices: [Int]) -> Int { choices[rng.below(choices.size)] }
 
 // A coarse grid makes corners and edges coincide, and puts them on the hoop's edge.
 fn random_ring(edit rng: Rng, size: Int) -> List<Point> {
@@ -40,7 +39,7 @@ fn random_shape(edit rng: Rng) -> Shape {
     angle: if rng.below(3) == 0 { 45 * rng.below(8) } else { rng.below(720) - 360 },
     spacing: pick(edit rng, [251, 400, 400, 401, 1_200]),
     stitch_length: pick(edit rng, [1_000, 3_500, 20_000]),
-    texture: Texture.all[rng.below(Texture.all.size)],
+    texture: pick(edit rng, Texture.all),
   }
 }
 

@@ -3,6 +3,7 @@
 
 import random { Rng }
 
+import ./helpers/draw { pick }
 import ./models/cloth { Dot, Thread, rounding }
 import /fillstitch { plan }
 import /src/design { Fabric, Shape, Texture, Underlay }
@@ -27,9 +28,9 @@ fn random_swatch(edit rng: Rng, center: Dot) -> Swatch {
     color: u32(rng.below(2)),
     outline,
     angle,
-    spacing: [250, 400, 625][rng.below(3)],
+    spacing: pick(edit rng, [250, 400, 625]),
     stitch_length: 1_000 + rng.below(4_000),
-    texture: Texture.all[rng.below(Texture.all.size)],
+    texture: pick(edit rng, Texture.all),
   }
 
   Swatch { shape, center }
@@ -144,7 +145,7 @@ test "stitches of the machine's full length aren't halved on slanted rows" {
 test "a row's stitches are even, however near the limit their length is" (seed: u32) {
   var rng = random.new(seed)
   swatch = random_swatch(edit rng, Dot { x: 0.0, y: 0.0 })
-  limit = max(swatch.shape.stitch_length + [-500, -1, 0, 1, 2, 3][rng.below(6)], 1_000)
+  limit = max(swatch.shape.stitch_length + pick(edit rng, [-500, -1, 0, 1, 2, 3]), 1_000)
   run = plan([swatch.shape], Fabric { pull: 0 }, Machine { ..workshop, max_stitch: limit })
   length = F64(min(swatch.shape.stitch_length, limit))
   for row in swatch.rows_in(run) {

@@ -2,6 +2,7 @@
 
 import random { Rng }
 
+import ./helpers/draw { pick }
 import ./models/cloth { Dot, Thread, turned }
 import /fillstitch { fabric_for, plan }
 import /src/design { Cloth, Fabric, Shape }
@@ -11,10 +12,8 @@ import /src/machine { Point }
 const navy: u32 = 1
 const gold: u32 = 2
 
-fn pick(edit rng: Rng, choices: [Int]) -> Int { choices[rng.below(choices.size)] }
-
 fn navy_cloth(edit rng: Rng) -> Fabric {
-  Fabric { ..fabric_for(Cloth.all[rng.below(Cloth.all.size)]), color: navy }
+  Fabric { ..fabric_for(pick(edit rng, Cloth.all)), color: navy }
 }
 
 // Returns the thread on the cloth, or none if navy is sewn.

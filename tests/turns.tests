@@ -2,6 +2,7 @@
 
 import random { Rng }
 
+import ./helpers/draw { Ellipse, pick, random_dot, ring_on }
 import ./models/cloth { Dot, Thread }
 import /fillstitch { plan }
 import /src/design { Fabric, Shape }
@@ -25,30 +26,20 @@ test "a turn doesn't cut across a hole by the edge of an open fill" {
   expect not threads.any(thread => thread.is_near(Dot { x: 6_800.0, y: 1_500.0 }, 200.0))
 }
 
-fn pick(edit rng: Rng, choices: [Int]) -> Int { choices[rng.below(choices.size)] }
-
-// The corners are on an ellipse, which is often level with the rows.
-fn random_ring(edit rng: Rng, center: Dot, length: Int, width: Int) -> List<Point> {
-  (count, tilt) = (pick(edit rng, [3, 4, 12]), rng.below(2) * rng.below(360))
-  List.filled_by(count, i => {
-    unit = Dot { x: 1.0, y: 0.0 }.turned(360 * i / count + 45)
-    corner = Dot { x: F64(length) * unit.x, y: F64(width) * unit.y }.turned(tilt)
-    Dot { x: center.x + corner.x, y: center.y + corner.y }.point()
-  })
-}
-
 // The holes can be enclosed, make a notch, or cut the shape in two.
 fn random_shape(edit rng: Rng) -> Shape {
   var holes = List<List<Point>>()
+  counts = [3, 4, 12]
   for _ in 0..1 + rng.below(4) {
-    center = Dot { x: 20_000.0 * (rng.float() - 0.5), y: 20_000.0 * (rng.float() - 0.5) }
-    length = pick(edit rng, [1_000, 3_000, 30_000])
-    holes.push(random_ring(edit rng, center, length, 300 + rng.below(1_500)))
+    (center, length) = (random_dot(edit rng, 10_000), pick(edit rng, [1_000, 3_000, 30_000]))
+    ellipse = Ellipse { center, length, width: 300 + rng.below(1_500) }
+    holes.push(ring_on(edit rng, ellipse, counts))
   }
 
+  body = Ellipse { center: Dot { x: 0.0, y: 0.0 }, length: 12_000, width: 8_000 + rng.below(4_000) }
   Shape {
     color: 1,
-    outline: random_ring(edit rng, Dot { x: 0.0, y: 0.0 }, 12_000, 8_000 + rng.below(4_000)),
+    outline: ring_on(edit rng, body, counts),
     holes,
     angle: rng.below(2) * rng.below(180),
     spacing: pick(edit rng, [500, 1_200, 2_000, 4_000]),

@@ -2,6 +2,7 @@
 
 import random { Rng }
 
+import ./helpers/draw { pick }
 import ./models/cloth { Dot, Thread, circle, rounding }
 import /fillstitch { fabric_for, plan }
 import /src/design { Cloth, Shape }
@@ -38,8 +39,6 @@ test "a badge's border has underlay all round" {
   expect cloth.find_showing(run, 400) == none and cloth.count_trims(run) == 1
 }
 
-fn pick(edit rng: Rng, choices: [Int]) -> Int { choices[rng.below(choices.size)] }
-
 // Returns a line that's `offset` to one side of a stroke's middle. That's an arc of this radius,
 // which starts at the hoop's middle and has a corner every 3 degrees.
 fn arc(radius: Int, steps: Int, tilt: Int, offset: F64) -> List<Dot> {
@@ -51,13 +50,13 @@ fn arc(radius: Int, steps: Int, tilt: Int, offset: F64) -> List<Dot> {
 
 test "any stroke that's wide enough has underlay all along it, inset and hidden" (seed: u32) {
   var rng = random.new(seed)
-  fabric = fabric_for(Cloth.all[rng.below(Cloth.all.size)])
+  fabric = fabric_for(pick(edit rng, Cloth.all))
   machine = Machine { ..workshop, thread_width: pick(edit rng, [400, 400, 400, 100, 250, 600]) }
   inset = fabric.underlay?.inset else panic("each cloth has underlay")
 
   // It has a little to spare for the corners of the arc, and for rounding.
   width = 2 * inset + 3 * machine.thread_width + 4 + rng.below(pick(edit rng, [1, 600, 3_000]))
-  (radius, steps) = [(800_000, 1), (40_000, 20), (15_000, 70), (5_000, 90)][rng.below(4)]
+  (radius, steps) = pick(edit rng, [(800_000, 1), (40_000, 20), (15_000, 70), (5_000, 90)])
   tilt = rng.below(360)
   [inner, middle, outer] = [-0.5, 0.0, 0.5].map(side => arc(radius, steps, tilt, side * F64(width)))
     else panic("there are three")

@@ -2,6 +2,7 @@
 
 import random { Rng }
 
+import ./helpers/draw { pick }
 import ./models/cloth { Dot, Thread, rounding }
 import /fillstitch { plan }
 import /src/design { Fabric, Shape }
@@ -42,8 +43,6 @@ test "a slit that's past the last row takes nothing from the rows beside it" {
     expect threads.any(thread => thread.is_near(spot, rounding))
   }
 }
-
-fn pick(edit rng: Rng, choices: [Int]) -> Int { choices[rng.below(choices.size)] }
 
 // A box or a diamond, from its lower left.
 fn opening(is_box: Bool, left: Int, bottom: Int, width: Int, height: Int) -> List<Point> {

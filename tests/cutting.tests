@@ -1,8 +1,9 @@
 // The owner's cases for leaving out hidden stitching.
 
+import ./helpers/job { felt, usual }
 import ./models/cloth { Dot, Thread, circle, meters_of, rounding }
 import ./models/finish
-import /fillstitch { fabric_for, plan, plan_cut }
+import /fillstitch { plan, plan_cut }
 import /src/design { Cutting, Shape, Texture }
 import /src/drawing { box, centered, ring, workshop }
 import /src/machine { Command, Machine, Point }
@@ -11,9 +12,6 @@ const blue: u32 = 1
 const red: u32 = 2
 const white: u32 = 3
 const green: u32 = 4
-
-const felt = fabric_for(:felt)
-const usual = Cutting { overlap: 1_000, least_width: 6_000 }
 
 // Each pair has a direction for the lower shape's rows, and one for the upper's.
 const directions: List<(Int, Int)> = [

@@ -3,8 +3,9 @@
 import random { Rng }
 
 import ./helpers/draw { Ellipse, pick, ring_on }
+import ./helpers/job { felt }
 import ./models/cloth { Dot, Thread, circle, rounding }
-import /fillstitch { fabric_for, plan, plan_cut }
+import /fillstitch { plan, plan_cut }
 import /src/design { Cutting, Fabric, Shape }
 import /src/drawing { box, centered, workshop }
 import /src/machine { Command, Machine, Point }
@@ -52,7 +53,6 @@ fn find_doubled(run: [Command], shapes: [Shape], fabric: Fabric = felt) -> Dot? 
   })
 }
 
-const felt = fabric_for(:felt)
 const plate = Shape { color: 1, outline: centered(80_000, 80_000), spacing: 1_500 }
 
 test "an open plate has no doubled row beside its hole, and few trims" {

@@ -3,6 +3,7 @@
 import random { Rng }
 
 import ./helpers/draw { pick }
+import ./helpers/job { Job }
 import ./models/cloth { Dot }
 import ./models/finish
 import /fillstitch { plan, plan_cut }
@@ -45,8 +46,6 @@ fn random_shape(edit rng: Rng, machine: Machine) -> Shape {
   }
 }
 
-type Job { shapes: List<Shape>, fabric: Fabric, machine: Machine }
-
 fn random_job(seed: u32) -> Job {
   var rng = random.new(seed)
   machine = Machine {
@@ -64,7 +63,7 @@ fn random_job(seed: u32) -> Job {
 }
 
 test "a design that fits is sewn out to its tips, unless a shape has nothing to sew" (seed: u32) {
-  Job { shapes, fabric, machine } = random_job(seed)
+  Job { shapes, fabric, machine, .. } = random_job(seed)
   run = plan(shapes, fabric, machine) catch problem {
     expect problem is :nothing_to_sew(index)
       and cloth.reachable_dots(shapes[index], machine).is_empty()
@@ -86,7 +85,7 @@ test "a design that fits can be cut at any settings, and its travel stays hidden
   seed: u32,
   cutting: Cutting,
 ) {
-  Job { shapes, fabric, machine } = random_job(seed)
+  Job { shapes, fabric, machine, .. } = random_job(seed)
   _ = plan(shapes, fabric, machine) catch _ { return }
   for settings in [cutting, Cutting { overlap: 0, least_width: 0 }] {
     run = plan_cut(shapes, fabric, machine, settings)

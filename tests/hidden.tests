@@ -3,17 +3,11 @@
 import random { Rng }
 
 import ./helpers/draw { Ellipse, pick, random_dot, ring_on }
+import ./helpers/job { Job }
 import ./models/cloth { Dot, Thread, rounding }
 import ./models/finish
-import /fillstitch { plan, plan_cut }
 import /src/design { Cutting, Fabric, Shape, Texture, Underlay }
 import /src/machine { Command, Machine, Point }
-
-type Job { shapes: List<Shape>, fabric: Fabric, machine: Machine, cutting: Cutting }
-
-fn Job.cut(self) -> List<Command> { plan_cut(@shapes, @fabric, @machine, @cutting) }
-
-fn Job.whole(self) -> List<Command> { plan(@shapes, @fabric, @machine) }
 
 const half_hoop = 8_000
 
@@ -104,7 +98,7 @@ test "travel and underlay never show in a cut design" (seed: u32) {
   var rng = random.new(seed)
   var job = random_job(edit rng)
   if rng.below(2) == 0 { job.share_colors(edit rng) }
-  run = job.cut()
+  run = job.cut_run()
   expect cloth.find_showing(run, job.machine.thread_width) == none
   expect finish.find_showing(run, job.shapes, job.fabric, job.machine) == none
 }
@@ -113,7 +107,7 @@ test "cutting never bares cloth, covers it, or changes the color that shows" (se
   var rng = random.new(seed)
   var job = random_job(edit rng)
   if rng.below(2) == 0 { job.share_colors(edit rng) }
-  (before, now) = (job.rows_in(job.whole()), job.rows_in(job.cut()))
+  (before, now) = (job.rows_in(job.run()), job.rows_in(job.cut_run()))
   radius = F64(job.machine.thread_width) / 2.0
 
   // A change could only be under a stitch that one run has and the other doesn't.
@@ -185,7 +179,7 @@ test "what isn't hidden keeps its rows, out to its tips" (seed: u32) {
   }
 
   // Whatever passes beside a spot within a spacing is still there, in the same place.
-  (before, now) = (job.upright_rows(job.whole(), shape), job.upright_rows(job.cut(), shape))
+  (before, now) = (job.upright_rows(job.run(), shape), job.upright_rows(job.cut_run(), shape))
 
   for spot in spots.map(each => each.turned(-shape.angle)) {
     expect now.any(
@@ -206,7 +200,7 @@ test "what isn't hidden keeps its rows, out to its tips" (seed: u32) {
 test "no fill or underlay is farther into a hidden place than its allowance" (seed: u32) {
   var rng = random.new(seed)
   job = random_job(edit rng)
-  threads = cloth.threads_of(job.cut()).filter(thread => thread.purpose is :fill | :underlay)
+  threads = cloth.threads_of(job.cut_run()).filter(thread => thread.purpose is :fill | :underlay)
   width = F64(job.machine.thread_width)
   for index, cover in job.shapes {
     if index == 0 or cover.spacing > job.machine.thread_width { continue }

@@ -8,7 +8,7 @@ import ./models/cloth { Dot, Thread, rounding }
 import /fillstitch { plan }
 import /src/design { Fabric, Shape, Texture, Underlay }
 import /src/drawing { box, workshop }
-import /src/machine { Command, Machine, Point }
+import /src/machine { Command, Machine }
 
 // A swatch is a rectangle whose long sides are in its stitch direction. Its height isn't a
 // multiple of any spacing here, since a row that grazed a long side would be only partly sewn.

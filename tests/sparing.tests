@@ -1,8 +1,9 @@
 // The owner's cases for leaving shapes to the cloth, and those where it can't take their place.
 
+import ./helpers/job { felt, usual }
 import ./models/cloth { Dot, circle, meters_of, turned }
 import /fillstitch { fabric_for, plan, plan_cut }
-import /src/design { Cutting, Fabric, Shape, Spacing }
+import /src/design { Fabric, Shape, Spacing }
 import /src/drawing { box, centered, ring, workshop }
 import /src/machine { Command, Point }
 
@@ -11,9 +12,7 @@ const gold: u32 = 2
 const white: u32 = 3
 const red: u32 = 4
 
-const felt = fabric_for(:felt)
 const navy_felt = Fabric { ..felt, color: navy }
-const usual = Cutting { overlap: 1_000, least_width: 6_000 }
 
 fn square(color: u32, side: Int, x: Int = 0) -> Shape {
   Shape { color, outline: box(x - side / 2, -side / 2, x + side / 2, side / 2) }

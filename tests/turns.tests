@@ -3,7 +3,7 @@
 import random { Rng }
 
 import ./helpers/draw { Ellipse, pick, random_dot, ring_on }
-import ./models/cloth { Dot, Thread }
+import ./models/cloth { Dot }
 import /fillstitch { plan }
 import /src/design { Fabric, Shape }
 import /src/drawing { box, ring, workshop }

@@ -2,10 +2,10 @@
 
 import random { Rng }
 
-import ./helpers/draw { Ellipse, pick, random_dot, ring_on }
-import ./helpers/job { Job }
-import ./models/cloth { Dot, Thread, rounding }
-import ./models/finish
+import ../helpers/draw { Ellipse, pick, random_dot, ring_on }
+import ../helpers/job { Job }
+import ../models/cloth { Dot, Thread, rounding }
+import ../models/finish
 import /src/design { Cutting, Fabric, Shape, Texture, Underlay }
 import /src/machine { Command, Machine, Point }
 

@@ -1,8 +1,8 @@
 // The owner's cases for leaving out hidden stitching.
 
-import ./helpers/job { felt, usual }
-import ./models/cloth { Dot, Thread, circle, meters_of, rounding }
-import ./models/finish
+import ../helpers/job { felt, usual }
+import ../models/cloth { Dot, Thread, circle, meters_of, rounding }
+import ../models/finish
 import /fillstitch { plan, plan_cut }
 import /src/design { Cutting, Shape, Texture }
 import /src/drawing { box, centered, ring, workshop }

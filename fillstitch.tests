@@ -63,6 +63,44 @@ test "a part that no row can reach inside the hoop is left out" {
   expect plan([shape], firm, workshop) succeeds
 }
 
+const triangle = Shape {
+  color: 1,
+  outline: ring([(-9_000, -9_000), (9_000, -9_000), (0, 9_000)]),
+  holes: [ring([(-2_000, -5_000), (2_000, -5_000), (0, -1_000)])],
+  angle: 30,
+}
+
+fn on_felt(shapes: [Shape]) -> List<Command> { plan(shapes, fabric_for(:felt), workshop) }
+
+test "directions that are half a turn apart give the same run, but a mirrored one doesn't" {
+  expect on_felt([Shape { ..triangle, angle: each(210, 390, -150) }]) == on_felt([triangle])
+  expect on_felt([Shape { ..triangle, angle: 150 }]) != on_felt([triangle])
+}
+
+test "a ring gives the same run however it winds, wherever it starts, and if it's closed" {
+  (outline, hole) = (triangle.outline, triangle.holes[0])
+  redrawn = each(
+    Shape { ..triangle, outline: outline.reversed() },
+    Shape { ..triangle, holes: [hole.reversed()] },
+    Shape { ..triangle, outline: outline[1..] + [outline[0]] },
+    Shape { ..triangle, outline: outline + [outline[0]], holes: [hole + [hole[0]]] },
+  )
+
+  expect on_felt([redrawn]) == on_felt([triangle])
+}
+
+// Returns where a bar's only row starts, and then where each of its fill stitches goes.
+fn row_across(left: Int, right: Int) -> List<Point> {
+  run = on_felt([Shape { color: 1, outline: box(left, 0, right, 400) }])
+  fill = cloth.threads_of(run).filter(thread => thread.purpose is :fill)
+  [fill[0].from.point()] + fill.map(thread => thread.to.point())
+}
+
+test "a stitch can be longer than the stitch length, to avoid a very short one at each end" {
+  expect row_across(-350, 3_950) == ring([(-550, 200), (4_150, 200)])
+  expect row_across(600, 4_900) == ring([(400, 200), (3_500, 200), (5_100, 200)])
+}
+
 // A comb with teeth on both sides, and a hole in its back.
 fn comb(angle: Int, spacing: design.Spacing) -> Shape {
   var holes: List<List<Point>> = [box(3_000, 5_000, 12_000, 7_000)]
@@ -132,6 +170,19 @@ fn bar(angle: Int, spacing: design.Spacing = 400) -> Shape {
 test "the needle passes between two shapes beneath a later one" {
   run = plan([square(1, 0), square(1, 10_000), bar(each(0, 50, 90))], fabric_for(:felt), workshop)
   expect cloth.count_trims(run) == 2 and cloth.find_showing(run, 400) is none
+}
+
+// The squares are 16 mm apart, and each cover is a bar from one value of x to another.
+fn trims_before_covers(covers: [(Int, Int)]) -> Int {
+  bars = covers.map(((left, right)) => Shape { color: 2, outline: box(left, 1_000, right, 3_000) })
+  run = on_felt([square(1, 0), square(1, 20_000)] + bars)
+  change = run.find_where(command => command.action == :change_color(2)) else panic("it's sewn")
+  cloth.count_trims(run[..change])
+}
+
+test "no way is looked for under a chain of shapes" {
+  expect trims_before_covers([(2_000, 22_000)]) == 1
+  expect trims_before_covers([(2_000, 14_000), (10_000, 22_000)]) == 2
 }
 
 // Every stitch is called a fill, so that the labels tell the check nothing.

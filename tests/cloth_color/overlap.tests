@@ -43,6 +43,16 @@ test "a shape is sewn over one that it hides, so that cutting bares no cloth" {
   expect sews_only([0, 1], [square(white, 10_000), square(navy, 30_000)])
 }
 
+test "an overlap counts even if a later shape covers all of it" {
+  shapes = [
+    Shape { color: white, outline: box(-10_000, -5_000, 1_000, 5_000) },
+    Shape { color: navy, outline: box(0, -5_000, 10_000, 5_000) },
+    Shape { color: gold, outline: box(-4_000, -8_000, 5_000, 8_000) },
+  ]
+
+  expect sews_only([0, 1, 2], shapes)
+}
+
 // Navy's lower corners are this high, where gold's top edge is at 33.3 and 66.7.
 fn on_slope(left: Int, right: Int) -> List<Shape> {
   [

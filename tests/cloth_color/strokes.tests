@@ -100,6 +100,38 @@ test "a letter is sewn if thread would close across a short stroke" {
   expect sews_only([0, 1], inlaid_h(300)) and sews_only([0], inlaid_h(2_000))
 }
 
+test "each shape is judged alone, so a stroke that only meets another ends in a tip" {
+  stem_and_bar = ring([
+    (1_000, 150),
+    (-1_000, 150),
+    (-1_000, 4_000),
+    (-3_000, 4_000),
+    (-3_000, -4_000),
+    (-1_000, -4_000),
+    (-1_000, -150),
+    (1_000, -150),
+  ])
+
+  letter = stem_and_bar[1..7] + turned(stem_and_bar[1..7], 180)
+  expect sews_only([0, 1], [white_ground(letter), Shape { color: navy, outline: letter }])
+
+  parts = [stem_and_bar, box(1_000, -4_000, 3_000, 4_000)]
+  expect sews_only(
+    [0],
+    [white_ground(letter)] + parts.map(outline => Shape { color: navy, outline }),
+  )
+}
+
+test "a ground is sewn if earlier thread would close the stroke between two of its holes" {
+  for (gap, is_closed) in [(300, true), (3_000, false)] {
+    holes: List<List<Point>> = [box(-4_000, -2_000, 0, 2_000), box(gap, -2_000, 7_000, 2_000)]
+    blocks = holes.map(outline => Shape { color: white, outline })
+    ground = Shape { ..square(navy, 30_000), holes }
+    expect sews_only(if is_closed { [0, 1, 2] } else { [0, 1] }, blocks + [ground])
+    expect sews_only([1, 2], [ground] + blocks)
+  }
+}
+
 // Three of its sides are 2 mm wide.
 fn inlaid_o(top_width: Int) -> List<Shape> {
   (outline, counter) = (centered(8_000, 8_000), box(-2_000, -2_000, 2_000, 4_000 - top_width))

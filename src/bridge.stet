@@ -27,7 +27,7 @@ pub fn find(patches: [Patch], bounds: [Bounds], thread_width: ThreadWidth) -> Br
   (from, to) = (try patches.get(0), try patches.get(1))
 
   // An open fill would have to be trimmed as soon as it was entered.
-  if from.color != to.color or to.spacing > thread_width { return none }
+  if from.color != to.color or not to.is_dense() { return none }
   for index in 1..patches.size {
     (cover, area) = (patches[index], bounds[index])
     if not area.meets(bounds[0]) or not area.meets(bounds[1]) { continue }

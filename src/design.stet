@@ -1,6 +1,6 @@
 // What the caller asks for. All lengths are in micrometers.
 
-import ./machine { Point, StitchLength }
+import ./machine { Machine, Point, StitchLength }
 
 pub type Spacing = Int where 100 <= it <= 20_000
 pub type UnderlaySpacing = Int where 500 <= it <= 20_000
@@ -29,6 +29,9 @@ pub data Shape {
   // hides the shapes beneath it.
   is_sewn_whole: Bool = false,
 }
+
+// A fill that isn't dense is open, and hides nothing.
+pub fn Shape.is_dense(self, machine: Machine) -> Bool { machine.rows_touch(@spacing) }
 
 // Says which places a later shape hides, if its fill is dense. Start with 1,000 and 6,000.
 pub data Cutting {

@@ -60,7 +60,7 @@ pub fn leave_out_hidden(
 }
 
 fn may_hide(shape: Shape, bounds: Bounds, machine: Machine, cutting: Cutting) -> Bool {
-  shape.spacing <= machine.thread_width
+  shape.is_dense(machine)
     and min(bounds.x.length(), bounds.y.length()) >= max(cutting.least_width, 2 * cutting.overlap)
 }
 

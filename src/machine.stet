@@ -33,6 +33,9 @@ pub fn Machine.reaches(self, point: Point) -> Bool {
   point.x.abs() <= @hoop_width / 2 and point.y.abs() <= @hoop_height / 2
 }
 
+// Says whether rows that are this far apart leave no cloth between them.
+pub fn Machine.rows_touch(self, spacing: Int) -> Bool { spacing <= @thread_width }
+
 pub fn Point.squared_distance(self, other: Point) -> Int {
   (other.x - @x) * (other.x - @x) + (other.y - @y) * (other.y - @y)
 }

@@ -6,12 +6,12 @@ import ./design { Fabric, Shape, Spacing, Texture }
 import ./frame { Frame, Place }
 import ./interior { Interior }
 import ./lines { Line }
-import ./machine { Command, Machine, Point, ThreadWidth, has_ends, is_in_hoop }
+import ./machine { Command, Machine, Point, has_ends, is_in_hoop }
 import ./mask { half_chord }
 import ./needle { Needle }
 import ./pieces { is_connected, is_like, lists_links }
 import ./spans { Side, Span, are_in_order, covers }
-import ./survey { Survey }
+import ./survey { Density, Survey }
 
 pub data Row {
   v: Int,
@@ -61,6 +61,8 @@ pub type Patch {
 // A position on one of a patch's rows.
 pub data Spot { row: Size, u: Int }
 
+pub fn Patch.is_dense(self) -> Bool { @machine.rows_touch(@spacing) }
+
 pub fn Patch.place(self, spot: Spot) -> Place { Place { u: spot.u, v: @rows[spot.row].v } }
 
 pub fn Patch.point(self, spot: Spot) -> Point {
@@ -99,7 +101,7 @@ pub fn patches_of(shape: Shape, fabric: Fabric, machine: Machine) -> List<Patch>
 }
 
 // All of a shape's rows, before they're linked and dealt out to patches.
-type Draft { rows: List<Row>, gates: List<Gate>, survey: Survey }
+type Draft { rows: List<Row>, gates: List<Gate>, density: Density }
 
 fn draft_of(shape: Shape, fabric: Fabric, machine: Machine) -> Draft {
   spec laid = lines.lay(shape, Frame(shape.angle), machine)
@@ -114,9 +116,9 @@ fn draft_of(shape: Shape, fabric: Fabric, machine: Machine) -> Draft {
 
   frame = Frame(shape.angle)
   all_lines = lines.lay(shape, frame, machine)
-  survey = Survey(shape, frame, all_lines, machine.thread_width)
-  (slots, gates) = lay_out(all_lines, survey, shape.spacing, frame, machine)
-  Draft { rows: widen(slots, gates, fabric, machine), gates, survey }
+  density = survey.density_of(shape, frame, all_lines, machine)
+  (slots, gates) = lay_out(all_lines, density, shape.spacing, frame, machine)
+  Draft { rows: widen(slots, gates, fabric, machine), gates, density }
 }
 
 fn Draft.patches(self, shape: Shape, machine: Machine) -> List<Patch> {
@@ -139,7 +141,7 @@ fn Draft.patches(self, shape: Shape, machine: Machine) -> List<Patch> {
   }
 
   frame = Frame(shape.angle)
-  links = @gates.map(gate => link_through(gate, @rows, @survey, machine.thread_width))
+  links = @gates.map(gate => link_through(gate, @rows, @density, machine))
   prove every link in links { link.is_sound(@rows, shape.spacing, machine.thread_width) }
 
   interior = open_interior(@rows, shape, machine)
@@ -173,7 +175,7 @@ fn doubling_limit(spacing: Spacing) -> Size { 1_000 + 2 * spacing }
 
 // Returns all that could be past that limit, or none for a dense fill.
 fn open_interior(rows: [Row], shape: Shape, machine: Machine) -> Interior? {
-  if shape.spacing <= machine.thread_width { return none }
+  if shape.is_dense(machine) { return none }
 
   // Where a thin hole is enlarged, the rows end short of it.
   has_thin_hole = shape.holes.any(hole => lines.is_thin(hole, machine))
@@ -207,7 +209,7 @@ type Gate { lower: Size, upper: Size, door: Span, seam: List<Span> }
 
 fn lay_out(
   laid: [Line],
-  survey: Survey,
+  density: Density,
   spacing: Spacing,
   frame: Frame,
   machine: Machine,
@@ -231,7 +233,7 @@ fn lay_out(
     first = slots.size
     slots.append(slots_on(line, stacks.first_items(i + 1).last_items(depth), frame, machine))
     if laid.get(i - 1) is some(lower) {
-      gates.append(gates_between(lower, line, first - lower.spans.size, survey, depth > 0))
+      gates.append(gates_between(lower, line, first - lower.spans.size, density))
     }
   }
 
@@ -270,13 +272,7 @@ fn slots_on(line: Line, stacks: [List<Span>], frame: Frame, machine: Machine) ->
 }
 
 // `first` is the number of the first row on the lower line.
-fn gates_between(
-  lower: Line,
-  upper: Line,
-  first: Size,
-  survey: Survey,
-  is_dense: Bool,
-) -> List<Gate> {
+fn gates_between(lower: Line, upper: Line, first: Size, density: Density) -> List<Gate> {
   claim every gate in result {
     (i, j) = (gate.lower - first, gate.upper - first - lower.spans.size)
     0 <= i < lower.spans.size
@@ -291,7 +287,11 @@ fn gates_between(
       shared = span.overlap(upper.spans[j]) else break
 
       // Rows that touch hide whatever is between them. Others might have a hole there.
-      door = if is_dense { shared } else { widest_way(lower, upper, shared, survey) else continue }
+      door = match density {
+        :dense => shared
+        :open(survey) => widest_way(lower, upper, shared, survey) else continue
+      }
+
       seam = spans.within(lower.seam, span.joined(upper.spans[j]))
       gates.push(Gate { lower: first + i, upper: first + lower.spans.size + j, door, seam })
     }
@@ -391,62 +391,63 @@ fn share_of_gap(gap: Size, opening: Size) -> Size {
   min(gap / 4, max(gap - opening, 0) / 2)
 }
 
-fn link_through(gate: Gate, rows: [Row], survey: Survey, thread_width: ThreadWidth) -> Link {
+fn link_through(gate: Gate, rows: [Row], density: Density, machine: Machine) -> Link {
   claim result.lower == gate.lower and result.upper == gate.upper
   claim if rows[gate.lower].drawn.holds(gate.door) and rows[gate.upper].drawn.holds(gate.door) {
-    result.is_sound(rows, rows[gate.upper].v - rows[gate.lower].v, thread_width)
+    result.is_sound(rows, rows[gate.upper].v - rows[gate.lower].v, machine.thread_width)
   }
 
   Link {
     lower: gate.lower,
     upper: gate.upper,
-    lane: lane_between(rows[gate.lower], rows[gate.upper], thread_width),
-    turn_at_start: turn_at(:start, gate, rows, survey, thread_width),
-    turn_at_end: turn_at(:end, gate, rows, survey, thread_width),
+    lane: lane_between(rows[gate.lower], rows[gate.upper], machine),
+    turn_at_start: turn_at(:start, gate, rows, density, machine),
+    turn_at_end: turn_at(:end, gate, rows, density, machine),
   }
 }
 
-fn lane_between(lower: Row, upper: Row, thread_width: ThreadWidth) -> Span? {
-  claim if result is some(lane) { is_covered(lane, lower, upper, thread_width) }
+fn lane_between(lower: Row, upper: Row, machine: Machine) -> Span? {
+  claim if result is some(lane) { is_covered(lane, lower, upper, machine.thread_width) }
 
-  if upper.v - lower.v > thread_width { return none }
+  if not machine.rows_touch(upper.v - lower.v) { return none }
 
   // Pull takes the allowance back, so that's only relied on where the shape itself is too narrow.
-  radius = thread_width.ceil_div(2)
+  radius = machine.thread_width.ceil_div(2)
   drawn = try lower.drawn.overlap(upper.drawn)
   drawn.inset(radius) else (try lower.sewn.overlap(upper.sewn)).inset(radius)
 }
 
 // A turn joins the ends of the two rows if it can, and otherwise goes straight across.
-fn turn_at(side: Side, gate: Gate, rows: [Row], survey: Survey, thread_width: ThreadWidth) -> Turn {
+fn turn_at(side: Side, gate: Gate, rows: [Row], density: Density, machine: Machine) -> Turn {
   claim if rows[gate.lower].drawn.holds(gate.door) and rows[gate.upper].drawn.holds(gate.door) {
     result.is_on(rows[gate.lower], rows[gate.upper])
   }
 
   (lower, upper) = (rows[gate.lower], rows[gate.upper])
   drawn = lower.drawn.overlap(upper.drawn) else panic("linked rows overlap")
-  if (drawn.at(side) - gate.door.at(side)).abs() <= thread_width {
+  if (drawn.at(side) - gate.door.at(side)).abs() <= machine.thread_width {
     // Pull takes the rows' ends back to where they're drawn, so that turn has to be clear too.
     joining = Turn { on_lower: lower.sewn.at(side), on_upper: upper.sewn.at(side) }
     pulled = Turn { on_lower: lower.drawn.at(side), on_upper: upper.drawn.at(side) }
-    if can_join_ends(side, gate, rows, thread_width)
+    if can_join_ends(side, gate, rows, machine)
         and not passes_a_row(side, gate, rows)
-        and joining.is_clear(lower, upper, survey)
-        and pulled.is_clear(lower, upper, survey) {
+        and joining.is_clear(lower, upper, density)
+        and pulled.is_clear(lower, upper, density) {
       return joining
     }
 
     sewn = lower.sewn.overlap(upper.sewn) else panic("linked rows overlap")
     straight = Turn { on_lower: sewn.at(side), on_upper: sewn.at(side) }
-    if straight.is_clear(lower, upper, survey) { return straight }
+    if straight.is_clear(lower, upper, density) { return straight }
   }
 
   // There's a hole between the rows, so the turn is made before it, and clear of it.
-  u = gate.door.core(thread_width).at(side)
+  u = gate.door.core(machine.thread_width).at(side)
   Turn { on_lower: u, on_upper: u }
 }
 
-fn Turn.is_clear(self, lower: Row, upper: Row, survey: Survey) -> Bool {
+fn Turn.is_clear(self, lower: Row, upper: Row, density: Density) -> Bool {
+  :open(survey) = density else return true
   not survey.crosses_gap(Place { u: @on_lower, v: lower.v }, Place { u: @on_upper, v: upper.v })
 }
 
@@ -454,14 +455,14 @@ fn Turn.is_clear(self, lower: Row, upper: Row, survey: Survey) -> Bool {
 const max_turn_slope = 3
 
 // The stitch has to follow the shape's edge, without cutting a corner or closing a slanted slit.
-fn can_join_ends(side: Side, gate: Gate, rows: [Row], thread_width: Int) -> Bool {
+fn can_join_ends(side: Side, gate: Gate, rows: [Row], machine: Machine) -> Bool {
   chord = spans.between(rows[gate.lower].drawn.at(side), rows[gate.upper].drawn.at(side))
   rise = rows[gate.upper].v - rows[gate.lower].v
   steepness = F64(rise) / F64(rise).hypot(F64(chord.length()))
   gaps = [gate.lower, gate.upper].filter_map(row => gap_beside(rows, row, side))
   chord.length() <= max_turn_slope * rise
-    and gate.seam.any(span => span.distance_to(chord.middle()) <= thread_width / 2)
-    and gaps.all(gap => F64(gap) * steepness >= 1.5 * F64(thread_width))
+    and gate.seam.any(span => span.distance_to(chord.middle()) <= machine.thread_width / 2)
+    and gaps.all(gap => F64(gap) * steepness >= 1.5 * F64(machine.thread_width))
 }
 
 // Where a shape forks, a stitch from the end of one arm to the end of the row that they share would

@@ -140,7 +140,7 @@ fn Draft.split_into(self, parts: [List<Row>]) -> Draft {
     }
   }
 
-  Draft { rows, gates, survey: @survey }
+  Draft { rows, gates, density: @density }
 }
 
 spec fn Row.is_part_of(self, whole: Row) -> Bool {

@@ -14,7 +14,7 @@ fn spines_for(patch: Patch, underlay: Underlay, runs: [Route]) -> List<Route> {
     every crossing in spine.crossings { is_inset(crossing, patch, underlay.inset) }
   }
 
-  if patch.spacing > patch.machine.thread_width { return [] }
+  if not patch.is_dense() { return [] }
   var bare = Bare(patch, underlay)
   for run in runs { bare.back_with(patch, run) }
 

@@ -3,25 +3,28 @@
 import ./design { Shape }
 import ./frame { Frame, Place }
 import ./lines { Line }
+import ./machine { Machine }
 import ./scan { Scanner }
 import ./spans { Span }
 
+// Rows that touch hide whatever is between them, so only an open fill has a survey.
+pub type Density = dense | open(Survey)
+
+pub fn density_of(shape: Shape, frame: Frame, laid: [Line], machine: Machine) -> Density {
+  if shape.is_dense(machine) { :dense } else { :open(Survey(shape, frame, laid, machine)) }
+}
+
 // Where the shape is, in slices that are far thinner than the thread.
-pub type Survey { bottom: Int, step: Size, slices: List<List<Span>>, thread_width: Size }
+pub type Survey { bottom: Int, step: Size, slices: List<List<Span>>, machine: Machine }
 
-pub fn Survey.new(shape: Shape, frame: Frame, laid: [Line], thread_width: Size) -> Survey {
-  (bottom, top, step) = (laid.first()?.v else 0, laid.last()?.v else 0, thread_width / 4)
-  var slices = List<List<Span>>()
+fn Survey.new(shape: Shape, frame: Frame, laid: [Line], machine: Machine) -> Survey {
+  (bottom, top, step) = (laid.first()?.v else 0, laid.last()?.v else 0, machine.thread_width / 4)
+  var scanner = Scanner(frame, shape.outline, shape.holes)
+  slices = List.filled_by((top - bottom).ceil_div(step), i => {
+    scanner.band(bottom + i * step, bottom + (i + 1) * step).touched
+  })
 
-  // Rows that touch hide whatever is between them, so a dense fill needs no slices.
-  if shape.spacing > thread_width {
-    var scanner = Scanner(frame, shape.outline, shape.holes)
-    for i in 0..(top - bottom).ceil_div(step) {
-      slices.push(scanner.band(bottom + i * step, bottom + (i + 1) * step).touched)
-    }
-  }
-
-  Survey { bottom, step, slices, thread_width }
+  Survey { bottom, step, slices, machine }
 }
 
 // Says whether a stitch between two rows goes from the shape, over bare cloth, to the shape again.
@@ -29,7 +32,6 @@ pub fn Survey.new(shape: Shape, frame: Frame, laid: [Line], thread_width: Size) 
 pub fn Survey.crosses_gap(self, lower: Place, upper: Place) -> Bool {
   require lower.v < upper.v
 
-  if @slices.is_empty() { return false }
   rise = upper.v - lower.v
 
   // A row stands for any tip that's within half a spacing of it.
@@ -46,7 +48,8 @@ pub fn Survey.crosses_gap(self, lower: Place, upper: Place) -> Bool {
     }
 
     // A thread whose side still touches the shape is following its edge.
-    if has_met and ends.any(u => not @meets(i, spans.between(u, u).outset(@thread_width / 2))) {
+    if has_met
+        and ends.any(u => not @meets(i, spans.between(u, u).outset(@machine.thread_width / 2))) {
       has_left = true
     }
   }

@@ -207,8 +207,7 @@ fn sew_all(edit needle: Needle, given: [Patch], fabric: Fabric) {
     fabric.underlay is none or underlay.sew(patch: filled) called
   }
 
-  thread_width = needle.machine.thread_width
-  stack = given.map(each => layers.layer_of(each, thread_width))
+  stack = given.map(each => layers.layer_of(each, needle.machine))
   order = layers.sewing_order(stack)
   (patches, bounds) = (order.map(index => given[index]), order.map(index => stack[index].bounds))
 
@@ -220,7 +219,7 @@ fn sew_all(edit needle: Needle, given: [Patch], fabric: Fabric) {
 
     needle.use_color(current.color)
     if fabric.underlay is some(settings) { at = underlay.sew(edit needle, current, settings, at) }
-    onward = bridge.find(patches[index..], bounds[index..], thread_width)
+    onward = bridge.find(patches[index..], bounds[index..], needle.machine.thread_width)
     fill.sew(edit needle, current, at, onward?.exit)
     if onward is some(way) { bridge.cross(edit needle, patches[index..], way) }
     at = onward?.entry

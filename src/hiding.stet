@@ -50,9 +50,8 @@ pub fn leave_out_hidden(
         and is_all_hidden(shapes, all_bounds, index, machine, cutting, edit wide_parts) {
       patches[index] = []
     } else {
-      patches[index] = patch.remains_of(shape, fabric, machine, row => {
-        left.needs(row, shape.spacing, machine.thread_width)
-      })
+      patches[index] =
+        patch.remains_of(shape, fabric, machine, row => { left.needs(row, shape.spacing, machine) })
     }
   }
 
@@ -149,8 +148,8 @@ fn Exposure.is_sliver(self) -> Bool {
 }
 
 // Returns the spans of a row's line that still need its thread.
-fn Exposure.needs(self, row: Row, spacing: Size, thread_width: Size) -> List<Span> {
-  (line, radius) = (spans.between(row.v, row.v), thread_width.ceil_div(2))
+fn Exposure.needs(self, row: Row, spacing: Size, machine: Machine) -> List<Span> {
+  (line, radius) = (spans.between(row.v, row.v), machine.outer_radius())
 
   // A row stands for tips that are up to a spacing away.
   places = @places.shadow_in(row.drawn.outset(mask.rounding), line.outset(spacing))

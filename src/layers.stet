@@ -1,6 +1,6 @@
 // Orders patches to save color changes, without changing which one is on top anywhere.
 
-import ./machine { Point }
+import ./machine { Machine, Point }
 import ./patch { Patch, Spot }
 import ./spans { Span }
 
@@ -33,16 +33,16 @@ pub fn bounds_of(points: [Point]) -> Bounds {
 
 pub data Layer { color: u32, bounds: Bounds }
 
-pub fn layer_of(patch: Patch, thread_width: Size) -> Layer {
+pub fn layer_of(patch: Patch, machine: Machine) -> Layer {
   claim result.color == patch.color
   claim every index, row in patch.rows {
     result.bounds.has_thread_at(
       patch.point_at(Spot { row: index, u: row.sewn.start }),
-      thread_width,
+      machine.thread_width,
     )
       and result.bounds.has_thread_at(
         patch.point_at(Spot { row: index, u: row.sewn.end }),
-        thread_width,
+        machine.thread_width,
       )
   }
 
@@ -57,8 +57,7 @@ pub fn layer_of(patch: Patch, thread_width: Size) -> Layer {
     ends.push(patch.point(Spot { row: index, u: row.sewn.end }))
   }
 
-  radius = thread_width.ceil_div(2)
-  Layer { color: patch.color, bounds: bounds_of(ends).outset(radius) }
+  Layer { color: patch.color, bounds: bounds_of(ends).outset(machine.outer_radius()) }
 }
 
 fn extent_of(values: [Int]) -> Span { spans.around(values) else panic("there is a point") }

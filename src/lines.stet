@@ -93,8 +93,8 @@ fn lines_on(levels: [Level], frame: Frame, machine: Machine) -> List<Line> {
 
     lines[i].solid = spans.intersection(levels[i].above.solid, levels[i + 1].below.solid)
     lines[i].seam = levels[i + 1].below.base
-    add_tips(edit lines, levels, i, i + 1, machine.thread_width)
-    add_tips(edit lines, levels, i + 1, i, machine.thread_width)
+    add_tips(edit lines, levels, i, i + 1, machine)
+    add_tips(edit lines, levels, i + 1, i, machine)
   }
 
   for i in 0..lines.size {
@@ -129,7 +129,7 @@ fn reach(v: Int, frame: Frame, machine: Machine) -> List<Span> {
 
 // What neither of two lines crosses is a tip. This adds those in the half of the band between them
 // that's beside the nearer line.
-fn add_tips(edit lines: [Line], levels: [Level], nearer: Size, farther: Size, thread_width: Int) {
+fn add_tips(edit lines: [Line], levels: [Level], nearer: Size, farther: Size, machine: Machine) {
   proved require has_bases(lines, levels) and keeps_to_shape(lines, levels)
   proved require nearer < lines.size and farther < lines.size and (nearer - farther).abs() == 1
   proved require every level in levels { level.is_in_order() }
@@ -139,7 +139,7 @@ fn add_tips(edit lines: [Line], levels: [Level], nearer: Size, farther: Size, th
 
   (near, far) = (levels[nearer], levels[farther])
   tips = spans.difference(near.half(nearer < farther), far.above.base)
-  (for_nearer, for_farther) = share_tips(tips, near, far, thread_width)
+  (for_nearer, for_farther) = share_tips(tips, near, far, machine)
   lines[nearer].add(for_nearer)
   lines[farther].add(for_farther)
 }
@@ -149,12 +149,7 @@ fn Level.half(self, is_upper: Bool) -> [Span] {
 }
 
 // Returns the tips for the nearer line, and those for the farther one.
-fn share_tips(
-  tips: [Span],
-  near: Level,
-  far: Level,
-  thread_width: Int,
-) -> (List<Span>, List<Span>) {
+fn share_tips(tips: [Span], near: Level, far: Level, machine: Machine) -> (List<Span>, List<Span>) {
   proved require are_in_order(near.reach)
   claim every cell: Int {
     covers(tips, cell) == (covers(result.0, cell) or covers(result.1, cell))
@@ -167,7 +162,7 @@ fn share_tips(
   var for_nearer = List<Span>(), for_farther = List<Span>()
   for tip in tips {
     // A corner that only just sticks out past the farther line isn't worth a row of its own.
-    is_stub = tip.length() <= thread_width / 2
+    is_stub = tip.length() <= machine.inner_radius()
       and spans.within(near.above.base, tip).is_empty()
       and not spans.within(far.above.base, tip).is_empty()
     if is_stub { for_farther.push(tip) } else { for_nearer.push(tip) }
@@ -290,7 +285,7 @@ fn cuts_for(
   frame: Frame,
   machine: Machine,
 ) -> List<(Int, List<Span>)> {
-  radius = machine.thread_width / 2
+  radius = machine.inner_radius()
   extent = extent_across(hole, frame) else return []
   near = lines_over(lines, extent.outset(radius))
   (first, last) = (near.first() else return [], near[near.size - 1])

@@ -33,6 +33,13 @@ pub fn Machine.reaches(self, point: Point) -> Bool {
   point.x.abs() <= @hoop_width / 2 and point.y.abs() <= @hoop_height / 2
 }
 
+// Half of an odd width isn't a whole number, so there are two radii. This one takes in all of the
+// thread. It's for what has to hold a thread, cover it or keep clear of it.
+pub fn Machine.outer_radius(self) -> Size { @thread_width.ceil_div(2) }
+
+// This one takes in nothing but thread. It's for asking whether a thread really reaches something.
+pub fn Machine.inner_radius(self) -> Size { @thread_width / 2 }
+
 // Says whether rows that are this far apart leave no cloth between them.
 pub fn Machine.rows_touch(self, spacing: Int) -> Bool { spacing <= @thread_width }
 

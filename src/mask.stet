@@ -63,7 +63,7 @@ pub fn Mask.inside_thread(patches: [Patch]) -> Mask {
 
 // Returns no less than what the rows of one shape cover, with a margin all round.
 pub fn Mask.around_rows(patches: [Patch], margin: Size = 0) -> Mask {
-  radius = patches[0].machine.thread_width.ceil_div(2) + margin
+  radius = patches[0].machine.outer_radius() + margin
   across = extent_of_rows(patches).outset(radius)
   var slices = List.filled(across.length().ceil_div(grain), List<Span>())
   for patch in patches {
@@ -83,7 +83,7 @@ pub fn Mask.around_rows(patches: [Patch], margin: Size = 0) -> Mask {
 // Like `around_rows`, but with the turns too, and all that's fenced in between them. Which end of a
 // row gets its turn isn't known until it's sewn, so both count.
 pub fn Mask.around_thread(patches: [Patch], margin: Size) -> Mask {
-  radius = patches[0].machine.thread_width.ceil_div(2) + margin
+  radius = patches[0].machine.outer_radius() + margin
   var mask = Mask.around_rows(patches, margin)
   for patch in patches {
     for link in patch.links {

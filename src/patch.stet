@@ -329,8 +329,8 @@ fn widen(slots: [Slot], gates: [Gate], fabric: Fabric, machine: Machine) -> List
       and row.sewn.end >= min(slot.drawn.end + fabric.pull, slot.room.end)
   }
 
-  neck_width = machine.thread_width.round_up(2)
-  var wanted = slots.map(slot => slot.drawn.outset(fabric.pull).grown_to(neck_width))
+  radius = machine.outer_radius()
+  var wanted = slots.map(slot => slot.drawn.outset(fabric.pull).grown_to(2 * radius))
   for gate in gates {
     invariant wanted.size == slots.size and every i, slot in slots {
       wanted[i].start <= slot.drawn.start - fabric.pull
@@ -338,10 +338,9 @@ fn widen(slots: [Slot], gates: [Gate], fabric: Fabric, machine: Machine) -> List
     }
 
     // The neck is moved along if there's only room for it on one side of the door.
-    middles =
-      slots[gate.lower].room.overlap(slots[gate.upper].room)?.inset(neck_width / 2) else continue
+    middles = slots[gate.lower].room.overlap(slots[gate.upper].room)?.inset(radius) else continue
     middle = middles.nearest(gate.door.middle())
-    neck = spans.between(middle, middle).outset(neck_width / 2)
+    neck = spans.between(middle, middle).outset(radius)
     wanted[gate.lower] = wanted[gate.lower].joined(neck)
     wanted[gate.upper] = wanted[gate.upper].joined(neck)
   }
@@ -412,7 +411,7 @@ fn lane_between(lower: Row, upper: Row, machine: Machine) -> Span? {
   if not machine.rows_touch(upper.v - lower.v) { return none }
 
   // Pull takes the allowance back, so that's only relied on where the shape itself is too narrow.
-  radius = machine.thread_width.ceil_div(2)
+  radius = machine.outer_radius()
   drawn = try lower.drawn.overlap(upper.drawn)
   drawn.inset(radius) else (try lower.sewn.overlap(upper.sewn)).inset(radius)
 }
@@ -461,7 +460,7 @@ fn can_join_ends(side: Side, gate: Gate, rows: [Row], machine: Machine) -> Bool 
   steepness = F64(rise) / F64(rise).hypot(F64(chord.length()))
   gaps = [gate.lower, gate.upper].filter_map(row => gap_beside(rows, row, side))
   chord.length() <= max_turn_slope * rise
-    and gate.seam.any(span => span.distance_to(chord.middle()) <= machine.thread_width / 2)
+    and gate.seam.any(span => span.distance_to(chord.middle()) <= machine.inner_radius())
     and gaps.all(gap => F64(gap) * steepness >= 1.5 * F64(machine.thread_width))
 }
 

@@ -34,11 +34,7 @@ pub fn remains_of(
   }
 
   whole = draft_of(shape, fabric, machine)
-  margins = Margins {
-    pull: fabric.pull,
-    radius: machine.thread_width.ceil_div(2),
-    spacing: shape.spacing,
-  }
+  margins = Margins { pull: fabric.pull, radius: machine.outer_radius(), spacing: shape.spacing }
 
   parts = whole.rows.map(row => row.parts_for(needed_by(row), margins))
   cut = whole.split_into(parts)

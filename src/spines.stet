@@ -47,7 +47,7 @@ fn Bare.new(patch: Patch, underlay: Underlay) -> Bare {
   claim result.is_on(patch)
 
   depth = max(underlay.inset.ceil_div(patch.spacing), 1)
-  radius = underlay.inset + patch.machine.thread_width.ceil_div(2)
+  radius = underlay.inset + patch.machine.outer_radius()
 
   // A row runs on past its edge for a corner beside it, so its two neighbors get the full inset
   // too.

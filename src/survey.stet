@@ -49,7 +49,7 @@ pub fn Survey.crosses_gap(self, lower: Place, upper: Place) -> Bool {
 
     // A thread whose side still touches the shape is following its edge.
     if has_met
-        and ends.any(u => not @meets(i, spans.between(u, u).outset(@machine.thread_width / 2))) {
+        and ends.any(u => not @meets(i, spans.between(u, u).outset(@machine.inner_radius()))) {
       has_left = true
     }
   }

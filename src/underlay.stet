@@ -138,7 +138,7 @@ const min_run = 800
 // A narrow part's lane is in the allowance for pull, so it's no guide to where the shape is.
 fn inner_lane(patch: Patch, link: Link, inset: Int) -> Span? {
   drawn = try patch.rows[link.lower].drawn.overlap(patch.rows[link.upper].drawn)
-  (try link.lane).overlap(try drawn.inset(patch.machine.thread_width.ceil_div(2) + inset))
+  (try link.lane).overlap(try drawn.inset(patch.machine.outer_radius() + inset))
 }
 
 fn tracks_in(lane: Span, spacing: design.UnderlaySpacing) -> List<Track> {

@@ -1,6 +1,7 @@
 // Measures between the edges of two shapes, to the micrometer.
 
 import ./design { Shape }
+import ./geometry
 import ./layers { Bounds }
 import ./machine { Point }
 import ./spans
@@ -18,7 +19,7 @@ pub fn keeps_clear(shape: Shape, other: Shape, distance: Size) -> Bool {
 
 fn edges_of(shape: Shape) -> List<Edge> {
   ([shape.outline] + shape.holes).flat_map(ring => {
-    List.filled_by(ring.size, i => Edge { from: ring[i], to: ring[(i + 1) % ring.size] })
+    geometry.edges_of(ring).map(((from, to)) => Edge { from, to })
   })
 }
 

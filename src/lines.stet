@@ -5,6 +5,7 @@ part lemmas/lines
 
 import ./design { Shape }
 import ./frame { Frame, rounded }
+import ./geometry
 import ./machine { Machine, Point }
 import ./scan { Band, Scanner }
 import ./spans { Span, are_in_order, covers }
@@ -186,8 +187,7 @@ fn Line.add(edit self, more: [Span]) {
 // the width of a slit, and the radius of a round hole.
 pub fn is_thin(hole: [Point], machine: Machine) -> Bool {
   var double_area = 0.0, perimeter = 0.0
-  for i, from in hole {
-    to = hole[(i + 1) % hole.size]
+  for (from, to) in geometry.edges_of(hole) {
     double_area += F64(from.x * to.y - from.y * to.x)
     perimeter += F64(from.squared_distance(to)).sqrt()
   }

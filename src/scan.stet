@@ -2,6 +2,7 @@
 // Outlines may wind either way and cross themselves, and holes may overlap each other or the edge.
 
 import ./frame { Frame, rounded }
+import ./geometry
 import ./machine { Point }
 import ./spans { Span, are_in_order }
 
@@ -41,8 +42,8 @@ pub fn Scanner.new(frame: Frame, outline: [Point], holes: [List<Point>]) -> Scan
 
 fn edges_of(frame: Frame, points: [Point], ring: Size) -> List<Edge> {
   var edges = List<Edge>()
-  for index, point in points {
-    (from, to) = (frame.turn(point), frame.turn(points[(index + 1) % points.size]))
+  for (start, end) in geometry.edges_of(points) {
+    (from, to) = (frame.turn(start), frame.turn(end))
     if from.1 == to.1 { continue }
     (low, high, winding) = if from.1 < to.1 { (from, to, 1) } else { (to, from, -1) }
     slope = (high.0 - low.0) / (high.1 - low.1)

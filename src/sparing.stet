@@ -3,6 +3,7 @@
 
 import ./design { Fabric, Shape }
 import ./frame { Frame }
+import ./geometry
 import ./layers { Bounds }
 import ./machine { Machine, Point }
 import ./mask { Mask }
@@ -135,8 +136,7 @@ const cell_size = 3_000
 fn add_cells(edit cells: Set<(Int, Int)>, ring: [Point], reach: Size) {
   // Each point of an edge is within half a cell of a step, along both axes.
   radius = reach + cell_size / 2 + 1
-  for i, from in ring {
-    to = ring[(i + 1) % ring.size]
+  for (from, to) in geometry.edges_of(ring) {
     steps = max((to.x - from.x).abs(), (to.y - from.y).abs()) / cell_size + 1
     for step in 0..steps {
       x = from.x + (to.x - from.x) * step / steps

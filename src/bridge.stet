@@ -1,7 +1,7 @@
 // Gets from one patch to the next without a trim, beneath a patch that's still to be sewn. That
 // cover may be the next patch itself.
 
-import ./frame { rounded }
+import ./frame { Place }
 import ./layers { Bounds }
 import ./machine { Point, ThreadWidth }
 import ./needle { Needle }
@@ -72,7 +72,7 @@ fn best_meeting(
 ) -> Meeting? {
   claim if result is some(meeting) { patch.has(meeting.spot) and cover.has(meeting.under) }
 
-  (along, across) = extents_in(patch, area)
+  (along, across) = patch.frame.extents_of(area.corners()) else panic("there are four corners")
   var best: Meeting? = none, best_score = (false, 0)
   for index, row in patch.rows {
     // To end partway along a row, a fill goes back over the rest of it.
@@ -95,20 +95,11 @@ fn best_meeting(
   best
 }
 
-// Returns the values of u and of v that an area takes in a patch's frame.
-fn extents_in(patch: Patch, area: Bounds) -> (Span, Span) {
-  corners = area.corners().map(corner => patch.frame.turn(corner))
-  along = spans.around(corners.map(((u, _)) => rounded(u))) else panic("there are four corners")
-  across = spans.around(corners.map(((_, v)) => rounded(v))) else panic("there are four corners")
-  (along, across)
-}
-
 // Returns the lane that a point is in, and the nearest spot on one of its two rows.
 fn lane_at(patch: Patch, point: Point) -> (Spot, Span)? {
   claim if result is some((spot, _)) { patch.has(spot) }
 
-  (exact_u, exact_v) = patch.frame.turn(point)
-  (u, v) = (rounded(exact_u), rounded(exact_v))
+  Place { u, v } = patch.frame.place(point)
   rise = (v - patch.rows[0].v).floor_mod(patch.spacing)
   link = try patch.links.get(patch.links.partition_point(link => {
     (lower, upper) = (patch.rows[link.lower], patch.rows[link.upper])

@@ -26,6 +26,21 @@ pub fn Frame.turn(self, point: Point) -> (F64, F64) {
   (x * @cos + y * @sin, y * @cos - x * @sin)
 }
 
+pub fn Frame.place(self, point: Point) -> Place {
+  (u, v) = @turn(point)
+  Place { u: rounded(u), v: rounded(v) }
+}
+
+// Returns the values of u that some points take, and then those of v.
+pub fn Frame.extents_of(self, points: [Point]) -> (Span, Span)? {
+  (try spans.around(points.map(point => @place(point).u)), try @extent_across(points))
+}
+
+// Returns just the values of v.
+pub fn Frame.extent_across(self, points: [Point]) -> Span? {
+  spans.around(points.map(point => rounded(@turn(point).1)))
+}
+
 pub fn Frame.point(self, place: Place) -> Point {
   claim result == @point_at(place)
   claim every machine: Machine {

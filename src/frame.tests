@@ -10,6 +10,12 @@ test "a quarter turn puts the rows along y" {
   expect Frame(-90).turn(Point { x: -2, y: 5 }) == (5.0, 2.0)
 }
 
+test "points have extents along the rows and across them, unless there are none" {
+  points = [Point { x: -2, y: 5 }, Point { x: 7, y: 1 }]
+  expect Frame(90).extents_of(points) == (spans.between(1, 5), spans.between(-7, 2))
+  expect Frame(90).extents_of([]) is none
+}
+
 test "a row reaches the side of the hoop, and no farther" {
   for degrees in 0..180 {
     frame = Frame(degrees)

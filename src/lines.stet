@@ -4,7 +4,7 @@
 part lemmas/lines
 
 import ./design { Shape }
-import ./frame { Frame, rounded }
+import ./frame { Frame }
 import ./geometry
 import ./machine { Machine, Point }
 import ./scan { Band, Scanner }
@@ -59,7 +59,7 @@ fn scan_levels(shape: Shape, frame: Frame, machine: Machine) -> List<Level> {
 
   claim every i in 1..result.size { result[i].v == result[i - 1].v + shape.spacing }
 
-  extent = extent_across(shape.outline, frame) else return []
+  extent = frame.extent_across(shape.outline) else return []
   (rise, drop) = (shape.spacing / 2, shape.spacing.ceil_div(2))
   var scanner = Scanner(frame, shape.outline, shape.holes), levels = List<Level>()
   heights = levels_over(extent, shape.spacing)
@@ -103,10 +103,6 @@ fn lines_on(levels: [Level], frame: Frame, machine: Machine) -> List<Line> {
   }
 
   lines
-}
-
-pub fn extent_across(ring: [Point], frame: Frame) -> Span? {
-  spans.around(ring.map(point => rounded(frame.turn(point).1)))
 }
 
 // The lines are centered, so that both sides of a symmetrical shape come out alike. There's a spare
@@ -286,7 +282,7 @@ fn cuts_for(
   machine: Machine,
 ) -> List<(Int, List<Span>)> {
   radius = machine.inner_radius()
-  extent = extent_across(hole, frame) else return []
+  extent = frame.extent_across(hole) else return []
   near = lines_over(lines, extent.outset(radius))
   (first, last) = (near.first() else return [], near[near.size - 1])
 

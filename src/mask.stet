@@ -7,7 +7,6 @@ import graph { UnionFind }
 
 import ./design { Shape }
 import ./frame { Frame, Place, rounded }
-import ./lines
 import ./patch { Patch, Turn }
 import ./scan { Band, Scanner }
 import ./spans { Span }
@@ -39,7 +38,7 @@ pub fn Mask.inside(shape: Shape) -> Mask { sliced(shape, Frame(0), band => band.
 pub fn Mask.around(shape: Shape) -> Mask { sliced(shape, Frame(shape.angle), band => band.touched) }
 
 fn sliced(shape: Shape, frame: Frame, part_of: fn(Band) -> List<Span>) -> Mask {
-  extent = lines.extent_across(shape.outline, frame) else panic("it has something to sew")
+  extent = frame.extent_across(shape.outline) else panic("it has something to sew")
   bottom = extent.start - grain
   var scanner = Scanner(frame, shape.outline, shape.holes)
   slices = List.filled_by(extent.length().ceil_div(grain) + 2, i => {
@@ -194,7 +193,7 @@ pub const rounding = 2
 
 // Takes away no more than what's under another mask, which may lie in any direction.
 pub fn Mask.remove(edit self, cover: Mask) {
-  (along, across) = cover.extents_in(@frame)
+  (along, across) = cover.window_in(@frame)
   for part in @parts_off_rim(cover, along, @slices_over(across)) {
     if part.is_under { spans.remove(edit @slices[part.slice], part.span) }
   }
@@ -247,7 +246,7 @@ fn Mask.parts_off_rim(self, other: Mask, along: Span, over: Span) -> List<Part> 
 
 // Visits each straight line of the mask's outline, as far as it could meet another mask.
 fn Mask.trace_rim(self, other: Mask, visit: fn(Place, Place)) {
-  (along, across) = other.extents_in(@frame)
+  (along, across) = other.window_in(@frame)
   over = @slices_over(across)
   var below = List<Span>()
   for i in over.start..=over.end {
@@ -279,20 +278,16 @@ fn part_of_line(from: Place, to: Place, band: Span) -> Span {
 
 // Returns the values of u and of v that the mask takes in another frame, with enough to spare that
 // an outline that's cropped to them gains no line beside the mask.
-fn Mask.extents_in(self, other: Frame) -> (Span, Span) {
+fn Mask.window_in(self, other: Frame) -> (Span, Span) {
   corners = [@along.start, @along.end].flat_map(u => {
-    [@bottom, @band(@slices.size).start].map(v => @seen_in(other, Place { u, v }))
+    [@bottom, @band(@slices.size).start].map(v => @frame.point(Place { u, v }))
   })
 
-  along = spans.around(corners.map(corner => corner.u)) else panic("there are four corners")
-  across = spans.around(corners.map(corner => corner.v)) else panic("there are four corners")
+  (along, across) = other.extents_of(corners) else panic("there are four corners")
   (along.outset(grain), across.outset(grain))
 }
 
-fn Mask.seen_in(self, other: Frame, place: Place) -> Place {
-  (u, v) = other.turn(@frame.point(place))
-  Place { u: rounded(u), v: rounded(v) }
-}
+fn Mask.seen_in(self, other: Frame, place: Place) -> Place { other.place(@frame.point(place)) }
 
 fn Mask.has(self, place: Place) -> Bool {
   slice = @slices.get((place.v - @bottom).floor_div(@step)) else return false

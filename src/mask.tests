@@ -5,10 +5,7 @@ fn inside(outline: List<Point>, holes: List<List<Point>> = []) -> Mask {
   Mask.inside(Shape { color: 0, outline, holes })
 }
 
-fn Mask.has_point(self, x: Int, y: Int) -> Bool {
-  (u, v) = @frame.turn(Point { x, y })
-  @has(Place { u: rounded(u), v: rounded(v) })
-}
+fn Mask.has_point(self, x: Int, y: Int) -> Bool { @has(@frame.place(Point { x, y })) }
 
 test "shrinking takes a margin from the outline, and a round one from a hole's corner" {
   mask = inside(box(0, 0, 9_000, 9_000), [box(4_000, 4_000, 5_000, 5_000)]).shrunk(1_000)

@@ -6,7 +6,8 @@ part regions
 import graph { UnionFind }
 
 import ./design { Shape }
-import ./frame { Frame, Place, rounded }
+import ./frame { Frame, Place }
+import ./geometry { Sweep, half_chord }
 import ./patch { Patch, Turn }
 import ./scan { Band, Scanner }
 import ./spans { Span }
@@ -87,10 +88,12 @@ pub fn Mask.around_thread(patches: [Patch], margin: Size) -> Mask {
   for patch in patches {
     for link in patch.links {
       across = spans.between(patch.rows[link.lower].v, patch.rows[link.upper].v)
+      at_start = sweep_of(link.turn_at_start, across, radius)
+      at_end = sweep_of(link.turn_at_end, across, radius)
       over = mask.slices_over(across.outset(radius))
       for i in over.start..over.end {
-        start = side_of(link.turn_at_start, across, radius, -1, mask.band(i))
-        span = spans.between(start, side_of(link.turn_at_end, across, radius, 1, mask.band(i)))
+        band = mask.band(i)
+        span = spans.between(at_start.left_in(band) - rounding, at_end.right_in(band) + rounding)
         spans.add(edit mask.slices[i], span)
         mask.along = mask.along.joined(span)
       }
@@ -100,20 +103,10 @@ pub fn Mask.around_thread(patches: [Patch], margin: Size) -> Mask {
   mask
 }
 
-// Returns how far the places within `radius` of a turn go in a band, to the left if `way` is -1 or
-// to the right if it's 1. It may fall short at the turn's ends, which are on rows.
-fn side_of(turn: Turn, across: Span, radius: Size, way: Int, band: Span) -> Int {
-  (run, rise) = (turn.on_upper - turn.on_lower, across.length())
-
-  // The point of the turn that gets farthest at some level is this much above it.
-  lift = way * rounded(F64(radius * run) / F64(run * run + rise * rise).sqrt())
-  reaches = [band.start, band.end].map(v => {
-    level = across.nearest(v + lift)
-    u = turn.on_lower + run * (level - across.start) / rise
-    way * u + half_chord(radius, min((level - v).abs(), radius))
-  })
-
-  way * (max(reaches[0], reaches[1]) + rounding)
+// Where a sweep falls short, round the turn's ends, the rows' own masks make up for it.
+fn sweep_of(turn: Turn, across: Span, radius: Size) -> Sweep {
+  lower = Place { u: turn.on_lower, v: across.start }
+  Sweep { lower, upper: Place { u: turn.on_upper, v: across.end }, radius }
 }
 
 fn extent_of_rows(patches: [Patch]) -> Span {
@@ -177,11 +170,6 @@ fn Mask.clear_of(self, others: [List<Span>], reaches: [Int]) -> Mask {
   Mask(@frame, @bottom, @step, slices)
 }
 
-// Returns half of a circle's width at this distance from its middle, rounded down.
-pub fn half_chord(radius: Size, distance: Size) -> Size {
-  (radius * radius - distance * distance).isqrt()
-}
-
 // Returns where the mask has anything in a rectangle of its own frame, as spans along the rows.
 pub fn Mask.shadow_in(self, along: Span, across: Span) -> List<Span> {
   over = @slices_over(across)
@@ -228,7 +216,8 @@ fn Mask.parts_off_rim(self, other: Mask, along: Span, over: Span) -> List<Part> 
     (from, to) = (other.seen_in(@frame, start), other.seen_in(@frame, end))
     touched = @slices_over(spans.between(from.v, to.v).outset(rounding)).overlap(over) else return
     for i in touched.start..touched.end {
-      crossed[i - over.start].push(part_of_line(from, to, @band(i).outset(rounding)))
+      part = geometry.part_of_line(from, to, @band(i).outset(rounding))
+      crossed[i - over.start].push(part.outset(rounding))
     }
   })
 
@@ -262,18 +251,6 @@ fn Mask.trace_rim(self, other: Mask, visit: fn(Place, Place)) {
 
     below = slice
   }
-}
-
-// Returns no less than the values of u that a line takes in a band.
-fn part_of_line(from: Place, to: Place, band: Span) -> Span {
-  if from.v == to.v { return spans.between(from.u, to.u).outset(rounding) }
-  ends = [band.start, band.end].map(edge => {
-    v = spans.between(from.v, to.v).nearest(edge)
-    from.u + (to.u - from.u) * (v - from.v) / (to.v - from.v)
-  })
-
-  // The division rounds too.
-  spans.between(ends[0], ends[1]).outset(rounding + 1)
 }
 
 // Returns the values of u and of v that the mask takes in another frame, with enough to spare that

@@ -1,4 +1,5 @@
 import ./drawing { box, ring, workshop }
+import ./frame { rounded }
 import ./machine { Point }
 
 fn inside(outline: List<Point>, holes: List<List<Point>> = []) -> Mask {

@@ -4,10 +4,10 @@ part remains, lemmas/patch
 
 import ./design { Fabric, Shape, Spacing, Texture }
 import ./frame { Frame, Place }
+import ./geometry { half_chord }
 import ./interior { Interior }
 import ./lines { Line }
 import ./machine { Command, Machine, Point, has_ends, is_in_hoop }
-import ./mask { half_chord }
 import ./needle { Needle }
 import ./pieces { is_connected, is_like, lists_links }
 import ./spans { Side, Span, are_in_order, covers }

@@ -4,8 +4,8 @@
 part spines
 
 import ./design { Underlay }
+import ./geometry { half_chord }
 import ./interior { Interior }
-import ./mask { half_chord }
 import ./needle { Needle }
 import ./patch { Link, Patch, Spot }
 import ./spans { Span }

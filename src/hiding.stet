@@ -2,6 +2,7 @@
 // for a spacing on each side of it, and later thread really covers all of its own.
 
 import ./clearance
+import ./coverage
 import ./design { Cutting, Fabric, Shape }
 import ./layers { Bounds }
 import ./machine { Machine }
@@ -101,7 +102,7 @@ fn is_all_hidden(
 // doesn't grow with the depth of the stack.
 type Covers {
   bounds: List<Bounds> = [],
-  // What none of them hides, and what none of their thread is over.
+  // What none of them hides, and what none of their rows is over.
   exposed: Mask,
   bare: Mask,
 }
@@ -119,17 +120,17 @@ fn Covers.add(edit self, shape: Shape, bounds: Bounds, patches: [Patch], cutting
   var hidden = area.shrunk(cutting.overlap).intersection(area.wide_parts(cutting.least_radius()))
   if hidden.is_empty() { return }
 
-  // Thread can fall short of its shape, as it does round a hole that was enlarged.
-  thread = Mask.inside_thread(patches)
-  hidden.keep_under(thread)
+  // Rows can fall short of their shape, as they do round a hole that was enlarged.
+  rows = coverage.inside_rows(patches)
+  hidden.keep_under(rows)
 
   @bounds.push(bounds)
   @exposed.remove(hidden)
-  @bare.remove(thread)
+  @bare.remove(rows)
 }
 
-// The places in a shape that aren't hidden, and the part of its thread that no cover's is over.
-type Exposure { places: Mask, thread: Mask }
+// The places in a shape that aren't hidden, and the parts of its rows that no cover's are over.
+type Exposure { places: Mask, rows: Mask }
 
 // Returns none if nothing is to be left out.
 fn Covers.exposure_of(self, shape: Shape, bounds: Bounds, patches: [Patch]) -> Exposure? {
@@ -137,14 +138,14 @@ fn Covers.exposure_of(self, shape: Shape, bounds: Bounds, patches: [Patch]) -> E
   var places = Mask.around(shape)
   if not places.remove_outside(@exposed) { return none }
 
-  var thread = Mask.around_rows(patches)
-  _ = thread.remove_outside(@bare)
-  Exposure { places, thread }
+  var rows = coverage.around_rows(patches)
+  _ = rows.remove_outside(@bare)
+  Exposure { places, rows }
 }
 
 // Says that nothing would show without the shape, and that next to nothing of it is exposed.
 fn Exposure.is_sliver(self) -> Bool {
-  @thread.is_empty() and not @places.is_empty() and @places.is_sliver()
+  @rows.is_empty() and not @places.is_empty() and @places.is_sliver()
 }
 
 // Returns the spans of a row's line that still need its thread.
@@ -154,7 +155,7 @@ fn Exposure.needs(self, row: Row, spacing: Size, machine: Machine) -> List<Span>
   // A row stands for tips that are up to a spacing away.
   places = @places.shadow_in(row.drawn.outset(mask.rounding), line.outset(spacing))
   places.map(span => span.outset(mask.rounding))
-    + @thread.shadow_in(row.sewn.outset(radius), line.outset(radius))
+    + @rows.shadow_in(row.sewn.outset(radius), line.outset(radius))
 }
 
 pub spec fn are_for(patches: [List<Patch>], machine: Machine) -> Bool {

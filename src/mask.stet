@@ -7,22 +7,21 @@ import graph { UnionFind }
 
 import ./design { Shape }
 import ./frame { Frame, Place }
-import ./geometry { Sweep, half_chord }
-import ./patch { Patch, Turn }
+import ./geometry { half_chord }
 import ./scan { Band, Scanner }
 import ./spans { Span }
 
 // Slice n is from `bottom + n * step` to the next one. All their spans lie in `along`.
 pub type Mask { frame: Frame, bottom: Int, step: Size, along: Span, slices: List<List<Span>> }
 
-fn Mask.new(frame: Frame, bottom: Int, step: Size, take slices: List<List<Span>>) -> Mask {
+pub fn Mask.new(frame: Frame, bottom: Int, step: Size, take slices: List<List<Span>>) -> Mask {
   ends = slices.flat_map(slice => slice.flat_map(span => [span.start, span.end]))
   Mask { frame, bottom, step, along: spans.around(ends) else spans.between(0, 0), slices }
 }
 
 // How thick a shape's slices are. The errors of four of them, added up, are still within what's
 // allowed for the finest thread and spacing.
-const grain = 35
+pub const grain = 35
 const slice_errors = 4 * grain
 
 // Returns no less than an upright box. Its slices fall in the same places whatever its size, so
@@ -49,68 +48,14 @@ fn sliced(shape: Shape, frame: Frame, part_of: fn(Band) -> List<Span>) -> Mask {
   Mask(frame, bottom, grain, slices)
 }
 
-// Returns no more than what the rows of one dense shape cover.
-pub fn Mask.inside_thread(patches: [Patch]) -> Mask {
-  (across, spacing) = (extent_of_rows(patches), patches[0].spacing)
-  var slices = List.filled(across.length() / spacing + 1, List<Span>())
-  for patch in patches {
-    for row in patch.rows { slices[(row.v - across.start) / spacing].push(row.sewn) }
+// Adds a span to each slice that overlaps some values of v. `span_in` is given the slice's own.
+pub fn Mask.add(edit self, across: Span, span_in: fn(Span) -> Span) {
+  over = @slices_over(across)
+  for i in over.start..over.end {
+    span = span_in(@band(i))
+    spans.add(edit @slices[i], span)
+    @along = @along.joined(span)
   }
-
-  for edit slice in slices { slice = spans.union(slice.take()) }
-  Mask(patches[0].frame, across.start - spacing / 2, spacing, slices)
-}
-
-// Returns no less than what the rows of one shape cover, with a margin all round.
-pub fn Mask.around_rows(patches: [Patch], margin: Size = 0) -> Mask {
-  radius = patches[0].machine.outer_radius() + margin
-  across = extent_of_rows(patches).outset(radius)
-  var slices = List.filled(across.length().ceil_div(grain), List<Span>())
-  for patch in patches {
-    for row in patch.rows {
-      v = row.v - across.start
-      for i in (v - radius) / grain..(v + radius).ceil_div(grain) {
-        distance = spans.between(i * grain, (i + 1) * grain).distance_to(v)
-        slices[i].push(row.sewn.outset(half_chord(radius, distance) + 1))
-      }
-    }
-  }
-
-  for edit slice in slices { slice = spans.union(slice.take()) }
-  Mask(patches[0].frame, across.start, grain, slices)
-}
-
-// Like `around_rows`, but with the turns too, and all that's fenced in between them. Which end of a
-// row gets its turn isn't known until it's sewn, so both count.
-pub fn Mask.around_thread(patches: [Patch], margin: Size) -> Mask {
-  radius = patches[0].machine.outer_radius() + margin
-  var mask = Mask.around_rows(patches, margin)
-  for patch in patches {
-    for link in patch.links {
-      across = spans.between(patch.rows[link.lower].v, patch.rows[link.upper].v)
-      at_start = sweep_of(link.turn_at_start, across, radius)
-      at_end = sweep_of(link.turn_at_end, across, radius)
-      over = mask.slices_over(across.outset(radius))
-      for i in over.start..over.end {
-        band = mask.band(i)
-        span = spans.between(at_start.left_in(band) - rounding, at_end.right_in(band) + rounding)
-        spans.add(edit mask.slices[i], span)
-        mask.along = mask.along.joined(span)
-      }
-    }
-  }
-
-  mask
-}
-
-// Where a sweep falls short, round the turn's ends, the rows' own masks make up for it.
-fn sweep_of(turn: Turn, across: Span, radius: Size) -> Sweep {
-  lower = Place { u: turn.on_lower, v: across.start }
-  Sweep { lower, upper: Place { u: turn.on_upper, v: across.end }, radius }
-}
-
-fn extent_of_rows(patches: [Patch]) -> Span {
-  spans.around(patches.flat_map(patch => patch.rows.map(row => row.v))) else panic("it has a row")
 }
 
 pub fn Mask.is_empty(self) -> Bool { @slices.all(slice => slice.is_empty()) }
@@ -266,7 +211,7 @@ fn Mask.window_in(self, other: Frame) -> (Span, Span) {
 
 fn Mask.seen_in(self, other: Frame, place: Place) -> Place { other.place(@frame.point(place)) }
 
-fn Mask.has(self, place: Place) -> Bool {
+pub fn Mask.has(self, place: Place) -> Bool {
   slice = @slices.get((place.v - @bottom).floor_div(@step)) else return false
   slice.get(slice.partition_point(span => span.end < place.u)) is some(span) and span.has(place.u)
 }

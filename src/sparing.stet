@@ -1,6 +1,7 @@
 // Decides which shapes are left to the cloth. One of the cloth's color still has to be sewn if the
 // cloth wouldn't show in its place.
 
+import ./coverage
 import ./design { Fabric, Shape }
 import ./frame { Frame }
 import ./geometry
@@ -81,7 +82,8 @@ fn is_closed_over(
   places = Mask.around(shape)
   var clear = copy places
   for i in neighbors {
-    edit thread = threads.get_or_insert_by(i, () => Mask.around_thread(patches[i], margin))
+    edit thread =
+      threads.get_or_insert_by(i, () => coverage.around_rows_and_turns(patches[i], margin))
     clear.remove(thread)
   }
 

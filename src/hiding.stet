@@ -122,7 +122,7 @@ fn Covers.add(edit self, shape: Shape, bounds: Bounds, patches: [Patch], cutting
 
   // Rows can fall short of their shape, as they do round a hole that was enlarged.
   rows = coverage.inside_rows(patches)
-  hidden.keep_under(rows)
+  hidden.crop_dropping_rim(rows)
 
   @bounds.push(bounds)
   @exposed.remove(hidden)
@@ -136,10 +136,10 @@ type Exposure { places: Mask, rows: Mask }
 fn Covers.exposure_of(self, shape: Shape, bounds: Bounds, patches: [Patch]) -> Exposure? {
   if shape.is_sewn_whole or not @bounds.any(each => each.meets(bounds)) { return none }
   var places = Mask.around(shape)
-  if not places.remove_outside(@exposed) { return none }
+  if not places.crop_keeping_rim(@exposed) { return none }
 
   var rows = coverage.around_rows(patches)
-  _ = rows.remove_outside(@bare)
+  _ = rows.crop_keeping_rim(@bare)
   Exposure { places, rows }
 }
 

@@ -132,8 +132,9 @@ pub fn Mask.remove(edit self, cover: Mask) {
   }
 }
 
-// Takes away no more than what's outside another mask. Says whether there was any.
-pub fn Mask.remove_outside(edit self, other: Mask) -> Bool {
+// Crops it to another mask, and keeps what that one's rim crosses. So what's left is no less than
+// the part that they share. Says whether anything was taken away.
+pub fn Mask.crop_keeping_rim(edit self, other: Mask) -> Bool {
   parts = @parts_off_rim(other, @along, spans.between(0, @slices.size))
   for part in parts {
     if not part.is_under { spans.remove(edit @slices[part.slice], part.span) }
@@ -142,9 +143,10 @@ pub fn Mask.remove_outside(edit self, other: Mask) -> Bool {
   parts.any(part => not part.is_under)
 }
 
-// Keeps no more than what's under another mask.
-pub fn Mask.keep_under(edit self, cover: Mask) {
-  parts = @parts_off_rim(cover, @along, spans.between(0, @slices.size))
+// The same crop, but it drops what the rim crosses. So what's left is no more than the part that
+// they share.
+pub fn Mask.crop_dropping_rim(edit self, other: Mask) {
+  parts = @parts_off_rim(other, @along, spans.between(0, @slices.size))
   for edit slice in @slices { slice.clear() }
   for part in parts {
     if part.is_under { @slices[part.slice].push(part.span) }

@@ -78,8 +78,8 @@ test "the rim of another mask is kept by one way of cropping to it, and lost by 
   window = Mask.around_box(spans.between(0, 3_500), spans.between(0, 3_500))
   shape = Shape { color: 0, outline: box(1_000, 1_000, 9_000, 9_000), angle: each(0, 30, 90) }
   var more = Mask.around(shape), less = Mask.around(shape)
-  expect more.remove_outside(window) and not more.remove_outside(window)
-  less.keep_under(window)
+  expect more.crop_keeping_rim(window) and not more.crop_keeping_rim(window)
+  less.crop_dropping_rim(window)
   for y in 1_001..3_400 by 7 {
     expect more.has_point(3_500, y) and not more.has_point(3_550, y)
     expect less.has_point(3_450, y) and not less.has_point(3_500, y)

@@ -76,7 +76,7 @@ fn best_meeting(
   var best: Meeting? = none, best_score = (false, 0)
   for index, row in patch.rows {
     // To end partway along a row, a fill goes back over the rest of it.
-    if not across.has(row.v) or not patch.may_double(index, row.sewn) { continue }
+    if not across.has(row.v) or not patch.doubling.allows(index, row.sewn) { continue }
     stretch = row.sewn.overlap(along) else continue
     var u = stretch.start
     while u <= stretch.end {

@@ -134,8 +134,8 @@ fn turn_from(patch: Patch, entry: Spot, exit: Size) -> (Int, Spot)? {
   }
 
   next = link.other(entry.row)
-  is_unseen = patch.may_double(entry.row, spans.between(from, far))
-    and patch.may_double(next, spans.between(to, ends_from(patch.rows[next].sewn, to).0))
+  is_unseen = patch.doubling.allows(entry.row, spans.between(from, far))
+    and patch.doubling.allows(next, spans.between(to, ends_from(patch.rows[next].sewn, to).0))
   if is_unseen { (from, Spot { row: next, u: to }) } else { none }
 }
 

@@ -26,6 +26,12 @@ data Level { v: Int, below: Band, above: Band, reach: List<Span> }
 // A hole has to be this wide to be seen between the threads on its edges.
 pub fn min_opening(machine: Machine) -> Int { 2 * machine.thread_width }
 
+// Enlarging a thin hole clears no thread that's farther from it than this: half of the opening
+// along a line, and half a thread's width across the lines. That comes to one and a half threads.
+pub fn max_enlargement(machine: Machine) -> Size {
+  min_opening(machine) / 2 + machine.inner_radius()
+}
+
 pub fn lay(shape: Shape, frame: Frame, machine: Machine) -> List<Line> {
   claim every line in result { line.is_sound(frame, machine) }
   claim every i in 1..result.size { result[i].v == result[i - 1].v + shape.spacing }

@@ -3,9 +3,8 @@
 part remains, lemmas/patch
 
 import ./design { Fabric, Shape, Spacing, Texture }
+import ./doubling { Doubling }
 import ./frame { Frame, Place }
-import ./geometry { half_chord }
-import ./interior { Interior }
 import ./lines { Line }
 import ./machine { Command, Machine, Point, has_ends, is_in_hoop }
 import ./needle { Needle }
@@ -51,8 +50,7 @@ pub type Patch {
   pub readonly texture: Texture,
   pub readonly rows: List<Row>,
   pub readonly links: List<Link>,
-  // For each row of an open fill, the spans where a second thread would show as a heavier line.
-  single: List<List<Span>>?,
+  pub readonly doubling: Doubling,
 }
   claim every row in @rows { @frame.row_fits(row.v, row.sewn, @machine) }
   claim every link in @links { link.is_sound(@rows, @spacing, @machine.thread_width) }
@@ -70,12 +68,6 @@ pub fn Patch.point(self, spot: Spot) -> Point {
   claim if @has(spot) { is_in_hoop(result, @machine) }
 
   @frame.point(@place(spot))
-}
-
-// Says whether the needle may go over a stretch of a row twice.
-pub fn Patch.may_double(self, row: Size, stretch: Span) -> Bool {
-  single = @single else return true
-  spans.intersection([stretch], single[row]).is_empty()
 }
 
 pub fn patches_of(shape: Shape, fabric: Fabric, machine: Machine) -> List<Patch> {
@@ -144,8 +136,8 @@ fn Draft.patches(self, shape: Shape, machine: Machine) -> List<Patch> {
   links = @gates.map(gate => link_through(gate, @rows, @density, machine))
   prove every link in links { link.is_sound(@rows, shape.spacing, machine.thread_width) }
 
-  interior = open_interior(@rows, shape, machine)
   found = pieces.separate(@rows, links)
+  var doublings = doubling.for_pieces(found, @rows, shape, machine)
   spec given = found
   var patches = List<Patch>()
   for at, piece in take found {
@@ -161,35 +153,13 @@ fn Draft.patches(self, shape: Shape, machine: Machine) -> List<Patch> {
       spacing: shape.spacing,
       stitch_length: stitch_length_for(shape, machine),
       texture: shape.texture,
-      single: interior.map(inner => piece.rows.map(row => single_parts(row, inner, shape.spacing))),
+      doubling: replace(edit doublings[at], :anywhere),
       rows: take piece.rows,
       links: take piece.links,
     })
   }
 
   patches
-}
-
-// An open fill's row may be doubled this far from an edge, a hole or a cut.
-fn doubling_limit(spacing: Spacing) -> Size { 1_000 + 2 * spacing }
-
-// Returns all that could be past that limit, or none for a dense fill.
-fn open_interior(rows: [Row], shape: Shape, machine: Machine) -> Interior? {
-  if shape.is_dense(machine) { return none }
-
-  // Where a thin hole is enlarged, the rows end short of it.
-  has_thin_hole = shape.holes.any(hole => lines.is_thin(hole, machine))
-  radius = doubling_limit(shape.spacing)
-    - if has_thin_hole { 3 * machine.thread_width / 2 } else { 0 }
-  margins = List.filled_by(radius / shape.spacing + 1, n => half_chord(radius, n * shape.spacing))
-  Interior(rows, shape.spacing, margins)
-}
-
-// A great allowance for pull can pass the limit on the outside, from a row that's up to a spacing
-// off the shape already.
-fn single_parts(row: Row, interior: Interior, spacing: Spacing) -> List<Span> {
-  outside = spans.difference([row.sewn], [row.drawn.outset(doubling_limit(spacing) - spacing)])
-  spans.union(interior.parts_of(row) + outside)
 }
 
 // On slanted rows, rounding both ends of a stitch can lengthen it by nearly 2 micrometers. That

@@ -3,8 +3,9 @@
 import ./frame { Place }
 import ./geometry { Sweep, half_chord }
 import ./mask { Mask, grain, rounding }
-import ./patch { Patch, Turn }
+import ./patch { Patch }
 import ./spans { Span }
+import ./turns { Turn }
 
 // Returns no more than what the rows cover. The fill has to be dense.
 pub fn inside_rows(patches: [Patch]) -> Mask {

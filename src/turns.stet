@@ -1,8 +1,9 @@
 // Chooses the stitch that turns from the end of one row to the next.
 
 import ./frame { Place }
+import ./layout { Gate }
 import ./machine { Machine }
-import ./patch { Gate, Row }
+import ./patch { Row }
 import ./spans { Side }
 import ./survey { Density }
 

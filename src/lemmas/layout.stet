@@ -1,6 +1,6 @@
-// The terms that the claims inside patch.stet use.
+// The terms that the claims inside layout.stet use.
 
-part of patch
+part of layout
 
 spec fn has_slots(laid: [Line], slots: [Slot]) -> Bool {
   every line in laid {
@@ -32,18 +32,4 @@ spec fn Gate.is_sound(self, slots: [Slot], spacing: Int) -> Bool {
     and slots[@upper].v == slots[@lower].v + spacing
     and slots[@lower].drawn.holds(@door)
     and slots[@upper].drawn.holds(@door)
-}
-
-spec fn Draft.is_sound(self, frame: Frame, spacing: Int, machine: Machine) -> Bool {
-  (every row in @rows {
-    row.links.is_empty() and frame.row_fits(row.v, row.sewn, machine)
-  }) and every gate in @gates { gate.is_between(@rows, spacing) }
-}
-
-spec fn Gate.is_between(self, rows: [Row], spacing: Int) -> Bool {
-  @lower < rows.size
-    and @upper < rows.size
-    and rows[@upper].v == rows[@lower].v + spacing
-    and rows[@lower].drawn.holds(@door)
-    and rows[@upper].drawn.holds(@door)
 }

@@ -34,34 +34,64 @@ pub fn sew(edit needle: Needle, patch: Patch, start: Spot?, end: Spot?) {
       not is_final and strip.exits.last() is some(link) and patch.links[link].lane is not none
     turns = if is_final or leads_on { strip.exits.size } else { strip.exits.size - 1 }
     exits = strip.exits[..turns]
-    var at = go_to_row(edit needle, patch, is_sewn, landing, strip.rows[0], exits)
-    for i, link in exits {
-      // Each turn leaves the needle on the next row of the strip.
-      invariant patch.has_needle(needle, at) and is_sewn.size == patch.rows.size
-      invariant i == strip.rows.size or at.row == strip.rows[i]
-
+    entry = go_to_row(edit needle, patch, is_sewn, landing, strip.rows[0], exits)
+    stop = if is_final { end } else { none }
+    landing = sew_strip(edit needle, patch, strip.rows, exits, entry, stop)
+    for i, sewn in strip.rows {
       invariant every row, is_done in is_sewn {
         is_done == (strips.is_in_any(row, order[..index]) or strip.rows[..i].has(row))
       }
 
-      is_sewn[at.row] = true
-      if turn_from(patch, at, link) is some((exit, next)) {
-        sew_row(edit needle, patch, at, exit)
-        needle.sew_to(patch.point(next), :fill)
-        at = next
-      } else {
-        sew_row(edit needle, patch, at, ends_from(patch.rows[at.row].sewn, at.u).1)
-        at = jump_to_row(edit needle, patch, patch.links[link].other(at.row), exits[i + 1..])
-      }
-    }
-
-    landing = if leads_on { at } else { none }
-    if not leads_on {
-      is_sewn[at.row] = true
-      far = ends_from(patch.rows[at.row].sewn, at.u).1
-      sew_row(edit needle, patch, at, if is_final and end is some(spot) { spot.u } else { far })
+      is_sewn[sewn] = true
     }
   }
+}
+
+// Sews each of the rows, and leaves it by its link in `exits`. If the last has one too, this
+// returns where that leads. Otherwise the needle stays on that row, at `stop` or else at its far
+// end.
+fn sew_strip(
+  edit needle: Needle,
+  patch: Patch,
+  rows: [Size],
+  exits: [Size],
+  entry: Spot,
+  stop: Spot?,
+) -> Spot? {
+  proved require patch.has_needle(needle, entry) and needle.color == patch.color
+  proved require rows.first() == entry.row and leads_along(rows, exits, patch)
+  proved require if stop is some(spot) {
+    patch.has(spot) and rows.last() == spot.row and exits.size < rows.size
+  }
+
+  claim patch.may_have_needle(needle, result) and patch.may_have_needle(needle, stop)
+  claim needle.continues(old needle)
+  claim every row in rows { patch.has_row_in(needle.commands, row) }
+
+  var at = entry
+  for i, row in rows {
+    // Each turn leaves the needle on the next row of the strip.
+    invariant patch.has_needle(needle, at) and i <= exits.size
+    invariant i == rows.size or at.row == rows[i]
+
+    invariant needle.continues(old needle)
+    invariant every done in rows[..i] { patch.has_row_in(needle.commands, done) }
+
+    is_last = i == exits.size
+    turn = if is_last { none } else { turn_from(patch, at, exits[i]) }
+    leave_at = if is_last { stop?.u } else { turn?.from }
+    sew_row(edit needle, patch, at, leave_at else ends_from(patch.rows[row].sewn, at.u).1)
+    if is_last { return none }
+
+    if turn is some(step) {
+      needle.sew_to(patch.point(step.to), :fill)
+      at = step.to
+    } else {
+      at = jump_to_row(edit needle, patch, patch.links[exits[i]].other(row), exits[i + 1..])
+    }
+  }
+
+  at
 }
 
 // Takes the needle to an end of the row, by hidden travel if it can. `exits` has the links that
@@ -106,7 +136,11 @@ fn jump_to_row(edit needle: Needle, patch: Patch, row: Size, exits: [Size]) -> S
 
 fn count_turns(patch: Patch, entry: Spot, exits: [Size]) -> Size {
   var at = entry
-  for i, link in exits { at = (turn_from(patch, at, link) else return i).1 }
+  for i, link in exits {
+    turn = turn_from(patch, at, link) else return i
+    at = turn.to
+  }
+
   exits.size
 }
 
@@ -115,13 +149,16 @@ fn ends_from(row: Span, u: Int) -> (Int, Int) {
   if u <= row.middle() { (row.start, row.end) } else { (row.end, row.start) }
 }
 
-// Returns where the needle leaves the row that it has entered, and where it lands on the next. It
-// goes twice over what's beyond the turn on each, so there's no turn if that would show.
-fn turn_from(patch: Patch, entry: Spot, exit: Size) -> (Int, Spot)? {
-  claim if patch.touches(exit, entry.row) and result is some((u, landing)) {
-    patch.has(Spot { ..entry, u })
-      and patch.has(landing)
-      and landing.row == patch.links[exit].other(entry.row)
+// Where the needle leaves the row that it has entered, and where it lands on the next.
+data Step { from: Int, to: Spot }
+
+// The needle goes twice over what's beyond the turn on each row, so there's no turn if that would
+// show.
+fn turn_from(patch: Patch, entry: Spot, exit: Size) -> Step? {
+  claim if patch.touches(exit, entry.row) and result is some(step) {
+    patch.has(Spot { ..entry, u: step.from })
+      and patch.has(step.to)
+      and step.to.row == patch.links[exit].other(entry.row)
   }
 
   link = patch.links[exit]
@@ -136,7 +173,7 @@ fn turn_from(patch: Patch, entry: Spot, exit: Size) -> (Int, Spot)? {
   next = link.other(entry.row)
   is_unseen = patch.doubling.allows(entry.row, spans.between(from, far))
     and patch.doubling.allows(next, spans.between(to, ends_from(patch.rows[next].sewn, to).0))
-  if is_unseen { (from, Spot { row: next, u: to }) } else { none }
+  if is_unseen { Step { from, to: Spot { row: next, u: to } } } else { none }
 }
 
 // Sews a whole row, starting and ending anywhere on it.
@@ -232,4 +269,13 @@ fn offset_of(texture: Texture, line: Int, length: Int) -> Int {
   }
 
   quarters * length / 4
+}
+
+// Says that each row, or each but the last, is left by one of its own links, which leads to the
+// next.
+spec fn leads_along(rows: [Size], exits: [Size], patch: Patch) -> Bool {
+  rows.size - 1 <= exits.size <= rows.size and every i, exit in exits {
+    patch.touches(exit, rows[i])
+      and (i + 1 == rows.size or patch.links[exit].other(rows[i]) == rows[i + 1])
+  }
 }

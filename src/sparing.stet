@@ -1,7 +1,7 @@
 // Decides which shapes are left to the cloth. One of the cloth's color still has to be sewn if the
 // cloth wouldn't show in its place.
 
-import ./coverage
+import ./crowding
 import ./design { Fabric, Shape }
 import ./frame { Frame }
 import ./geometry
@@ -55,45 +55,12 @@ pub fn shapes_to_sew(
       shapes[earlier].color != shape.color and footprints[earlier].may_reach(footprints[index])
     })
 
-    if is_closed_over(shape, neighbors, patches, fabric, machine, edit threads) { sewn.push(index) }
+    if crowding.is_spoiled_by(shape, neighbors, patches, fabric, machine, edit threads) {
+      sewn.push(index)
+    }
   }
 
   sewn
-}
-
-// Rows end past their own shape's edge. This says whether those of the neighbors would take a fine
-// line or a long tip from this one, or break a stroke, and not just take a border. `threads` has
-// the masks that were made so far, by each neighbor's index.
-fn is_closed_over(
-  shape: Shape,
-  neighbors: [Size],
-  patches: [List<Patch>],
-  fabric: Fabric,
-  machine: Machine,
-  edit threads: Map<Size, Mask>,
-) -> Bool {
-  claim if result { not neighbors.is_empty() }
-
-  if neighbors.is_empty() { return false }
-
-  // Cloth that's any nearer to a thread is too little to be seen, as it is between the ends of
-  // rows.
-  margin = machine.thread_width / 4
-  places = Mask.around(shape)
-  var clear = copy places
-  for i in neighbors {
-    edit thread =
-      threads.get_or_insert_by(i, () => coverage.around_rows_and_turns(patches[i], margin))
-    clear.remove(thread)
-  }
-
-  // This lets a corner be about as sharp as a five-pointed star's.
-  tip = 4 * (fabric.pull + machine.thread_width)
-  if not places.beyond(clear, tip).is_empty() { return true }
-
-  // Row ends pinch off specks at a tip. A longer trail of them is what's left of a line.
-  (specks, body) = clear.split_off_specks(machine.thread_width * machine.thread_width / 2)
-  places.is_broken_in(body) or not specks.beyond(body, tip).is_empty()
 }
 
 fn is_candidate(shape: Shape, fabric: Fabric) -> Bool {

@@ -5,14 +5,16 @@ set -eu
 stet build --lib c fillstitch.stet -o dist/c
 
 compile() {
-  cc -O2 -Wall -Wextra -Werror -iquote dist/c "hosts/c/$1.c" hosts/c/samples.c hosts/c/simulator.c hosts/c/png.c \
-    dist/c/fillstitch_rt.c dist/c/fillstitch_try.c dist/c/libfillstitch.a -pthread -lm -o "dist/$1"
+  name=$1
+  shift
+  cc -O2 -Wall -Wextra -Werror -iquote dist/c "$@" hosts/c/samples.c hosts/c/simulator.c hosts/c/png.c \
+    dist/c/fillstitch_rt.c dist/c/fillstitch_try.c dist/c/libfillstitch.a -pthread -lm -o "dist/$name"
 }
 
-compile tests
+compile tests hosts/c/tests.c hosts/c/testing.c
 dist/tests
 
-compile sew
+compile sew hosts/c/sew.c
 for design in badge awkward; do
   dist/sew $design felt dist/$design.png >dist/$design.txt
   dist/sew --cut $design felt dist/$design-cut.png >dist/$design-cut.txt

@@ -44,3 +44,10 @@ for color in navy 1F3A7 1F3A78x -F3A78; do
   dist/sew --cloth-color $color badge felt dist/refused.png 2>/dev/null || status=$?
   test $status -eq 2
 done
+
+# README.md's example prints what it's said to. This takes the first block of code in some language.
+block() { awk -v start="\`\`\`$1" 'is_in && /^```/ { exit } is_in; $0 == start { is_in = 1 }' README.md; }
+block c >dist/example.c
+compile example dist/example.c
+dist/example >dist/example.txt
+test "$(head -n 4 dist/example.txt)" = "$(block text)"

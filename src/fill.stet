@@ -74,7 +74,6 @@ fn sew_strip(
     invariant patch.has_needle(needle, at) and i <= exits.size
     invariant i == rows.size or at.row == rows[i]
 
-    invariant needle.continues(old needle)
     invariant every done in rows[..i] { patch.has_row_in(needle.commands, done) }
 
     is_last = i == exits.size

@@ -168,6 +168,26 @@ test "a lower shape shows in all of an enlarged hole, even with no overlap" {
   expect blue_dots > 80
 }
 
+test "a lower shape that stops short of an enlarged hole keeps the thread that shows in it" {
+  (right, (lower, upper), hole, overlap, least_width, (x, y)) = each(
+    (-300, (45, 90), box(100, 300, 500, 700), 300, 0, (-100, 610)),
+    (-300, (45, 90), box(100, 0, 300, 200), 100, 0, (-100, 40)),
+    (-400, (30, 90), box(100, 300, 400, 600), 0, 6_000, (-160, 270)),
+    (-100, (45, 45), box(300, 100, 500, 2_100), 100, 0, (140, 1_790)),
+  )
+
+  shapes = [
+    Shape { color: red, outline: box(-7_000, -3_000, right, 3_000), angle: lower },
+    Shape { ..square(white, 10_000, upper), holes: [hole] },
+  ]
+
+  for run in [plan(shapes, felt, workshop), cut(shapes, Cutting { overlap, least_width })] {
+    near = cloth.threads_of(run).filter(each => each.is_near(cloth.dot(Point { x, y }), 200.0))
+    expect near.any(each => each.color == red and each.purpose is :fill and each.is_along(lower))
+    expect not near.any(each => each.color == white)
+  }
+}
+
 test "an open fill doesn't turn at a cut in a hole that was enlarged" {
   top = Shape { ..square(red, 30_000, each(0, 50, 90)), holes: [box(-3_000, -10, 3_000, 10)] }
   shapes = [Shape { ..square(blue, 40_000, each(0, 45, 90)), spacing: 1_200 }, top]

@@ -86,14 +86,6 @@ fn Job.share_colors(edit self, edit rng: Rng) {
   }
 }
 
-// Returns the top stitching, without its turns and locks.
-fn Job.rows_in(self, run: [Command]) -> List<Thread> {
-  cloth.threads_of(run).filter(thread => {
-    shape = @shapes.first_where(each => each.color == thread.color) else panic("it's of some shape")
-    thread.purpose is :fill and thread.is_along(shape.angle)
-  })
-}
-
 test "travel and underlay never show in a cut design" (seed: u32) {
   var rng = random.new(seed)
   var job = random_job(edit rng)
@@ -119,13 +111,7 @@ test "cutting never bares cloth, covers it, or changes the color that shows" (se
       (middle, off) =
         (thread.at((1.4 * rng.float() - 0.2).clamp(0.0, 1.0)), random_dot(edit rng, 1))
       spot = Dot { x: middle.x + radius * off.x, y: middle.y + radius * off.y }
-
-      // Right on a thread's edge, it's a toss-up what shows.
-      expect [rounding, 2.0 * rounding].any(slack => {
-        tops =
-          nearby.map(rows => rows.last_where(each => each.is_near(spot, radius + slack))?.color)
-        tops[0] == tops[1]
-      })
+      expect cloth.shows_alike(nearby[0], nearby[1], spot, radius)
     }
   }
 }

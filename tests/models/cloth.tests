@@ -196,3 +196,16 @@ pub fn find_uncovered(threads: [Thread], may_show: [Bool], can_cover: [Bool], wi
 
   none
 }
+
+// Returns the color that's on top at a spot, or none if the cloth is bare there.
+pub fn color_at(threads: [Thread], spot: Dot, radius: F64) -> u32? {
+  threads.last_where(each => each.is_near(spot, radius))?.color
+}
+
+// Says whether two sewings show the same color at a spot, or both leave it bare.
+pub fn shows_alike(threads: [Thread], others: [Thread], spot: Dot, radius: F64) -> Bool {
+  // Right on a thread's edge, it's a toss-up what shows.
+  [radius + rounding, radius + 2.0 * rounding].any(reach => {
+    color_at(threads, spot, reach) == color_at(others, spot, reach)
+  })
+}

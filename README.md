@@ -224,7 +224,9 @@ texture, and the fabric's pull and underlay, look like on the cloth.
 
 The tests try all the rules on random designs, against a plain model of the cloth. One check judges
 what shows by where each thread lies, without the planner's labels. Another compares the color on top
-with and without cutting. The C tests look at the simulated machine's pixels.
+with and without cutting. That one is also run on thousands of fixed designs, in which a lower shape
+draws back in small steps from a later one's hole or edge. The C tests look at the simulated machine's
+pixels.
 
 ### Checked on every call
 Each setting has to be in its range. The hoop's proof also relies on the size of the stitch
